@@ -1,0 +1,58 @@
+// Dates of birth and death, which may be lunar, and may give only a year or a month.
+import time
+
+pub type Calendar = solar | lunar
+
+// A leap month is the second lunar month with its number in one year.
+pub data Month { number: Int, is_leap: Bool }
+
+pub data Date { written: Text, calendar: Calendar, year: i32, month: Month?, day: Int? }
+
+// Reads a date such as "1850", "1850-03", "1850-03-02", "lunar 1851-08L-30" or "-57".
+pub fn Date.parse(written: Str) -> Date? {
+  calendar: Calendar = if written.starts_with("lunar ") { :lunar } else { :solar }
+  signed = written.trim_prefix("lunar ")
+  parts = signed.trim_prefix("-").split('-').list()
+  if not 1 <= parts.size <= 3 or parts[0].size > 4 { return none }
+
+  digits = try i32.of(try parts[0].parse_digits(10))
+  year = if signed.starts_with("-") { -digits } else { digits }
+  var date = Date { written, calendar, year, month: none, day: none }
+  if parts.get(1) is some(month) {
+    number = try Int.of(try month.trim_suffix("L").parse_digits(10))
+    date.month = Month { number, is_leap: month.ends_with("L") }
+  }
+
+  if parts.get(2) is some(day) { date.day = try Int.of(try day.parse_digits(10)) }
+
+  if date.could_exist() { date } else { none }
+}
+
+fn Date.could_exist(self) -> Bool {
+  if @year == 0 { return false }
+
+  month = @month else return true
+  day = @day else 1
+  match @calendar {
+    :solar => not month.is_leap and time.Date.of(@year, month.number, day) is not none
+    :lunar => 1 <= month.number <= 12 and 1 <= day <= 30
+  }
+}
+
+// Whether both name one day, in the same calendar.
+pub fn Date.is_same_day(self, other: Date) -> Bool {
+  @day is not none
+    and (@calendar, @year, @month, @day) == (other.calendar, other.year, other.month, other.day)
+}
+
+// Whether the two can't be the same day. Calendars aren't converted, so between a lunar date and a
+// solar one, all that's known is that a lunar year ends early in the next solar year.
+pub fn Date.contradicts(self, other: Date) -> Bool {
+  match (@calendar, other.calendar) {
+    (:lunar, :solar) => not 0 <= Int(other.year) - @year <= 1
+    (:solar, :lunar) => not 0 <= Int(@year) - other.year <= 1
+    (:solar, :solar) | (:lunar, :lunar) => @year != other.year
+      or (@month is some(ours) and other.month is some(theirs) and ours != theirs)
+      or (@day is some(ours) and other.day is some(theirs) and ours != theirs)
+  }
+}
