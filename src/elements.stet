@@ -1,0 +1,63 @@
+// Strict reading of XML elements. Anything unknown is refused, since a misspelled attribute would
+// otherwise drop a link without a word.
+import ./element_tree { Element, ElementTree }
+import ./names { Name }
+
+pub data Invalid { reason: Text }
+
+// The elements of a document whose root has this tag.
+pub fn parse(document: [u8], root_tag: Str) -> List<Element> {
+  elements = ElementTree.parse(document) catch e { fail Invalid { reason: e.reason } }
+  if elements[0].tag != root_tag {
+    fail Invalid { reason: "expected <{root_tag}>, but found <{elements[0].tag}>" }
+  }
+
+  elements
+}
+
+// A blank attribute counts as missing, as a spreadsheet's empty cell would.
+pub fn attribute(element: Element, name: Str) -> Str? {
+  found = try element.attributes.first_where(each => each.name == name)
+  if found.value.is_blank() { none } else { found.value }
+}
+
+pub fn required(element: Element, name: Str) -> Str {
+  attribute(element, name) else fail invalid(element, "{name} is missing")
+}
+
+// Reads an attribute with `convert`, which returns none if it isn't what's `expected`.
+pub fn converted<T: Owned>(
+  element: Element,
+  name: Str,
+  expected: Str,
+  convert: fn(Str) -> T?,
+) -> T? {
+  text = try attribute(element, name)
+  convert(text.trim()) else fail invalid(element, "{name}=\"{text}\" should be {expected}")
+}
+
+pub fn name_in(element: Element) -> Name {
+  Name.of(attribute(element, "hangul") else "", attribute(element, "hanja") else "")
+    else fail invalid(element, "hangul or hanja is needed")
+}
+
+// Refuses any other attribute, and any text.
+pub fn allow_only(element: Element, names: [Str]) {
+  if element.attributes.first_where(each => not names.has(each.name)) is some(unknown) {
+    fail invalid(element, "{unknown.name} isn't a known attribute")
+  }
+
+  if not element.text.is_blank() {
+    fail invalid(element, "the text \"{element.text.trim().first_bytes(60)}\" isn't expected here")
+  }
+}
+
+pub fn unexpected(element: Element) -> Invalid { invalid(element, "it isn't expected here") }
+
+// ElementTree doesn't keep line numbers, so an element is shown by its first attribute, or its id.
+pub fn invalid(element: Element, problem: Str) -> Invalid {
+  known_by =
+    element.attributes.first_where(each => each.name == "id") else element.attributes.first()
+  detail = if known_by is some(shown) { " {shown.name}=\"{shown.value}\"" } else { "" }
+  Invalid { reason: "<{element.tag}{detail}>: {problem}" }
+}

@@ -1,0 +1,103 @@
+// Reads a branch's submission. README.md describes the format.
+import graph
+import ./dates { Date }
+import ./element_tree { Element }
+import ./elements { Invalid, attribute, converted, invalid }
+import ./entries { Entry, Generation, Kind, Link, Sex, Submission }
+
+const person_attributes: List<Str> = [
+  "id", "hangul", "hanja", "sex", "born", "died", "generation", "line", "birth-parent",
+  "adoptive-parent",
+]
+
+pub fn read(document: [u8]) -> Submission {
+  all = elements.parse(document, "submission")
+  elements.allow_only(all[0], ["branch", "editor"])
+  branch = branch_name(all[0])
+  positions = positions_by_id(all)
+  var people = List<Entry>()
+  for element in all[1..] {
+    match (element.depth, element.tag[..]) {
+      (1, "person") => people.push(read_person(element, branch, positions))
+      (2, "note") if element.attributes.is_empty() =>
+        people[people.size - 1].notes.push(element.text)
+      else => fail elements.unexpected(element)
+    }
+  }
+
+  refuse_loops(people)
+  Submission { branch, editor: attribute(all[0], "editor"), entries: people }
+}
+
+// A branch's name is also the name of its letter's file.
+fn branch_name(root: Element) -> Str {
+  branch = elements.required(root, "branch")
+  if branch.char_list()
+      .any(character => character is '/' | '\\' or character.is_unsafe_to_print()) {
+    fail invalid(root, "a branch's name can't have a slash or a control character")
+  }
+
+  branch
+}
+
+// A parent may be listed after the child, so the ids are collected first.
+fn positions_by_id(all: [Element]) -> Map<Text, Size> {
+  var positions = Map<Text, Size>()
+  for element in all {
+    if element.depth != 1 or element.tag != "person" { continue }
+
+    id = elements.required(element, "id")
+    if positions.has(id) { fail invalid(element, "another person has this id") }
+    positions[id] = positions.size
+  }
+
+  positions
+}
+
+fn read_person(element: Element, branch: Str, positions: Map<Text, Size>) -> Entry {
+  elements.allow_only(element, person_attributes)
+  var parents = List<Link>()
+  for kind in Kind.all {
+    id = attribute(element, "{kind.name}-parent") else continue
+    parent = positions.get(id)
+      else fail invalid(element, "{kind.name}-parent=\"{id}\" isn't an id in this file")
+    parents.push(Link { kind, parent })
+  }
+
+  Entry {
+    branch,
+    id: elements.required(element, "id"),
+    name: elements.name_in(element),
+    sex: converted(element, "sex", "male or female", text => Sex.from_name(text)),
+    born: date_in(element, "born"),
+    died: date_in(element, "died"),
+    stated_generation: generation_in(element, "generation"),
+    declared_line: converted(element, "line", "birth or adoptive", text => Kind.from_name(text)),
+    parents,
+  }
+}
+
+pub fn date_in(element: Element, name: Str) -> Date? {
+  converted(
+    element,
+    name,
+    "a date such as 1850, 1850-03-02 or lunar 1850-03-02",
+    text => Date.parse(text),
+  )
+}
+
+pub fn generation_in(element: Element, name: Str) -> Generation? {
+  converted(element, name, "a number from 1 up", text => Generation.of(try text.to_int()))
+}
+
+// Breaking a loop would mean choosing a link to drop, which only the branch can do.
+fn refuse_loops(people: [Entry]) {
+  parents = graph.Graph.of(
+    people,
+    (edges, entry) => edges.add_all(entry.parents.map(link => Int(link.parent))),
+  )
+  _ = parents.reverse_toposort() catch cycle {
+    ids = (cycle.nodes + cycle.nodes[..1]).map(at => people[at].id).join(", child of ")
+    fail Invalid { reason: "someone would be their own ancestor: {ids}" }
+  }
+}
