@@ -23,6 +23,9 @@ pub data Entry {
   notes: List<Text> = [],
 }
 
+// The years of birth and death, if both are known.
+pub fn Entry.years(self) -> (i32, i32)? { ((try @born).year, (try @died).year) }
+
 pub data Submission { branch: Text, editor: Text?, entries: List<Entry> }
 
 // Puts everyone's entries in one list, and points their links into that list.

@@ -1,0 +1,109 @@
+// Which entries are the same person. Every entry starts alone, and `merge` is the only way to
+// change that, so the rules for merging hold whatever the search proposes.
+import graph
+import ./conflicts
+import ./entries { Entry }
+
+// What two entries have in common, apart from a name.
+pub type Evidence =
+  | founder
+  | birth_date
+  | death_date
+  | years
+  | parent
+  | child(Size, Size)  // the two entries for that child
+
+pub data Match { first: Size, second: Size, evidence: Evidence }
+
+// A group is known by its leader, which is its earliest entry.
+pub type Groups {
+  pub readonly entries: [Entry],
+  pub readonly leaders: List<Size>,        // for each entry
+  pub readonly members: List<List<Size>>,  // for each leader, and empty for other entries
+  pub readonly merges: List<Match> = [],
+}
+
+pub fn Groups.new(all: [Entry]) -> Groups {
+  Groups {
+    entries: all,
+    leaders: List.filled_by(all.size, at => at),
+    members: List.filled_by(all.size, at => [at]),
+  }
+}
+
+pub fn Groups.are_one(self, first: Size, second: Size) -> Bool {
+  @leaders[first] == @leaders[second]
+}
+
+// The entries for the same person as this one, including itself.
+pub fn Groups.with_entry(self, entry: Size) -> [Size] { @members[@leaders[entry]] }
+
+// Merges the two entries' groups if the rules allow it, and returns whether it did.
+pub fn Groups.merge(edit self, proposal: Match) -> Bool {
+  Match { first, second, .. } = proposal
+  if @are_one(first, second) or not @is_supported(proposal) { return false }
+  if not @are_compatible(first, second) or @would_loop(first, second) { return false }
+
+  kept = min(@leaders[first], @leaders[second])
+  dropped = max(@leaders[first], @leaders[second])
+  moved = replace(edit @members[dropped], [])
+  for member in moved { @leaders[member] = kept }
+  @members[kept].extend(moved)
+  @merges.push(proposal)
+  true
+}
+
+// Whether the entries share a name, and the evidence is true of them. A relative only counts once
+// they've been merged, so a father and a son can't vouch for each other with nothing but names.
+pub fn Groups.is_supported(self, proposal: Match) -> Bool {
+  first = @entries[proposal.first]
+  second = @entries[proposal.second]
+  first.name.is_shared_with(second.name) and match proposal.evidence {
+    :founder => first.stated_generation == 1 and second.stated_generation == 1
+    :birth_date =>
+      first.born is some(ours) and second.born is some(theirs) and ours.is_same_day(theirs)
+    :death_date =>
+      first.died is some(ours) and second.died is some(theirs) and ours.is_same_day(theirs)
+    :years => first.years() is some(years) and second.years() == years
+    :parent => first.parents.any(
+      ours => second.parents.any(
+        theirs => ours.kind == theirs.kind and @were_merged(ours.parent, theirs.parent)
+      )
+    )
+    :child(our_child, their_child) => @were_merged(our_child, their_child)
+      and @entries[our_child].parents.any(
+        ours => @entries[their_child].parents.any(
+          theirs => ours.kind == theirs.kind
+            and ours.parent == proposal.first
+            and theirs.parent == proposal.second
+        )
+      )
+  }
+}
+
+fn Groups.were_merged(self, first: Size, second: Size) -> Bool {
+  first != second and @are_one(first, second)
+}
+
+// Whether every entry of one person could be the same as every entry of the other. A branch that
+// lists two people is taken at its word.
+pub fn Groups.are_compatible(self, first: Size, second: Size) -> Bool {
+  @with_entry(first)
+    .all(ours => @with_entry(second).all(theirs => could_be_one(@entries, ours, theirs)))
+}
+
+fn could_be_one(all: [Entry], first: Size, second: Size) -> Bool {
+  all[first].branch != all[second].branch
+    and conflicts.between(all, all[first], all[second]) is none
+}
+
+// Whether one of the two people descends from the other, through links of either kind.
+pub fn Groups.would_loop(self, first: Size, second: Size) -> Bool {
+  @with_ancestors(first).has(@leaders[second]) or @with_ancestors(second).has(@leaders[first])
+}
+
+fn Groups.with_ancestors(self, entry: Size) -> Set<Size> {
+  graph.reachable([@leaders[entry]], leader => {
+    @members[leader].flat_map(member => @entries[member].parents.map(link => @leaders[link.parent]))
+  })
+}
