@@ -39,10 +39,16 @@ fn Date.could_exist(self) -> Bool {
   }
 }
 
+pub data Day { calendar: Calendar, year: i32, month: Month, day: Int }
+
+// Returns none if the date gives only a year or a month.
+pub fn Date.exact_day(self) -> Day? {
+  Day { calendar: @calendar, year: @year, month: try @month, day: try @day }
+}
+
 // Whether both name one day, in the same calendar.
 pub fn Date.is_same_day(self, other: Date) -> Bool {
-  @day is not none
-    and (@calendar, @year, @month, @day) == (other.calendar, other.year, other.month, other.day)
+  @exact_day() is some(day) and other.exact_day() == day
 }
 
 // Whether the two can't be the same day. Calendars aren't converted, so between a lunar date and a

@@ -1,0 +1,69 @@
+import ./families
+
+// The people that have several entries, as in "Aa=Bb".
+fn merged(branches: [Str]) -> Text {
+  all = families.pooled(branches)
+  groups = group(all, Leads.new(all))
+  groups.members
+    .filter(members => members.size > 1)
+    .map(members => members.sorted().map(at => all[at].branch + all[at].id).join("="))
+    .join(" ")
+}
+
+test "a whole family of shared names merges nobody" {
+  family =
+    "a 종수/鍾洙 generation=2; b 영호/永浩 born=1850 birth-parent=a; c 상민/相敏 birth-parent=b"
+  expect merged([family, family]) == ""
+}
+
+test "one match spreads to ancestors, descendants and cousins" {
+  family = """
+    a 재문; b 종수 birth-parent=a; c 영호 {each("born=1850-03-02", "died=1910-01-05", "born=1850 died=1910")} birth-parent=b
+    d 상민 adoptive-parent=c; e 종태 birth-parent=a; f 영수 birth-parent=e
+    """
+
+  expect merged([family, family]) == "Aa=Ba Ab=Bb Ac=Bc Ad=Bd Ae=Be Af=Bf"
+}
+
+test "cousins with one name stay apart" {
+  expect merged([
+    "a 재문 generation=1; b 종수 birth-parent=a; c 영호/永浩 born=1850 birth-parent=b",
+    "a 재문 generation=1; b 종태 birth-parent=a; c 영호/永浩 born=1850 birth-parent=b",
+  ]) == "Aa=Ba"
+}
+
+test "an entry in both scripts connects entries in one" {
+  expect merged(["a 재문 generation=1", "b /在文 generation=1"]) == ""
+  expect merged(["a 재문 generation=1", "b /在文 generation=1", "c 재문/在文 generation=1"])
+    == "Aa=Bb=Cc"
+}
+
+test "an adopted son is matched by his dates across two fathers" {
+  expect merged([
+    "a 종수; b 영호 born=1850-03-02 birth-parent=a",
+    "a 종태; b 영호 born=1850-03-02 adoptive-parent=a",
+  ]) == "Ab=Bb"
+}
+
+test "a birth son isn't taken for an adopted son of the same name" {
+  expect merged([
+    "a 재문 generation=1; b 종수 birth-parent=a",
+    "a 재문 generation=1; b 종수 adoptive-parent=a",
+  ]) == "Aa=Ba"
+}
+
+test "an entry that fits two brothers is merged with neither" {
+  brothers = "a 재문 generation=1; b 종수/鍾洙 birth-parent=a; c 종수/鍾秀 birth-parent=a"
+  vague = "a 재문 generation=1; d 종수 birth-parent=a"
+  expect merged([brothers, vague]) == "Aa=Ba" and merged([vague, brothers]) == "Aa=Ba"
+  expect merged([brothers, vague, brothers]) == "Aa=Ba=Ca Ab=Cb Ac=Cc"
+}
+
+test "a match is made once its rival has been ruled out" {
+  // Bb could be Ab or Ac, until Cb shows that Ac was born in another year.
+  expect merged([
+    "a 재문 generation=1; b 종수 birth-parent=a; c 종수 died=1900-01-02 birth-parent=a",
+    "a 재문 generation=1; b 종수 born=1820 birth-parent=a",
+    "b 종수 born=1825 died=1900-01-02",
+  ]) == "Aa=Ba Ab=Bb Ac=Cb"
+}
