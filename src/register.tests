@@ -1,0 +1,21 @@
+import ./families
+import ./leads { Leads }
+import ./matching
+
+test "an adopted son keeps both fathers, who come before him" {
+  all = families.pooled([
+    "b 영호 born=1850-03-02 birth-parent=a; a 종수",
+    "b 영호 born=1850-03-02 adoptive-parent=c birth-parent=a; c 종태; a 종수",
+  ])
+
+  register = Register.of(matching.group(all, Leads.new(all)))
+  expect register.person_of == [2, 0, 2, 1, 0]
+  expect register.people == [
+    Person { entries: [1, 4] },
+    Person { entries: [3] },
+    Person {
+      entries: [0, 2],
+      parents: [Link { kind: :birth, parent: 0 }, Link { kind: :adoptive, parent: 1 }],
+    },
+  ]
+}
