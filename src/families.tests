@@ -1,4 +1,5 @@
 // Invented families for the other tests, in a short form.
+import ./association { Association }
 import ./entries { Entry, Submission }
 import ./submissions
 
@@ -17,7 +18,21 @@ pub fn submission(branch: Str, people: Str) -> Submission {
   submissions.read(xml + "</submission>")
 }
 
-// The entries of branches that are named A, B, C and so on.
-pub fn pooled(branches: [Str]) -> List<Entry> {
-  entries.pool(List.filled_by(branches.size, at => submission("ABCDE"[at..at + 1], branches[at])))
+// Branches that are named A, B, C and so on.
+pub fn branches(people: [Str]) -> List<Submission> {
+  List.filled_by(people.size, at => submission("ABCDE"[at..at + 1], people[at]))
 }
+
+pub fn pooled(people: [Str]) -> List<Entry> { entries.pool(branches(people)) }
+
+pub const lineage_xml = """
+  <lineage name="해솔 한씨">
+    <founder hangul="재문" hanja="在文"/>
+    <syllable generation="2" position="first" hangul="종" hanja="鍾"/>
+    <syllable generation="3" position="first" hangul="영" hanja="永"/>
+    <syllable generation="3" position="last" hangul="호" hanja="浩"/>
+    <syllable generation="4" position="first" hangul="상" hanja="相"/>
+  </lineage>
+  """
+
+pub fn lineage() -> Association { association.read(lineage_xml) }

@@ -17,17 +17,17 @@ pub data Match { first: Size, second: Size, evidence: Evidence }
 
 // A group is known by its leader, which is its earliest entry.
 pub type Groups {
-  pub readonly entries: [Entry],
+  pub readonly entries: List<Entry>,
   pub readonly leaders: List<Size>,        // for each entry
   pub readonly members: List<List<Size>>,  // for each leader, and empty for other entries
   pub readonly merges: List<Match> = [],
 }
 
-pub fn Groups.new(all: [Entry]) -> Groups {
+pub fn Groups.new(take all: List<Entry>) -> Groups {
   Groups {
-    entries: all,
     leaders: List.filled_by(all.size, at => at),
     members: List.filled_by(all.size, at => [at]),
+    entries: all,
   }
 }
 

@@ -4,9 +4,9 @@ import ./entries { Entry }
 import ./groups { Groups, Match }
 import ./leads { Leads }
 
-pub fn group(all: [Entry], leads: Leads) -> Groups {
-  var groups = Groups.new(all)
+pub fn group(take all: List<Entry>, leads: Leads) -> Groups {
   everyone = List.filled_by(all.size, at => Size(at))
+  var groups = Groups.new(all)
 
   // A merge can also rule out someone's rival elsewhere, so stop only after a quiet look at
   // everyone.

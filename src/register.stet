@@ -8,12 +8,12 @@ pub data Person { entries: List<Size> = [], parents: List<Link> = [] }
 
 // Parents come before their children in `people`.
 pub type Register {
-  pub readonly entries: [Entry],
+  pub readonly groups: Groups,
   pub readonly person_of: List<Size>,  // for each entry
   pub readonly people: List<Person>,
 }
 
-pub fn Register.of(groups: Groups) -> Register {
+pub fn Register.of(take groups: Groups) -> Register {
   (person_of, count) = number_parents_first(groups)
   var people = List.filled(count, Person {})
   for at, entry in groups.entries {
@@ -27,7 +27,7 @@ pub fn Register.of(groups: Groups) -> Register {
     }
   }
 
-  Register { entries: groups.entries, person_of, people }
+  Register { groups, person_of, people }
 }
 
 // Returns each entry's person, and how many people there are.
@@ -55,7 +55,9 @@ fn parents_first(groups: Groups) -> List<Size> {
   order.map(node => Size(node)).filter(entry => groups.leaders[entry] == entry)
 }
 
+pub fn Register.entries(self) -> [Entry] { @groups.entries }
+
 // Whether any of the person's branches says that their generation is counted along this line.
 pub fn Register.declares(self, person: Person, line: Kind) -> Bool {
-  person.entries.any(at => @entries[at].declared_line == line)
+  person.entries.any(at => @entries()[at].declared_line == line)
 }

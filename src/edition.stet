@@ -1,0 +1,34 @@
+// The new edition: everything that's worked out from the association's file and the submissions.
+import ./association { Association }
+import ./entries { Submission }
+import ./generations
+import ./leads { Leads }
+import ./matching
+import ./register { Register }
+import ./syllables { Verdict }
+
+pub data Edition {
+  association: Association,
+  register: Register,
+  generations: List<Int?>,  // for each person
+}
+
+pub fn Edition.of(take association: Association, take branches: List<Submission>) -> Edition {
+  // The founder's entry comes first. The branches are sorted so that the files' order can't matter.
+  founder = association.founder
+  branches.sort_by(submission => submission.branch[..])
+  branches.insert(0, Submission { branch: founder.branch, editor: none, entries: [founder] })
+  all = entries.pool(branches)
+
+  leads = Leads.new(all)
+  register = Register.of(matching.group(all, leads))
+  Edition { association, generations: generations.count(register, register.person_of[0]), register }
+}
+
+// The generation that was counted for this entry's person, whatever the entry itself states.
+pub fn Edition.generation_of(self, entry: Size) -> Int? { @generations[@register.person_of[entry]] }
+
+pub fn Edition.table_verdict(self, entry: Size) -> Verdict {
+  generation = @generation_of(entry) else return :not_compared
+  syllables.compare(@association.syllables, generation, @register.entries()[entry].name)
+}

@@ -1,0 +1,130 @@
+// Writes the merged register. README.md describes the format.
+import codec
+import ./dates { Date }
+import ./edition { Edition }
+import ./entries { Entry, Kind }
+import ./groups { Match }
+import ./register { Person, Register }
+import ./syllables { Verdict }
+
+// An attribute with no value is left out.
+type Attributes = List<(Text, Text?)>
+
+pub fn write(edition: Edition) -> Text {
+  lineage = edition.association.lineage
+  register = edition.register
+  merges = register.groups.merges.group_by(merge => register.person_of[merge.first])
+  var xml =
+    "<?xml version=\"1.0\" encoding=\"UTF-8\"?>\n<{tag("register", [("lineage", lineage)])}>\n"
+  for at in printing_order(edition) {
+    person = register.people[at]
+    xml += "  <{tag("person", person_attributes(edition, at))}>\n"
+    for link in person.parents {
+      parent = person_id(register, register.people[link.parent])
+      xml += "    <{tag("parent", [("kind", link.kind.name), ("ref", parent)])}/>\n"
+    }
+
+    for entry in person.entries {
+      xml += entry_element(register.entries(), register.entries()[entry])
+    }
+
+    for merge in merges.get(at) else [] { xml += match_element(register.entries(), merge) }
+    xml += "  </person>\n"
+  }
+
+  xml + "</register>\n"
+}
+
+// By generation, and then the people who have none.
+fn printing_order(edition: Edition) -> List<Int> {
+  List.filled_by(edition.generations.size, at => at).sorted_by(at => {
+    (edition.generations[at] else Int.max_value(), edition.register.people[at].entries[0])
+  })
+}
+
+// A branch's name has no slash, so these are unique.
+fn entry_id(entry: Entry) -> Text { "{entry.branch}/{entry.id}" }
+
+fn person_id(register: Register, person: Person) -> Text {
+  entry_id(register.entries()[person.entries[0]])
+}
+
+// The entries don't contradict each other, so each fact can come from whichever gives it.
+fn person_attributes(edition: Edition, at: Int) -> Attributes {
+  register = edition.register
+  person = register.people[at]
+  own = person.entries.map(entry => register.entries()[entry])
+  lines = Kind.all.filter(line => register.declares(person, line))
+  verdicts = person.entries.map(entry => edition.table_verdict(entry))
+  [
+    ("id", person_id(register, person)),
+    ("hangul", own.filter_map(entry => entry.name.hangul).first()?.written),
+    ("hanja", own.filter_map(entry => entry.name.hanja).first()?.written),
+    ("sex", own.filter_map(entry => entry.sex).first()?.name),
+    ("born", fullest(own.filter_map(entry => entry.born))),
+    ("died", fullest(own.filter_map(entry => entry.died))),
+    ("generation", edition.generations[at].map(number => "{number}")),
+    ("line", if lines.size > 1 { "disputed" } else { lines.first()?.name }),
+    ("table", [Verdict.departs, :follows].first_where(verdict => verdicts.has(verdict))?.name),
+  ]
+}
+
+fn fullest(dates: [Date]) -> Text? {
+  dates.min_by(date => (date.day is none, date.month is none))?.written
+}
+
+// The entry as its branch submitted it.
+fn entry_element(all: [Entry], entry: Entry) -> Text {
+  var attributes: Attributes = [
+    ("branch", entry.branch),
+    ("id", entry.id),
+    ("hangul", entry.name.hangul?.written),
+    ("hanja", entry.name.hanja?.written),
+    ("sex", entry.sex?.name),
+    ("born", entry.born?.written),
+    ("died", entry.died?.written),
+    ("generation", entry.stated_generation.map(number => "{number}")),
+    ("line", entry.declared_line?.name),
+  ]
+
+  for link in entry.parents {
+    attributes.push(("{link.kind.name}-parent", all[link.parent].id))
+  }
+
+  if entry.notes.is_empty() { return "    <{tag("entry", attributes)}/>\n" }
+
+  notes = entry.notes.map(note => "      <note>{escaped(note)}</note>\n").join("")
+  "    <{tag("entry", attributes)}>\n{notes}    </entry>\n"
+}
+
+fn match_element(all: [Entry], merge: Match) -> Text {
+  evidence = match merge.evidence {
+    :founder => "founder"
+    :birth_date => "birth date"
+    :death_date => "death date"
+    :years => "years of birth and death"
+    :parent => "parent"
+    :child(_, _) => "child"
+  }
+
+  first = entry_id(all[merge.first])
+  second = entry_id(all[merge.second])
+  "    <{tag("match", [("entry", first), ("with", second), ("evidence", evidence)])}/>\n"
+}
+
+// What goes between a tag's angle brackets.
+fn tag(name: Str, attributes: Attributes) -> Text {
+  var text: Text = name
+  for (attribute, value) in attributes {
+    // A parser would read a plain tab or line break in an attribute as a space.
+    if value is some(given) {
+      text += " {attribute}=\"{escaped(given).replace("\t", "&#9;").replace("\n", "&#10;")}\""
+    }
+  }
+
+  text
+}
+
+const special = ascii_set("&<>\"\r")
+
+fn escaped(text: Str) -> Text { codec.escape_markup(text, special) }

@@ -1,0 +1,84 @@
+import ./element_tree { ElementTree }
+import ./elements
+import ./entries { Submission }
+import ./families
+import ./submissions
+
+fn register_of(branches: [Submission]) -> Text { write(Edition.of(families.lineage(), branches)) }
+
+test "the register has each person's facts, links, entries and evidence" {
+  branches = families.branches([
+    "e 만석; a 재문 generation=1; b 종수 birth-parent=a; c 민수 born=1850 died=1910 birth-parent=b",
+    "c 민수/敏洙 sex=male born=1850-03 died=1910 adoptive-parent=d line=adoptive; d 영수 birth-parent=b; "
+      + "b 종수 birth-parent=a; a /在文 generation=1",
+  ])
+
+  expect register_of(branches.reversed()) == register_of(branches)
+  expect register_of(branches) == """
+    <?xml version="1.0" encoding="UTF-8"?>
+    <register lineage="해솔 한씨">
+      <person id="association/founder" hangul="재문" hanja="在文" generation="1">
+        <entry branch="association" id="founder" hangul="재문" hanja="在文" generation="1"/>
+        <entry branch="A" id="a" hangul="재문" generation="1"/>
+        <entry branch="B" id="a" hanja="在文" generation="1"/>
+        <match entry="association/founder" with="A/a" evidence="founder"/>
+        <match entry="association/founder" with="B/a" evidence="founder"/>
+      </person>
+      <person id="A/b" hangul="종수" generation="2" table="follows">
+        <parent kind="birth" ref="association/founder"/>
+        <entry branch="A" id="b" hangul="종수" birth-parent="a"/>
+        <entry branch="B" id="b" hangul="종수" birth-parent="a"/>
+        <match entry="A/b" with="B/b" evidence="parent"/>
+      </person>
+      <person id="B/d" hangul="영수" generation="3" table="follows">
+        <parent kind="birth" ref="A/b"/>
+        <entry branch="B" id="d" hangul="영수" birth-parent="b"/>
+      </person>
+      <person id="A/c" hangul="민수" hanja="敏洙" sex="male" born="1850-03" died="1910" generation="4" line="adoptive" table="departs">
+        <parent kind="birth" ref="A/b"/>
+        <parent kind="adoptive" ref="B/d"/>
+        <entry branch="A" id="c" hangul="민수" born="1850" died="1910" birth-parent="b"/>
+        <entry branch="B" id="c" hangul="민수" hanja="敏洙" sex="male" born="1850-03" died="1910" line="adoptive" adoptive-parent="d"/>
+        <match entry="A/c" with="B/c" evidence="years of birth and death"/>
+      </person>
+      <person id="A/e" hangul="만석">
+        <entry branch="A" id="e" hangul="만석"/>
+      </person>
+    </register>
+
+    """
+}
+
+// Characters that XML or Unicode normalization might change.
+table Awkward         | text: Str {
+  markup              | "<&>]]>"
+  quotes              | "\"'"
+  tab                 | "\t"
+  line_feed           | "\n"
+  carriage_return     | "\r"
+  space               | " "
+  loose_letters       | "\u{1112}\u{1161}\u{11ab}"
+  compatibility_hanja | "\u{f9c4}"
+  rare_hanja          | "\u{20000}\u{e0100}"
+}
+
+test "names and notes read back exactly as they were submitted" (
+  before: [Awkward; 3],
+  after: [Awkward; 3],
+) {
+  written =
+    before.map(piece => piece.text).join("") + "가" + after.map(piece => piece.text).join("")
+  encoded = written.char_list().map(character => "&#{Int(character)};").join("")
+  submission = submissions.read("""
+    <submission branch="A"><person id="a" hangul="{encoded}" hanja="{encoded}"><note>{encoded}</note></person></submission>
+    """)
+
+  [.., person, entry, note] =
+    ElementTree.parse(register_of([submission])) else panic("it has a person")
+  for element in [person, entry] {
+    expect elements.attribute(element, "hangul") == written
+      and elements.attribute(element, "hanja") == written
+  }
+
+  expect note.text == written
+}
