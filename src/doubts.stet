@@ -1,0 +1,63 @@
+// Explains the near misses: entries that have a name and something more in common, but that
+// weren't merged.
+import ./conflicts { Conflict }
+import ./groups { Groups, Match }
+import ./leads { Leads }
+
+pub type Reason =
+  | conflict(Conflict)
+  | listed_twice  // one branch has both, and nothing tells them apart
+  | kind_of_link  // the same relative, by birth in one and by adoption in the other
+  | own_ancestor
+  | rival
+
+// `first` and `second` are entries.
+pub data Doubt { first: Size, second: Size, reason: Reason }
+
+// Returns at most one doubt for each pair of people. The search for matches has to have finished.
+pub fn find(groups: Groups, leads: Leads) -> List<Doubt> {
+  var doubts = List<Doubt>()
+  for leader in 0..groups.entries.size {
+    later = leads.for_person(groups, leader).filter(lead => groups.leaders[lead.second] > leader)
+    for _, same_pair in later.group_by(lead => groups.leaders[lead.second]) {
+      best = same_pair.first_where(lead => groups.is_supported(lead)) else same_pair[0]
+      if explain(groups, best) is some(doubt) { doubts.push(doubt) }
+    }
+  }
+
+  doubts
+}
+
+fn explain(groups: Groups, lead: Match) -> Doubt? {
+  var conflict: Doubt? = none, listed_twice: Doubt? = none
+  for first in groups.with_entry(lead.first) {
+    for second in groups.with_entry(lead.second) {
+      ours = groups.entries[first]
+      theirs = groups.entries[second]
+      if ours.branch == theirs.branch {
+        listed_twice = Doubt { first, second, reason: :listed_twice }
+      }
+
+      if conflict is none and conflicts.between(groups.entries, ours, theirs) is some(found) {
+        conflict = Doubt { first, second, reason: :conflict(found) }
+      }
+    }
+  }
+
+  // If one branch lists both and they differ, they're simply two people, such as brothers.
+  if listed_twice is not none {
+    return if conflict is none { listed_twice } else { none }
+  }
+
+  if conflict is not none { return conflict }
+
+  reason: Reason = if groups.would_loop(lead.first, lead.second) {
+    :own_ancestor
+  } else if groups.is_supported(lead) {
+    :rival
+  } else {
+    :kind_of_link
+  }
+
+  Doubt { first: lead.first, second: lead.second, reason }
+}
