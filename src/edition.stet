@@ -1,5 +1,6 @@
 // The new edition: everything that's worked out from the association's file and the submissions.
 import ./association { Association }
+import ./doubts { Doubt }
 import ./entries { Submission }
 import ./generations
 import ./leads { Leads }
@@ -11,6 +12,7 @@ pub data Edition {
   association: Association,
   register: Register,
   generations: List<Int?>,  // for each person
+  doubts: List<Doubt>,
 }
 
 pub fn Edition.of(take association: Association, take branches: List<Submission>) -> Edition {
@@ -22,7 +24,12 @@ pub fn Edition.of(take association: Association, take branches: List<Submission>
 
   leads = Leads.new(all)
   register = Register.of(matching.group(all, leads))
-  Edition { association, generations: generations.count(register, register.person_of[0]), register }
+  Edition {
+    association,
+    generations: generations.count(register, register.person_of[0]),
+    doubts: doubts.find(register.groups, leads),
+    register,
+  }
 }
 
 // The generation that was counted for this entry's person, whatever the entry itself states.

@@ -21,17 +21,15 @@ fn generation_of(register: Register, person: Person, earlier: [Int?]) -> Int? {
 }
 
 // The links on the declared line. If no line is declared, or both are, then every link counts.
-pub fn counted_links(register: Register, person: Person) -> List<Link> {
+fn counted_links(register: Register, person: Person) -> List<Link> {
   is_declared = register.declares(person, :birth) or register.declares(person, :adoptive)
   person.parents.filter(link => not is_declared or register.declares(person, link.kind))
 }
 
 // A line that's declared, but on which no branch gives a parent.
-pub fn missing_line(register: Register, person: Person) -> Kind? {
+fn missing_line(register: Register, person: Person) -> Kind? {
   for line in [Kind.birth, :adoptive] {
-    if register.declares(person, line) and not person.parents.any(link => link.kind == line) {
-      return line
-    }
+    if register.declares(person, line) and not person.has_parent(line) { return line }
   }
 
   none

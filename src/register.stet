@@ -6,6 +6,8 @@ import ./groups { Groups }
 // Here a link's parent is a position among the people.
 pub data Person { entries: List<Size> = [], parents: List<Link> = [] }
 
+pub fn Person.has_parent(self, kind: Kind) -> Bool { @parents.any(link => link.kind == kind) }
+
 // Parents come before their children in `people`.
 pub type Register {
   pub readonly groups: Groups,

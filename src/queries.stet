@@ -1,0 +1,159 @@
+// Decides what to ask the editors. letters.stet has the wording.
+import ./doubts { Reason }
+import ./edition { Edition }
+import ./entries { Kind }
+
+// Every Size here is an entry.
+pub type Question =
+  | same_person(other: Size, Reason)
+  | several_parents(Kind, parents: List<Size>)
+  | line_undeclared
+  | line_disputed(other: Size)
+  | parent_missing(Kind)
+  | unconnected(namesakes: List<Size>)
+  | generation_differs(counted: Int, descendants: List<Size>)
+  | departs_from_table(generation: Int)
+
+// A query goes to the branch that submitted the entry.
+pub data Query { entry: Size, question: Question }
+
+// Returns the queries in the order of their entries.
+pub fn find(edition: Edition) -> List<Query> {
+  all = about_doubts(edition)
+    + about_links(edition)
+    + about_unconnected(edition)
+    + about_generations(edition)
+    + about_names(edition)
+  all.sorted_by(query => query.entry)
+}
+
+fn about_doubts(edition: Edition) -> List<Query> {
+  all = edition.register.entries()
+  var queries = List<Query>()
+  for doubt in edition.doubts {
+    queries.push(Query { entry: doubt.first, question: :same_person(doubt.second, doubt.reason) })
+    if all[doubt.first].branch != all[doubt.second].branch {
+      queries.push(Query { entry: doubt.second, question: :same_person(doubt.first, doubt.reason) })
+    }
+  }
+
+  queries
+}
+
+fn about_links(edition: Edition) -> List<Query> {
+  register = edition.register
+  all = register.entries()
+  var queries = List<Query>()
+  for person in register.people {
+    is_undeclared =
+      Kind.all.all(kind => person.has_parent(kind) and not register.declares(person, kind))
+    for entry in person.entries {
+      if is_undeclared and not all[entry].parents.is_empty() {
+        queries.push(Query { entry, question: :line_undeclared })
+      }
+
+      for link in all[entry].parents {
+        parents = person.parents
+          .filter(other => other.kind == link.kind)
+          .map(other => register.people[other.parent].entries[0])
+        if parents.size > 1 {
+          queries.push(Query { entry, question: :several_parents(link.kind, parents) })
+        }
+      }
+
+      line = all[entry].declared_line else continue
+      if not person.has_parent(line) {
+        queries.push(Query { entry, question: :parent_missing(line) })
+      }
+
+      if person.entries.first_where(
+        other => all[other].declared_line is some(theirs) and theirs != line
+      ) is some(other) {
+        queries.push(Query { entry, question: :line_disputed(other) })
+      }
+    }
+  }
+
+  queries
+}
+
+// Asks only about the top of a line that doesn't reach the founder, since one answer places
+// everyone below.
+fn about_unconnected(edition: Edition) -> List<Query> {
+  register = edition.register
+  numbered = numbered_by_name(edition)
+  var queries = List<Query>()
+  for at, person in register.people {
+    if edition.generations[at] is not none or not person.parents.is_empty() { continue }
+
+    for entry in person.entries {
+      var namesakes = List<Size>()
+      for spelling in register.entries()[entry].name.spellings() {
+        for other in numbered.get(spelling.key) else [] {
+          if register.groups.are_compatible(entry, other) {
+            namesakes.push_unique(register.groups.leaders[other])
+          }
+        }
+      }
+
+      queries.push(Query { entry, question: :unconnected(namesakes) })
+    }
+  }
+
+  queries
+}
+
+// The entries that have a generation, by each spelling of their name.
+fn numbered_by_name(edition: Edition) -> Map<Text, List<Size>> {
+  var numbered = Map<Text, List<Size>>()
+  for at, entry in edition.register.entries() {
+    if edition.generation_of(at) is none { continue }
+
+    for spelling in entry.name.spellings() { numbered.get_or_insert(spelling.key, []).push(at) }
+  }
+
+  numbered
+}
+
+// One slip shifts the numbers of all of a person's descendants, so those share that person's query.
+fn about_generations(edition: Edition) -> List<Query> {
+  all = edition.register.entries()
+  var origins = Map<Size, Size>(), descendants = Map<Size, List<Size>>()
+  for person in edition.register.people {
+    for entry in person.entries {
+      shift = generation_shift(edition, entry) else continue
+      if shift == 0 { continue }
+
+      if all[entry].parents.first_where(link => generation_shift(edition, link.parent) == shift)
+          is some(link) {
+        origins[entry] = origins[link.parent]
+        descendants[origins[entry]].push(entry)
+      } else {
+        origins[entry] = entry
+        descendants[entry] = []
+      }
+    }
+  }
+
+  descendants.map((entry, below) => {
+    counted = edition.generation_of(entry) else panic("a shift comes from a counted generation")
+    Query { entry, question: :generation_differs(counted, below) }
+  })
+}
+
+// How far the generation that an entry states is from the one that was counted.
+fn generation_shift(edition: Edition, entry: Size) -> Int? {
+  (try edition.register.entries()[entry].stated_generation) - (try edition.generation_of(entry))
+}
+
+fn about_names(edition: Edition) -> List<Query> {
+  var queries = List<Query>()
+  for entry in 0..edition.register.entries().size {
+    if edition.generation_of(entry) is some(generation)
+        and edition.table_verdict(entry) == :departs {
+      queries.push(Query { entry, question: :departs_from_table(generation) })
+    }
+  }
+
+  queries
+}

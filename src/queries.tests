@@ -1,0 +1,65 @@
+import ./families
+
+// The queries for branches that each begin with the founder, f. The association's own entry is 0.
+fn asked(branches: [Str]) -> List<Text> {
+  people = branches.map(rest => "f 재문 generation=1; {rest}")
+  edition = Edition.of(families.lineage(), families.branches(people.map(each => each[..])))
+  all = edition.register.entries()
+  find(edition).map(query => "{all[query.entry].branch}{all[query.entry].id} {query.question}")
+}
+
+const uncles = "a 종수 birth-parent=f; b 종태 birth-parent=f"
+const son = "c 영호 born=1850-03-02"
+
+test "submissions that agree raise no queries" {
+  family = "{uncles}; {son} generation=3 birth-parent=a adoptive-parent=b line=adoptive"
+  expect asked([family, family]) == []
+}
+
+test "a doubt goes to both branches, and once to a branch that has both entries" {
+  expect asked(["a 종수 born=1820 birth-parent=f", "a 종수 born=1821 birth-parent=f"])
+    == ["Aa same_person(4, conflict(birth_dates))", "Ba same_person(2, conflict(birth_dates))"]
+
+  expect asked(["a 종수 birth-parent=f; b 종수 birth-parent=f"])
+    == ["Aa same_person(3, listed_twice)"]
+}
+
+test "a line that's undeclared, disputed or missing is asked about" {
+  expect asked(["{uncles}; {son} birth-parent=a", "{uncles}; {son} adoptive-parent=b", son])
+    == ["Ac line_undeclared", "Bc line_undeclared"]
+
+  expect asked([
+    "{uncles}; {son} birth-parent=a line=birth",
+    "{uncles}; {son} adoptive-parent=b line=adoptive",
+  ]) == ["Ac line_disputed(8)", "Bc line_disputed(4)"]
+
+  expect asked(["{uncles}; {son} birth-parent=a line=adoptive"]) == ["Ac parent_missing(adoptive)"]
+}
+
+test "two birth parents who couldn't be merged are asked about" {
+  expect asked([
+    "a 종수 birth-parent=f; {son} birth-parent=a",
+    "a /鍾洙 birth-parent=f; {son} birth-parent=a",
+  ]) == ["Ac several_parents(birth, [2, 5])", "Bc several_parents(birth, [2, 5])"]
+}
+
+test "only the top of an unconnected line is asked about, with the namesakes who could fit" {
+  expect asked([
+    "a 종수 birth-parent=f; b 영호 born=1850 birth-parent=a; c 종태 birth-parent=f; d 영호 born=1851 birth-parent=c",
+    "x 영호 born=1850; y 상민 birth-parent=x",
+  ]) == ["Bx unconnected([3])"]
+}
+
+test "descendants who inherit a wrong generation share one query" {
+  expect asked([
+    "a 종수 generation=3 birth-parent=f; b 영호 generation=4 birth-parent=a; "
+      + "c 상민 generation=5 birth-parent=b; d 상수 generation=6 birth-parent=b; e 상일 generation=4 birth-parent=b",
+  ]) == ["Aa generation_differs(2, [3, 4])", "Ad generation_differs(4, [])"]
+}
+
+test "a name is compared with the generation that was counted, in the branch that spelled it" {
+  expect asked(["a 영수 generation=3 birth-parent=f"])
+    == ["Aa generation_differs(2, [])", "Aa departs_from_table(2)"]
+  expect asked(["a 종수/宗洙 birth-parent=f", "a 종수 birth-parent=f"])
+    == ["Aa departs_from_table(2)"]
+}
