@@ -10,10 +10,12 @@ import ./association
 import ./edition { Edition }
 import ./elements { Invalid }
 import ./entries { Submission }
+import ./letters
+import ./queries
 import ./register_xml
 import ./submissions
 
-// Merges branches' submissions into one lineage register.
+// Merges branches' submissions into one lineage register, and writes queries for their editors.
 data Options {
   table: cli.File,  // the association's founder and table of generation syllables
   out: cli.File,    // the folder to create for the results
@@ -75,12 +77,22 @@ fn save(folder: cli.File, files: [(Text, Text)]) {
 
 fn run(options: Options) {
   lineage = read_file(options.table, document => association.read(document))
-  edition = Edition.of(lineage, read_submissions(options.submissions))
-  save(options.out, [("register.xml", register_xml.write(edition))])
+  branches = read_submissions(options.submissions)
+  editors = Map.of(branches, submission => (submission.branch, submission.editor))
+  edition = Edition.of(lineage, branches)
+  asked = queries.find(edition)
+
+  var files: List<(Text, Text)> = [("register.xml", register_xml.write(edition))]
+  for letter in letters.write(edition, editors, asked) {
+    files.push(("queries/{letter.branch}.txt", letter.text))
+  }
+
+  save(options.out, files)
 
   Console.print("entries: {edition.register.entries().size}")
   Console.print("people: {edition.register.people.size}")
   Console.print("without a generation: {edition.generations.count(number => number is none)}")
+  Console.print("queries: {asked.size}")
 }
 
 fn main() -> u8 {

@@ -22,10 +22,16 @@ fn refused(exit_code: Int, message: Str) -> CommandResult {
   CommandResult { exit_code, stderr: "lineage-merge: {message}\n" }
 }
 
-test "two branches are merged" with scenarios {
+test "two branches are merged, and each gets a letter" with scenarios {
   with_tool(() => {
     expect run_command("{merge} west.xml")
-      == CommandResult { stdout: "entries: 5\npeople: 2\nwithout a generation: 0\n" }
+      == CommandResult { stdout: "entries: 5\npeople: 2\nwithout a generation: 0\nqueries: 2\n" }
+    for branch in ["동파", "서파"] {
+      expect (scenarios.read_file("draft/queries/{branch}.txt") else "").contains(
+        "1. 민수 [your b]"
+      )
+    }
+
     expect (scenarios.read_file("draft/register.xml") else "").contains(
       `<person id="동파/b" hangul="민수" generation="2" table="departs">`
     )

@@ -1,0 +1,155 @@
+// Words the queries as a letter to each branch's editor. A letter says what was found and asks a
+// question. It never says that a branch is wrong, since the other record or the table may be.
+import ./conflicts { Conflict }
+import ./doubts { Reason }
+import ./edition { Edition }
+import ./entries { Entry, Kind }
+import ./queries { Query }
+
+pub data Letter { branch: Text, text: Text }
+
+// `editors` has each branch, and its editor's name if that's known. Each gets a letter, and so does
+// the association if there's a query about its founder.
+pub fn write(edition: Edition, editors: Map<Text, Text?>, queries: [Query]) -> List<Letter> {
+  var by_branch = queries.group_by(query => copy edition.register.entries()[query.entry].branch)
+  for branch, _ in editors { _ = by_branch.get_or_insert(branch, []) }
+
+  by_branch.map((branch, own) => {
+    editor = editors.get(branch) else none
+    Letter { branch, text: Writer { edition, branch }.letter(editor else "editor", own) }
+  })
+}
+
+// Writes to one branch.
+data Writer { edition: read Edition, branch: Str }
+
+fn Writer.letter(self, editor: Str, queries: [Query]) -> Text {
+  lineage = @edition.association.lineage
+  var text = "Dear {editor},\n\nThank you for the records of {@branch}, and for your help with the new register of {lineage}."
+  if queries.is_empty() {
+    text += " We have no questions about them.\n\n"
+  } else {
+    text += " We would be grateful for your advice on {queries.size.with_noun("point", "points")}. Every name stands as you wrote it. The brackets show whose entry is meant, and its id.\n\n"
+  }
+
+  for at, query in queries {
+    text += "{at + 1}. {@who(query.entry)}\n{@paragraph(query)}\n\n"
+  }
+
+  text + "With respect and thanks,\nThe compilers of the register\n"
+}
+
+fn Writer.paragraph(self, query: Query) -> Text {
+  entry = @entry(query.entry)
+  match query.question {
+    :same_person(other, reason) => @same_person(query.entry, other, reason)
+    :several_parents(kind, parents) => "The branches give more than one {kind.name} parent: {@list(parents)}. We have kept each link. Could you tell us whether they are one person, or else which is right?"
+    :line_undeclared => "The records give both a birth parent and an adoptive parent, and we have kept both. Could you tell us along which line the generations should be counted?{@if_unnumbered(query.entry)}"
+    :line_disputed(other) => "Your entry counts the generations along the {line_of(entry)} line, and {@who(other)} along the {line_of(@entry(other))} line. Would you kindly confer with that branch, and tell us which to follow?{@if_unnumbered(query.entry)}"
+    :parent_missing(line) => "Your entry counts the generations along the {line.name} line, but we could not find the {line.name} parent in the records. Could you tell us who that was?{@if_unnumbered(query.entry)}"
+    :unconnected(namesakes) => "We could not trace this line back to the founder, so we have not yet been able to count its generations. Could you give us this person's parent, or fuller dates?{@namesakes(namesakes)}"
+    :generation_differs(counted, descendants) => @generation_differs(entry, counted, descendants)
+    :departs_from_table(generation) => @departs_from_table(entry, generation)
+  }
+}
+
+fn Writer.same_person(self, ours: Size, theirs: Size, reason: Reason) -> Text {
+  obstacle = match reason {
+    :conflict(conflict) => @difference(@entry(ours), @entry(theirs), conflict)
+    :listed_twice => "you list them separately, and we found nothing that tells them apart"
+    :kind_of_link => "one record shows a birth where the other shows an adoption"
+    :own_ancestor => "the links, taken together, would then make that person their own ancestor"
+    :rival =>
+      "another entry of that name fits too, and more dates or the hanja would help us to choose"
+  }
+
+  "This may be the same person as {@who(theirs)}, but {obstacle}. We have kept them apart for now. Could you tell us whether they are one person?"
+}
+
+fn Writer.difference(self, ours: Entry, theirs: Entry, conflict: Conflict) -> Text {
+  (subject, first, second) = match conflict {
+    :names => ("name", ours.name.label(), theirs.name.label())
+    :sex => ("sex", given(ours.sex?.name), given(theirs.sex?.name))
+    :birth_dates => ("date of birth", given(ours.born?.written), given(theirs.born?.written))
+    :death_dates => ("date of death", given(ours.died?.written), given(theirs.died?.written))
+    :parents(kind) => ("{kind.name} parent", @parent_of(ours, kind), @parent_of(theirs, kind))
+  }
+
+  "the {subject} is {first} in your records and {second} in theirs"
+}
+
+fn Writer.generation_differs(self, entry: Entry, counted: Int, descendants: [Size]) -> Text {
+  stated = entry.stated_generation else panic("only a stated generation can differ")
+  others = if descendants.is_empty() {
+    ""
+  } else {
+    " The same difference carries down to {@list(descendants)}."
+  }
+
+  "Your entry gives generation {stated}, and counting from the founder we reach {counted}.{others} Could you check whether we have missed an ancestor or an adoption, or counted one too many?"
+}
+
+fn Writer.departs_from_table(self, entry: Entry, generation: Int) -> Text {
+  table = @edition.association.syllables
+  expected = table
+    .filter(syllable => syllable.generation == generation)
+    .map(syllable => "{syllable.name.label()} as the {syllable.position.name} syllable")
+    .join(" or ")
+
+  neighbor = table.first_where(
+    syllable => (syllable.generation - generation).abs() == 1
+      and syllable.compare(entry.name) == :follows
+  )
+  hint = if neighbor is some(found) {
+    " The name does have the syllable of generation {found.generation}."
+  } else {
+    ""
+  }
+
+  "For generation {generation}, the association's table has {expected}.{hint} Families have many good reasons to choose another name, and it stays as you wrote it. Would you kindly confirm that it is as you intend?"
+}
+
+fn Writer.namesakes(self, namesakes: [Size]) -> Text {
+  if namesakes.is_empty() { return "" }
+
+  " The name is shared by {@list(namesakes)}, but we never join two people on a name alone."
+}
+
+fn Writer.if_unnumbered(self, entry: Size) -> Str {
+  if @edition.generation_of(entry) is none {
+    " Until then, we have left the generation blank."
+  } else {
+    ""
+  }
+}
+
+fn Writer.entry(self, at: Size) -> read Entry { @edition.register.entries()[at] }
+
+fn Writer.who(self, at: Size) -> Text {
+  entry = @entry(at)
+  owner = if entry.branch == @branch { "your" } else { entry.branch }
+  "{entry.name.label()} [{owner} {entry.id}]"
+}
+
+// A long list is cut short, to keep the letter readable.
+fn Writer.list(self, people: [Size]) -> Text {
+  var shown = people.first_items(5).map(at => @who(at))
+  if people.size > shown.size {
+    shown.push((people.size - shown.size).with_noun("other", "others"))
+  }
+
+  last = shown.pop() else panic("a list in a letter isn't empty")
+  if shown.is_empty() { last } else { "{shown.join(", ")} and {last}" }
+}
+
+fn Writer.parent_of(self, entry: Entry, kind: Kind) -> Text {
+  link =
+    entry.parents.first_where(each => each.kind == kind) else panic("only given parents conflict")
+  @entry(link.parent).name.label()
+}
+
+fn given(fact: Str?) -> Text { fact else panic("only given facts conflict") }
+
+fn line_of(entry: Entry) -> Str {
+  entry.declared_line?.name else panic("only declared lines are disputed")
+}

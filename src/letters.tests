@@ -1,0 +1,79 @@
+import ./families
+
+// The letter to the first of some branches, which each begin with the founder, f.
+fn first_letter(branches: [Str]) -> Text {
+  people = branches.map(rest => "f 재문 generation=1; {rest}")
+  edition = Edition.of(families.lineage(), families.branches(people.map(each => each[..])))
+  editors = Map<Text, Text?>.of_pairs([("A", "한영수"), ("B", none)])
+  letters = write(edition, editors, queries.find(edition))
+  letters.first_where(letter => letter.branch == "A")?.text else panic("every branch has a letter")
+}
+
+test "a branch with no queries is thanked" {
+  expect first_letter(["a 종수 birth-parent=f"]) == """
+    Dear 한영수,
+
+    Thank you for the records of A, and for your help with the new register of 해솔 한씨. We have no questions about them.
+
+    With respect and thanks,
+    The compilers of the register
+
+    """
+}
+
+// Whether the first branch's letter has these words.
+fn says(first: Str, second: Str, words: Str) -> Bool {
+  first_letter([first, second]).contains(words)
+}
+
+test "each side of a conflict is given to the right branch" {
+  (ours, theirs, words) = each(
+    ("/鍾洙", "/鍾秀", "name is 종수(鍾洙) in your records and 종수(鍾秀) in theirs"),
+    (" sex=male", " sex=female", "sex is male in your records and female in theirs"),
+    (" born=1820", " born=1821", "date of birth is 1820 in your records and 1821 in theirs"),
+    (
+      " died=1880",
+      " died=lunar_1881",
+      "date of death is 1880 in your records and lunar 1881 in theirs",
+    ),
+  )
+
+  expect says("a 종수{ours} birth-parent=f", "a 종수{theirs} birth-parent=f", words)
+}
+
+test "a question names the people and the lines that it's about" {
+  son = "c 영호 born=1850-03-02"
+  expect says(
+    "a 종수; {son} birth-parent=a",
+    "a 종태; {son} birth-parent=a",
+    "birth parent is 종수 in your records and 종태 in theirs",
+  )
+  expect says(
+    "a 종수; {son} birth-parent=a",
+    "a /鍾洙; {son} birth-parent=a",
+    "one birth parent: 종수 [your a] and 鍾洙 [B a].",
+  )
+  expect says(
+    "{son} line=birth",
+    "{son} line=adoptive",
+    "the birth line, and 영호 [B c] along the adoptive line.",
+  )
+  expect says(
+    "{son} line=adoptive",
+    son,
+    "the adoptive parent in the records. Could you tell us who that was? Until then",
+  )
+  expect says("x 종수", "a 종수 birth-parent=f", "The name is shared by 종수 [B a], but")
+  expect says(
+    "a 영수 birth-parent=f",
+    son,
+    "has 종(鍾) as the first syllable. The name does have the syllable of generation 3.",
+  )
+}
+
+test "a long list of descendants is cut short" {
+  sons = List.filled_by(7, at => "s{at} 영{at} generation=4 birth-parent=a").join(";")
+  expect first_letter(["a 종수 generation=3 birth-parent=f; {sons}"]).contains(
+    "we reach 2. The same difference carries down to 영0 [your s0], 영1 [your s1], 영2 [your s2], 영3 [your s3], 영4 [your s4] and 2 others."
+  )
+}
