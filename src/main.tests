@@ -73,3 +73,17 @@ test "whatever fails, the folder is whole or missing" with scenarios {
 test "two runs never mix their files" with scenarios {
   with_tool(() => check_concurrent(merge, "{merge} west.xml", busy: ["in progress"]))
 }
+
+const examples = embed "../examples/"
+
+test "the examples give the files in examples/draft, in either order" with scenarios {
+  inputs = examples.filter(((name, _)) => not name.starts_with("draft/"))
+  scenarios.run(main, autostart: false, files: inputs, () => {
+    order = each("east.xml west.xml", "west.xml east.xml")
+    expect run_command("--table lineage.xml --out draft {order}")
+      == CommandResult { stdout: "entries: 17\npeople: 13\nwithout a generation: 1\nqueries: 5\n" }
+
+    expect examples.size == inputs.size + 3
+    for (name, contents) in examples { expect scenarios.read_file(name) == contents.utf8() }
+  })
+}
