@@ -44,6 +44,7 @@ fn Writer.paragraph(self, query: Query) -> Text {
   match query.question {
     :same_person(other, reason) => @same_person(query.entry, other, reason)
     :several_parents(kind, parents) => "The branches give more than one {kind.name} parent: {@list(parents)}. We have kept each link. Could you tell us whether they are one person, or else which is right?"
+    :birth_and_adoption(parent) => "Your entry gives {@who(parent)} as the birth parent, and the records also give that person as the adoptive parent. We have kept both links. Could you tell us whether this was a birth or an adoption?"
     :line_undeclared => "The records give both a birth parent and an adoptive parent, and we have kept both. Could you tell us along which line the generations should be counted?{@if_unnumbered(query.entry)}"
     :line_disputed(other) => "Your entry counts the generations along the {line_of(entry)} line, and {@who(other)} along the {line_of(@entry(other))} line. Would you kindly confer with that branch, and tell us which to follow?{@if_unnumbered(query.entry)}"
     :parent_missing(line) => "Your entry counts the generations along the {line.name} line, but we could not find the {line.name} parent in the records. Could you tell us who that was?{@if_unnumbered(query.entry)}"

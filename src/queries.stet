@@ -1,12 +1,13 @@
 // Decides what to ask the editors. letters.stet has the wording.
 import ./doubts { Reason }
 import ./edition { Edition }
-import ./entries { Kind }
+import ./entries { Kind, Link }
 
 // Every Size here is an entry.
 pub type Question =
   | same_person(other: Size, Reason)
   | several_parents(Kind, parents: List<Size>)
+  | birth_and_adoption(parent: Size)
   | line_undeclared
   | line_disputed(other: Size)
   | parent_missing(Kind)
@@ -53,6 +54,13 @@ fn about_links(edition: Edition) -> List<Query> {
       }
 
       for link in all[entry].parents {
+        if link.kind == :birth and person.parents.has(Link {
+          kind: :adoptive,
+          parent: register.person_of[link.parent],
+        }) {
+          queries.push(Query { entry, question: :birth_and_adoption(link.parent) })
+        }
+
         parents = person.parents
           .filter(other => other.kind == link.kind)
           .map(other => register.people[other.parent].entries[0])

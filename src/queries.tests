@@ -36,6 +36,13 @@ test "a line that's undeclared, disputed or missing is asked about" {
   expect asked(["{uncles}; {son} birth-parent=a line=adoptive"]) == ["Ac parent_missing(adoptive)"]
 }
 
+test "a branch that lists an adopted son as a birth son is asked about it" {
+  expect asked([
+    "{uncles}; {son} birth-parent=a",
+    "{uncles}; {son} adoptive-parent=a line=adoptive",
+  ]) == ["Ac birth_and_adoption(2)"]
+}
+
 test "two birth parents who couldn't be merged are asked about" {
   expect asked([
     "a 종수 birth-parent=f; {son} birth-parent=a",
