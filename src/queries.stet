@@ -2,6 +2,7 @@
 import ./doubts { Reason }
 import ./edition { Edition }
 import ./entries { Kind, Link }
+import ./register { Person, Register }
 
 // Every Size here is an entry.
 pub type Question =
@@ -21,7 +22,7 @@ pub data Query { entry: Size, question: Question }
 // Returns the queries in the order of their entries.
 pub fn find(edition: Edition) -> List<Query> {
   all = about_doubts(edition)
-    + about_links(edition)
+    + about_links(edition.register)
     + about_unconnected(edition)
     + about_generations(edition)
     + about_names(edition)
@@ -41,48 +42,51 @@ fn about_doubts(edition: Edition) -> List<Query> {
   queries
 }
 
-fn about_links(edition: Edition) -> List<Query> {
-  register = edition.register
-  all = register.entries()
+fn about_links(register: Register) -> List<Query> {
   var queries = List<Query>()
   for person in register.people {
-    is_undeclared =
-      Kind.all.all(kind => person.has_parent(kind) and not register.declares(person, kind))
     for entry in person.entries {
-      if is_undeclared and not all[entry].parents.is_empty() {
-        queries.push(Query { entry, question: :line_undeclared })
-      }
-
-      for link in all[entry].parents {
-        if link.kind == :birth and person.parents.has(Link {
-          kind: :adoptive,
-          parent: register.person_of[link.parent],
-        }) {
-          queries.push(Query { entry, question: :birth_and_adoption(link.parent) })
-        }
-
-        parents = person.parents
-          .filter(other => other.kind == link.kind)
-          .map(other => register.people[other.parent].entries[0])
-        if parents.size > 1 {
-          queries.push(Query { entry, question: :several_parents(link.kind, parents) })
-        }
-      }
-
-      line = all[entry].declared_line else continue
-      if not person.has_parent(line) {
-        queries.push(Query { entry, question: :parent_missing(line) })
-      }
-
-      if person.entries.first_where(
-        other => all[other].declared_line is some(theirs) and theirs != line
-      ) is some(other) {
-        queries.push(Query { entry, question: :line_disputed(other) })
-      }
+      questions =
+        parent_questions(register, person, entry) + line_questions(register, person, entry)
+      queries.extend(questions.map(question => Query { entry, question }))
     }
   }
 
   queries
+}
+
+fn parent_questions(register: Register, person: Person, entry: Size) -> List<Question> {
+  var questions = List<Question>()
+  for link in register.entries()[entry].parents {
+    adoption = Link { kind: :adoptive, parent: register.person_of[link.parent] }
+    if link.kind == :birth and person.parents.has(adoption) {
+      questions.push(:birth_and_adoption(link.parent))
+    }
+
+    same_kind = person.parents.filter(other => other.kind == link.kind)
+    if same_kind.size > 1 {
+      parents = same_kind.map(other => register.people[other.parent].entries[0])
+      questions.push(:several_parents(link.kind, parents))
+    }
+  }
+
+  questions
+}
+
+fn line_questions(register: Register, person: Person, entry: Size) -> List<Question> {
+  all = register.entries()
+  if Kind.all.all(kind => person.has_parent(kind) and not register.declares(person, kind)) {
+    return if all[entry].parents.is_empty() { [] } else { [:line_undeclared] }
+  }
+
+  line = all[entry].declared_line else return []
+  var questions = List<Question>()
+  if not person.has_parent(line) { questions.push(:parent_missing(line)) }
+
+  opposed = person.entries.first_where(other => (all[other].declared_line else line) != line)
+  if opposed is some(other) { questions.push(:line_disputed(other)) }
+
+  questions
 }
 
 // Asks only about the top of a line that doesn't reach the founder, since one answer places
