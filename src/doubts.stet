@@ -6,6 +6,7 @@ import ./leads { Leads }
 
 pub type Reason =
   | conflict(Conflict)
+  | ancestors_differ
   | listed_twice  // one branch has both, and nothing tells them apart
   | kind_of_link  // the same relative, by birth in one and by adoption in the other
   | own_ancestor
@@ -42,6 +43,10 @@ fn explain(groups: Groups, lead: Match) -> Doubt? {
         conflict = Doubt { first, second, reason: :conflict(found) }
       }
     }
+  }
+
+  if conflict is none and groups.diverging_ancestors(lead.first, lead.second) is not none {
+    conflict = Doubt { first: lead.first, second: lead.second, reason: :ancestors_differ }
   }
 
   // If one branch lists both and they differ, they're simply two people, such as brothers.

@@ -2,7 +2,7 @@
 // change that, so the rules for merging hold whatever the search proposes.
 import graph
 import ./conflicts
-import ./entries { Entry }
+import ./entries { Entry, Link }
 
 // What two entries have in common, apart from a name.
 pub type Evidence =
@@ -42,7 +42,7 @@ pub fn Groups.with_entry(self, entry: Size) -> [Size] { @members[@leaders[entry]
 pub fn Groups.merge(edit self, proposal: Match) -> Bool {
   Match { first, second, .. } = proposal
   if @are_one(first, second) or not @is_supported(proposal) { return false }
-  if not @are_compatible(first, second) or @would_loop(first, second) { return false }
+  if not @could_merge(first, second) or @would_loop(first, second) { return false }
 
   kept = min(@leaders[first], @leaders[second])
   dropped = max(@leaders[first], @leaders[second])
@@ -85,9 +85,14 @@ fn Groups.were_merged(self, first: Size, second: Size) -> Bool {
   first != second and @are_one(first, second)
 }
 
+// Whether nothing about the two people or their ancestors says that they're different.
+pub fn Groups.could_merge(self, first: Size, second: Size) -> Bool {
+  @are_compatible(first, second) and @diverging_ancestors(first, second) is none
+}
+
 // Whether every entry of one person could be the same as every entry of the other. A branch that
 // lists two people is taken at its word.
-pub fn Groups.are_compatible(self, first: Size, second: Size) -> Bool {
+fn Groups.are_compatible(self, first: Size, second: Size) -> Bool {
   @with_entry(first)
     .all(ours => @with_entry(second).all(theirs => could_be_one(@entries, ours, theirs)))
 }
@@ -97,13 +102,64 @@ fn could_be_one(all: [Entry], first: Size, second: Size) -> Bool {
     and conflicts.between(all, all[first], all[second]) is none
 }
 
+// Follows two people's lines upward until they meet, and returns the entries of the nearest
+// ancestors who stand in the same place but have wholly different names. In a large lineage,
+// cousins can share a name, a birthday and a father's name. A lesser difference doesn't count here,
+// or one slip in an ancestor's record would keep all of their descendants apart.
+pub fn Groups.diverging_ancestors(self, first: Size, second: Size) -> (Size, Size)? {
+  parents = @unmerged_parents(first, second)
+  if parents.is_empty() { return none }
+
+  for (our_leader, their_leader) in graph.reachable(
+    parents,
+    pair => @unmerged_parents(pair.0, pair.1),
+  ) {
+    for ours in @members[our_leader] {
+      for theirs in @members[their_leader] {
+        our_name = @entries[ours].name
+        their_name = @entries[theirs].name
+        if our_name.differs_from(their_name) and not our_name.is_shared_with(their_name) {
+          return (ours, theirs)
+        }
+      }
+    }
+  }
+
+  none
+}
+
+// The pairs of leaders that would have to be one person too, if these two people were one.
+fn Groups.unmerged_parents(self, first: Size, second: Size) -> List<(Size, Size)> {
+  var pairs = List<(Size, Size)>()
+  their_parents = @parents_of(second)
+  for ours in @parents_of(first) {
+    for theirs in their_parents {
+      if ours.kind == theirs.kind and ours.parent != theirs.parent {
+        pairs.push((ours.parent, theirs.parent))
+      }
+    }
+  }
+
+  pairs
+}
+
+// The links from all of this person's entries, each to the parent's leader.
+fn Groups.parents_of(self, entry: Size) -> List<Link> {
+  var links = List<Link>()
+  for member in @with_entry(entry) {
+    for link in @entries[member].parents {
+      links.push_unique(Link { ..link, parent: @leaders[link.parent] })
+    }
+  }
+
+  links
+}
+
 // Whether one of the two people descends from the other, through links of either kind.
 pub fn Groups.would_loop(self, first: Size, second: Size) -> Bool {
   @with_ancestors(first).has(@leaders[second]) or @with_ancestors(second).has(@leaders[first])
 }
 
 fn Groups.with_ancestors(self, entry: Size) -> Set<Size> {
-  graph.reachable([@leaders[entry]], leader => {
-    @members[leader].flat_map(member => @entries[member].parents.map(link => @leaders[link.parent]))
-  })
+  graph.reachable([@leaders[entry]], leader => @parents_of(leader).map(link => link.parent))
 }

@@ -57,6 +57,11 @@ fn Writer.paragraph(self, query: Query) -> Text {
 fn Writer.same_person(self, ours: Size, theirs: Size, reason: Reason) -> Text {
   obstacle = match reason {
     :conflict(conflict) => @difference(@entry(ours), @entry(theirs), conflict)
+    :ancestors_differ => {
+      (first, second) = @edition.register.groups.diverging_ancestors(ours, theirs)
+        else panic("the doubt came from these ancestors")
+      "one line of ancestors has {@who(first)} where the other has {@who(second)}"
+    }
     :listed_twice => "you list them separately, and we found nothing that tells them apart"
     :kind_of_link => "one record shows a birth where the other shows an adoption"
     :own_ancestor => "the links, taken together, would then make that person their own ancestor"

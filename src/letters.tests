@@ -71,6 +71,15 @@ test "a question names the people and the lines that it's about" {
   )
 }
 
+test "a query about lines that diverge names the ancestors" {
+  below = "b 영호 birth-parent=a; c 상민 born=1880-03-02 birth-parent=b"
+  expect says(
+    "a 종수; {below}",
+    "a 종태; {below}",
+    "has 종수 [your a] where the other has 종태 [B a].",
+  )
+}
+
 test "a long list of descendants is cut short" {
   sons = List.filled_by(7, at => "s{at} 영{at} generation=4 birth-parent=a").join(";")
   expect first_letter(["a 종수 generation=3 birth-parent=f; {sons}"]).contains(

@@ -56,13 +56,13 @@ fn candidates(groups: Groups, leads: Leads, leader: Size) -> List<Match> {
   leads.for_person(groups, leader).filter(lead => {
     groups.is_supported(lead)
       and seen.add(groups.leaders[lead.second])
-      and groups.are_compatible(lead.first, lead.second)
+      and groups.could_merge(lead.first, lead.second)
   })
 }
 
 fn has_rival(groups: Groups, matches: [Match], chosen: Size) -> Bool {
   matches.any(
     other => not groups.are_one(other.second, chosen)
-      and not groups.are_compatible(other.second, chosen)
+      and not groups.could_merge(other.second, chosen)
   )
 }

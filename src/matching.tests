@@ -32,6 +32,17 @@ test "cousins with one name stay apart" {
   ]) == "Aa=Ba"
 }
 
+test "cousins with one name, one birthday and fathers of one name stay apart" {
+  below = "b 종수 birth-parent=a; c 영호 birth-parent=b; d 상민 born=1880-03-02 birth-parent=c"
+  expect merged(["a 재문; {below}", "a 재덕; {below}"]) == ""
+}
+
+test "a slip in an ancestor's record doesn't keep the descendants apart" {
+  below = "b 종수 birth-parent=a; c 영호 birth-parent=b; d 상민 born=1880-03-02 birth-parent=c"
+  expect merged(["a 재문 born=1790; {below}", "a 재문 born=1791; {below}"]) == "Ab=Bb Ac=Bc Ad=Bd"
+  expect merged(["a 재문/在文; {below}", "a 재문/在汶; {below}"]) == "Ac=Bc Ad=Bd"
+}
+
 test "an entry in both scripts connects entries in one" {
   expect merged(["a 재문 generation=1", "b /在文 generation=1"]) == ""
   expect merged(["a 재문 generation=1", "b /在文 generation=1", "c 재문/在文 generation=1"])

@@ -102,7 +102,7 @@ fn about_unconnected(edition: Edition) -> List<Query> {
       var namesakes = List<Size>()
       for spelling in register.entries()[entry].name.spellings() {
         for other in numbered.get(spelling.key) else [] {
-          if register.groups.are_compatible(entry, other) {
+          if register.groups.could_merge(entry, other) {
             namesakes.push_unique(register.groups.leaders[other])
           }
         }
