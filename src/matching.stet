@@ -6,43 +6,61 @@ import ./leads { Leads }
 
 pub fn group(take all: List<Entry>, leads: Leads) -> Groups {
   everyone = List.filled_by(all.size, at => Size(at))
+  founders = everyone.filter(at => all[at].stated_generation == 1)
   var groups = Groups.new(all)
 
-  // A merge can also rule out someone's rival elsewhere, so stop only after a quiet look at
-  // everyone.
-  loop {
-    var affected = merge_round(edit groups, leads, everyone)
-    if affected.is_empty() { return groups }
+  // Working down from the founder is quickest, since two lines then meet at the parent.
+  _ = spread(edit groups, leads, founders)
 
-    while not affected.is_empty() { affected = merge_round(edit groups, leads, affected) }
-  }
+  // A merge can rule out someone's rival elsewhere, so stop only after a quiet look at everyone.
+  while spread(edit groups, leads, everyone) {}
+
+  groups
+}
+
+// Returns whether anyone was merged.
+fn spread(edit groups: Groups, leads: Leads, start: [Size]) -> Bool {
+  before = groups.merges.size
+  var waiting = copy start
+  while not waiting.is_empty() { waiting = merge_round(edit groups, leads, waiting) }
+
+  groups.merges.size > before
 }
 
 // Merges these entries' clear matches, and returns the entries that may have new ones as a result.
 // All are chosen before any is merged, so that an entry can't win by coming before its rival.
 fn merge_round(edit groups: Groups, leads: Leads, waiting: [Size]) -> List<Size> {
-  var affected = List<Size>()
+  var merged = List<Size>()
   for chosen in clear_matches(groups, leads, waiting) {
-    if not groups.merge(chosen) { continue }
+    if groups.merge(chosen) { merged.push(chosen.first) }
+  }
 
-    for member in groups.with_entry(chosen.first) {
-      affected.extend(leads.relatives(groups, member))
-    }
+  var affected = leaders_of(groups, merged).keys()
+  for leader in leaders_of(groups, merged) {
+    for member in groups.members[leader] { affected.extend(leads.relatives(groups, member)) }
   }
 
   affected
 }
 
+fn leaders_of(groups: Groups, entries: [Size]) -> Set<Size> {
+  Set.of(entries.map(at => groups.leaders[at]))
+}
+
 // A match is clear unless one side also matches a rival, who can't be the same as the other side.
 fn clear_matches(groups: Groups, leads: Leads, waiting: [Size]) -> List<Match> {
-  var clear = List<Match>(), known = Map<Size, List<Match>>()
-  for leader in Set.of(waiting.map(at => groups.leaders[at])) {
+  var clear = List<Match>(), known = Map<Size, List<Match>>(), chosen = Set<Size>()
+  for leader in leaders_of(groups, waiting) {
+    // Someone who's about to be merged is looked at in the next round, as part of their new group.
+    if chosen.has(leader) { continue }
+
     ours = copy known.get_or_insert_by(leader, () => candidates(groups, leads, leader))
     for candidate in ours {
       other = groups.leaders[candidate.second]
       theirs = known.get_or_insert_by(other, () => candidates(groups, leads, other))
       if not has_rival(groups, ours, other) and not has_rival(groups, theirs, leader) {
         clear.push(candidate)
+        chosen.add(other)
       }
     }
   }

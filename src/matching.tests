@@ -70,11 +70,20 @@ test "an entry that fits two brothers is merged with neither" {
   expect merged([brothers, vague, brothers]) == "Aa=Ba=Ca Ab=Cb Ac=Cc"
 }
 
-test "a match is made once its rival has been ruled out" {
-  // Bb could be Ab or Ac, until Cb shows that Ac was born in another year.
+test "an entry that fits one namesake by parent and another by date is merged with neither" {
   expect merged([
     "a 재문 generation=1; b 종수 birth-parent=a; c 종수 died=1900-01-02 birth-parent=a",
     "a 재문 generation=1; b 종수 born=1820 birth-parent=a",
     "b 종수 born=1825 died=1900-01-02",
-  ]) == "Aa=Ba Ab=Bb Ac=Cb"
+  ]) == "Aa=Ba"
+}
+
+test "a match is made once its rival has been ruled out" {
+  // Bb could be Ab or Ac, until Cb and Db show that Ac is a woman.
+  expect merged([
+    "b 종수 born=1820-03-02; c 종수 born=1820-03-02 died=1900-01-02",
+    "b 종수 born=1820-03-02 sex=male",
+    "b /鍾洙 died=1900-01-02 sex=female",
+    "b 종수/鍾洙 died=1900-01-02",
+  ]) == "Ab=Bb Ac=Cb=Db"
 }

@@ -107,8 +107,8 @@ fn match_element(all: [Entry], merge: Match) -> Text {
     :child(_, _) => "child"
   }
 
-  first = entry_id(all[merge.first])
-  second = entry_id(all[merge.second])
+  first = entry_id(all[min(merge.first, merge.second)])
+  second = entry_id(all[max(merge.first, merge.second)])
   "    <{tag("match", [("entry", first), ("with", second), ("evidence", evidence)])}/>\n"
 }
 
