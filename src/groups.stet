@@ -2,6 +2,7 @@
 // change that, so the rules for merging hold whatever the search proposes.
 import graph
 import ./conflicts
+import ./dates { Date }
 import ./entries { Entry, Link }
 
 // What two entries have in common, apart from a name.
@@ -22,8 +23,105 @@ pub type Groups {
   pub readonly members: List<List<Size>>,  // for each leader, and empty for other entries
   pub readonly merges: List<Match> = [],
 }
+  claim @leaders.size == @entries.size and @members.size == @entries.size
+  claim every at, leader in @leaders { leader < @members.size and @members[leader].has(at) }
+  claim every leader, group in @members {
+    every member in group { member < @leaders.size and @leaders[member] == leader }
+  }
+
+  // Names merge nobody, however many relatives share them. It takes two dated or founding entries.
+  claim every at, leader in @leaders { leader == at or has_two_anchors(@entries) }
+
+  // Two entries that are plainly different people are never one, even by way of a third.
+  claim every first, ours in @entries {
+    every second, theirs in @entries {
+      if first != second and @leaders[first] == @leaders[second] {
+        not plainly_differ(ours, theirs)
+      }
+    }
+  }
+
+spec fn is_anchor(entry: Entry) -> Bool {
+  entry.stated_generation == 1 or entry.born is not none or entry.died is not none
+}
+
+spec fn has_two_anchors(all: [Entry]) -> Bool {
+  any first, ours in all {
+    any second, theirs in all { first != second and is_anchor(ours) and is_anchor(theirs) }
+  }
+}
+
+spec fn plainly_differ(first: Entry, second: Entry) -> Bool {
+  first.branch == second.branch
+    or (first.name.hanja is some(ours)
+      and second.name.hanja is some(theirs)
+      and ours.key != theirs.key)
+    or (first.sex is not none and second.sex is not none and first.sex != second.sex)
+    or dates_differ(first.born, second.born)
+    or dates_differ(first.died, second.died)
+}
+
+spec fn dates_differ(first: Date?, second: Date?) -> Bool {
+  first is some(ours)
+    and second is some(theirs)
+    and ours.calendar == theirs.calendar
+    and (ours.year != theirs.year
+      or (ours.month is not none and theirs.month is not none and ours.month != theirs.month)
+      or (ours.day is not none and theirs.day is not none and ours.day != theirs.day))
+}
+
+spec fn share_a_name(first: Entry, second: Entry) -> Bool {
+  (first.name.hangul is not none and first.name.hangul?.key == second.name.hangul?.key)
+    or (first.name.hanja is not none and first.name.hanja?.key == second.name.hanja?.key)
+}
+
+spec fn same_day(first: Date?, second: Date?) -> Bool {
+  first is some(ours)
+    and second is some(theirs)
+    and ours.day is not none
+    and ours.calendar == theirs.calendar
+    and ours.year == theirs.year
+    and ours.month == theirs.month
+    and ours.day == theirs.day
+}
+
+spec fn same_year(first: Date?, second: Date?) -> Bool {
+  first is not none and first?.year == second?.year
+}
+
+spec fn are_merged(leaders: [Size], first: Size, second: Size) -> Bool {
+  first != second
+    and first < leaders.size
+    and second < leaders.size
+    and leaders[first] == leaders[second]
+}
+
+// What README.md says that two entries need besides a name.
+spec fn is_true_of(all: [Entry], leaders: [Size], proposal: Match) -> Bool {
+  first = all[proposal.first]
+  second = all[proposal.second]
+  match proposal.evidence {
+    :founder => first.stated_generation == 1 and second.stated_generation == 1
+    :birth_date => same_day(first.born, second.born)
+    :death_date => same_day(first.died, second.died)
+    :years => same_year(first.born, second.born) and same_year(first.died, second.died)
+    :parent => any ours in first.parents {
+      any theirs in second.parents {
+        ours.kind == theirs.kind and are_merged(leaders, ours.parent, theirs.parent)
+      }
+    }
+    :child(our_child, their_child) => are_merged(leaders, our_child, their_child)
+      and any ours in all[our_child].parents {
+        ours.parent == proposal.first
+          and all[their_child].parents.has(Link { kind: ours.kind, parent: proposal.second })
+      }
+  }
+}
 
 pub fn Groups.new(take all: List<Entry>) -> Groups {
+  claim result.entries == old all
+  claim every at, leader in result.leaders { leader == at }
+
   Groups {
     leaders: List.filled_by(all.size, at => at),
     members: List.filled_by(all.size, at => [at]),
@@ -40,22 +138,74 @@ pub fn Groups.with_entry(self, entry: Size) -> [Size] { @members[@leaders[entry]
 
 // Merges the two entries' groups if the rules allow it, and returns whether it did.
 pub fn Groups.merge(edit self, proposal: Match) -> Bool {
+  claim @entries == old @entries
+
+  // A merge needs a name, and something more that was already known.
+  claim if result {
+    share_a_name(@entries[proposal.first], @entries[proposal.second])
+      and is_true_of(@entries, old @leaders, proposal)
+  }
+
+  // It joins those two people, and nobody else.
+  claim if not result { @leaders == old @leaders }
+  claim if result {
+    every first in 0..@leaders.size {
+      every second in 0..@leaders.size {
+        @are_one(first, second)
+          == ((old self).are_one(first, second)
+            or (is_in(old @leaders, proposal, first) and is_in(old @leaders, proposal, second)))
+      }
+    }
+  }
+
   Match { first, second, .. } = proposal
   if @are_one(first, second) or not @is_supported(proposal) { return false }
   if not @could_merge(first, second) or @would_loop(first, second) { return false }
 
+  prove has_two_anchors(@entries)
+  prove every ours, our_leader in @leaders {
+    every theirs, their_leader in @leaders {
+      if our_leader == @leaders[first] and their_leader == @leaders[second] {
+        not plainly_differ(@entries[ours], @entries[theirs])
+      }
+    }
+  }
+
   kept = min(@leaders[first], @leaders[second])
   dropped = max(@leaders[first], @leaders[second])
   moved = replace(edit @members[dropped], [])
-  for member in moved { @leaders[member] = kept }
+  relabel(edit @leaders, moved, kept)
   @members[kept].extend(moved)
+  prove every at, leader in old @leaders { moved.has(at) == (leader == dropped) }
+  prove every at, leader in old @leaders {
+    @leaders[at] == if leader == dropped { kept } else { leader }
+  }
+
   @merges.push(proposal)
   true
+}
+
+fn relabel(edit leaders: List<Size>, moved: [Size], leader: Size) {
+  claim leaders.size == (old leaders).size
+  claim every at, now in leaders {
+    now == if moved.has(at) { leader } else { (old leaders)[at] }
+  }
+
+  for member in moved { leaders[member] = leader }
+}
+
+spec fn is_in(leaders: [Size], proposal: Match, entry: Int) -> Bool {
+  leaders[entry] == leaders[proposal.first] or leaders[entry] == leaders[proposal.second]
 }
 
 // Whether the entries share a name, and the evidence is true of them. A relative only counts once
 // they've been merged, so a father and a son can't vouch for each other with nothing but names.
 pub fn Groups.is_supported(self, proposal: Match) -> Bool {
+  claim if result {
+    share_a_name(@entries[proposal.first], @entries[proposal.second])
+      and is_true_of(@entries, @leaders, proposal)
+  }
+
   first = @entries[proposal.first]
   second = @entries[proposal.second]
   first.name.is_shared_with(second.name) and match proposal.evidence {
@@ -98,6 +248,8 @@ fn Groups.are_compatible(self, first: Size, second: Size) -> Bool {
 }
 
 fn could_be_one(all: [Entry], first: Size, second: Size) -> Bool {
+  claim if result { not plainly_differ(all[first], all[second]) }
+
   all[first].branch != all[second].branch
     and conflicts.between(all, all[first], all[second]) is none
 }

@@ -5,6 +5,8 @@ import ./groups { Groups, Match }
 import ./leads { Leads }
 
 pub fn group(take all: List<Entry>, leads: Leads) -> Groups {
+  claim result.entries == old all
+
   everyone = List.filled_by(all.size, at => Size(at))
   founders = everyone.filter(at => all[at].stated_generation == 1)
   var groups = Groups.new(all)
