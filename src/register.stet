@@ -14,35 +14,137 @@ pub type Register {
   pub readonly person_of: List<Size>,  // for each entry
   pub readonly people: List<Person>,
 }
+  claim @person_of.size == @groups.entries.size
+  claim every person in @person_of { person < @people.size }
+
+  // The people are exactly the groups.
+  claim every first, ours in @person_of {
+    every second, theirs in @person_of {
+      (ours == theirs) == (@groups.leaders[first] == @groups.leaders[second])
+    }
+  }
+
+  // Each entry is listed under its person, and under nobody else.
+  claim every at, person in @person_of { @people[person].entries.has(at) }
+  claim every at, person in @people {
+    every entry in person.entries { entry < @person_of.size and @person_of[entry] == at }
+  }
+
+  // Every link that was submitted is kept, as the same kind of link, and none is invented.
+  claim every at, entry in @groups.entries {
+    every link in entry.parents {
+      link.parent < @person_of.size and @people[@person_of[at]].parents.has(Link {
+        kind: link.kind,
+        parent: @person_of[link.parent],
+      })
+    }
+  }
+  claim every person in @people {
+    every link in person.parents {
+      was_submitted(@groups.entries, @person_of, person.entries, link)
+    }
+  }
+
+  claim every at, person in @people {
+    every link in person.parents { link.parent < at }
+  }
+
+spec fn was_submitted(all: [Entry], person_of: [Size], own: [Size], link: Link) -> Bool {
+  any entry in own {
+    entry < all.size and any given in all[entry].parents {
+      given.kind == link.kind
+        and given.parent < person_of.size
+        and person_of[given.parent] == link.parent
+    }
+  }
+}
+
+// Each person in `line` is followed by one of their parents, by birth or by adoption.
+pub proof fn nobody_is_their_own_ancestor(register: Register, line: [Size]) {
+  require line.size >= 2
+  require every person in line { person < register.people.size }
+  require every at in 1..line.size {
+    register.people[line[at - 1]].parents.any(link => link.parent == line[at])
+  }
+
+  claim line[line.size - 1] < line[0]
+
+  if line.size > 2 { nobody_is_their_own_ancestor(register, line[1..]) }
+}
 
 pub fn Register.of(take groups: Groups) -> Register {
-  (person_of, count) = number_parents_first(groups)
-  var people = List.filled(count, Person {})
-  for at, entry in groups.entries {
-    child = person_of[at]
-    people[child].entries.push(at)
-    for link in entry.parents {
-      parent = person_of[link.parent]
-      if parent >= child { panic("a parent is numbered before their child") }
+  claim identical(result.groups, old groups)
 
-      people[child].parents.push_unique(Link { kind: link.kind, parent })
-    }
+  (person_of, count) = number_parents_first(groups)
+  var people = List<Person>()
+  for at, own in entries_by_person(person_of, count) {
+    parents = links_of(groups.entries, person_of, own)
+    if parents.any(link => link.parent >= at) { panic("a parent is numbered before their child") }
+
+    people.push(Person { entries: own, parents })
   }
 
   Register { groups, person_of, people }
 }
 
+fn entries_by_person(person_of: [Size], count: Size) -> List<List<Size>> {
+  claim result.size == count
+  claim every at, person in person_of { person < count and result[person].has(at) }
+  claim every person, own in result {
+    every at in own { at < person_of.size and person_of[at] == person }
+  }
+
+  var by_person = List.filled(count, List<Size>())
+  for at, person in person_of { by_person[person].push(at) }
+  by_person
+}
+
+// The links from one person's entries, each once, and each to a person.
+fn links_of(all: [Entry], person_of: [Size], own: [Size]) -> List<Link> {
+  claim every entry in own {
+    every link in all[entry].parents {
+      link.parent < person_of.size
+        and result.has(Link { kind: link.kind, parent: person_of[link.parent] })
+    }
+  }
+
+  claim every link in result { was_submitted(all, person_of, own, link) }
+
+  var links = List<Link>()
+  for entry in own {
+    for link in all[entry].parents {
+      links.push_unique(Link { kind: link.kind, parent: person_of[link.parent] })
+    }
+  }
+
+  links
+}
+
 // Returns each entry's person, and how many people there are.
 fn number_parents_first(groups: Groups) -> (List<Size>, Size) {
+  claim result.0.size == groups.leaders.size
+  claim every person in result.0 { person < result.1 }
+  claim every first, ours in result.0 {
+    every second, theirs in result.0 {
+      (ours == theirs) == (groups.leaders[first] == groups.leaders[second])
+    }
+  }
+
   var numbers = Map<Size, Size>()
-  for entry in parents_first(groups) {
-    leader = groups.leaders[entry]
-    if not numbers.has(leader) { numbers[leader] = numbers.size }
+  for leader in parents_first(groups) {
+    invariant every _, number in numbers { number < numbers.size }
+    invariant every first, ours in numbers {
+      every second, theirs in numbers { ours != theirs or first == second }
+    }
+
+    if numbers.has(leader) { panic("the order has each leader once") }
+    numbers[leader] = numbers.size
   }
 
   (groups.leaders.map(leader => numbers[leader]), numbers.size)
 }
 
+// The groups' leaders.
 fn parents_first(groups: Groups) -> List<Size> {
   parents = graph.Graph.of(groups.members, (edges, members) => {
     for member in members {
