@@ -16,6 +16,16 @@ pub data Edition {
 }
 
 pub fn Edition.of(take association: Association, take branches: List<Submission>) -> Edition {
+  // Every entry reaches the register as it was read, with its name and its links.
+  claim every submission in old branches {
+    any start: Size {
+      entries.has_at(result.register.groups.entries, submission, start)
+    }
+  }
+
+  claim result.register.entries()[0].name == (old association).founder.name
+    and result.generation_of(0) == 1
+
   // The founder's entry comes first. The branches are sorted so that the files' order can't matter.
   founder = association.founder
   branches.sort_by(submission => submission.branch[..])

@@ -28,15 +28,46 @@ pub fn Entry.years(self) -> (i32, i32)? { ((try @born).year, (try @died).year) }
 
 pub data Submission { branch: Text, editor: Text?, entries: List<Entry> }
 
+// Whether `all` has the submission's entries from `start` on, with nothing changed but the links'
+// positions.
+pub spec fn has_at(all: [Entry], submission: Submission, start: Int) -> Bool {
+  0 <= start
+    and start + submission.entries.size <= all.size
+    and every at, entry in submission.entries {
+      all[start + at] == Entry { ..entry, parents: all[start + at].parents }
+        and all[start + at].parents.size == entry.parents.size
+        and every which, link in entry.parents {
+          all[start + at].parents[which].kind == link.kind
+            and all[start + at].parents[which].parent == start + link.parent
+        }
+    }
+}
+
+spec fn entry_count(submissions: [Submission]) -> Int {
+  submissions.sum(submission => submission.entries.size)
+}
+
 // Puts everyone's entries in one list, and points their links into that list.
 pub fn pool(submissions: [Submission]) -> List<Entry> {
+  claim result.size == entry_count(submissions)
+  claim every at, submission in submissions {
+    has_at(result, submission, entry_count(submissions[..at]))
+  }
+
   var pooled = List<Entry>()
-  for submission in submissions {
-    start = pooled.size
-    for entry in submission.entries {
-      parents = entry.parents.map(link => Link { ..link, parent: start + link.parent })
-      pooled.push(Entry { ..entry, parents })
+  for done, submission in submissions {
+    invariant pooled.size == entry_count(submissions[..done])
+    invariant every at in 0..done {
+      has_at(pooled, submissions[at], entry_count(submissions[..at]))
     }
+
+    start = pooled.size
+    pooled.append(submission.entries.map(entry => {
+      Entry {
+        ..entry,
+        parents: entry.parents.map(link => Link { ..link, parent: start + link.parent }),
+      }
+    }))
   }
 
   pooled
