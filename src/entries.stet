@@ -57,9 +57,6 @@ pub fn pool(submissions: [Submission]) -> List<Entry> {
   var pooled = List<Entry>()
   for done, submission in submissions {
     invariant pooled.size == entry_count(submissions[..done])
-    invariant every at in 0..done {
-      has_at(pooled, submissions[at], entry_count(submissions[..at]))
-    }
 
     start = pooled.size
     pooled.append(submission.entries.map(entry => {

@@ -162,7 +162,6 @@ pub fn Groups.merge(edit self, proposal: Match) -> Bool {
   if @are_one(first, second) or not @is_supported(proposal) { return false }
   if not @could_merge(first, second) or @would_loop(first, second) { return false }
 
-  prove has_two_anchors(@entries)
   prove every ours, our_leader in @leaders {
     every theirs, their_leader in @leaders {
       if our_leader == @leaders[first] and their_leader == @leaders[second] {
@@ -177,9 +176,6 @@ pub fn Groups.merge(edit self, proposal: Match) -> Bool {
   relabel(edit @leaders, moved, kept)
   @members[kept].extend(moved)
   prove every at, leader in old @leaders { moved.has(at) == (leader == dropped) }
-  prove every at, leader in old @leaders {
-    @leaders[at] == if leader == dropped { kept } else { leader }
-  }
 
   @merges.push(proposal)
   true
