@@ -63,6 +63,11 @@ test "a question names the people and the lines that it's about" {
     son,
     "the adoptive parent in the records. Could you tell us who that was? Until then",
   )
+  expect says(
+    "a 종수 birth-parent=f",
+    "a /鍾洙 birth-parent=f",
+    "children include 鍾洙 [B a]. We could not",
+  )
   expect says("x 종수", "a 종수 birth-parent=f", "The name is shared by 종수 [B a], but")
   expect says(
     "a 영수 birth-parent=f",

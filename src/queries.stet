@@ -7,6 +7,7 @@ import ./register { Person, Register }
 // Every Size here is an entry.
 pub type Question =
   | same_person(other: Size, Reason)
+  | other_script(siblings: List<Size>)
   | several_parents(Kind, parents: List<Size>)
   | birth_and_adoption(parent: Size)
   | line_undeclared
@@ -22,6 +23,7 @@ pub data Query { entry: Size, question: Question }
 // Returns the queries in the order of their entries.
 pub fn find(edition: Edition) -> List<Query> {
   all = about_doubts(edition)
+    + about_scripts(edition.register)
     + about_links(edition.register)
     + about_unconnected(edition)
     + about_generations(edition)
@@ -40,6 +42,38 @@ fn about_doubts(edition: Edition) -> List<Query> {
   }
 
   queries
+}
+
+// A child who's named only in hangul may be the child that another branch names only in hanja.
+fn about_scripts(register: Register) -> List<Query> {
+  var children = Map<(Link, Script), List<Size>>()
+  for person in register.people {
+    script = only_script(register, person) else continue
+    for link in person.parents {
+      children.get_or_insert((link, script), []).push(person.entries[0])
+    }
+  }
+
+  var queries = List<Query>()
+  for (link, script), ours in children {
+    theirs = children.get((link, if script == :hangul { :hanja } else { :hangul })) else continue
+    for entry in ours {
+      siblings = theirs.filter(other => register.groups.could_merge(entry, other))
+      if not siblings.is_empty() {
+        queries.push(Query { entry, question: :other_script(siblings) })
+      }
+    }
+  }
+
+  queries
+}
+
+type Script = hangul | hanja
+
+fn only_script(register: Register, person: Person) -> Script? {
+  all = register.entries()
+  if person.entries.all(at => all[at].name.hanja is none) { return :hangul }
+  if person.entries.all(at => all[at].name.hangul is none) { :hanja } else { none }
 }
 
 fn about_links(register: Register) -> List<Query> {

@@ -24,6 +24,13 @@ test "a doubt goes to both branches, and once to a branch that has both entries"
     == ["Aa same_person(3, listed_twice)"]
 }
 
+test "children whose names can't be compared are asked about, unless something tells them apart" {
+  expect asked([
+    "a 종수 born=1820 birth-parent=f",
+    "a /鍾洙 birth-parent=f; b /鍾泰 born=1825 birth-parent=f",
+  ]) == ["Aa other_script([4])", "Ba other_script([2])"]
+}
+
 test "a line that's undeclared, disputed or missing is asked about" {
   expect asked(["{uncles}; {son} birth-parent=a", "{uncles}; {son} adoptive-parent=b", son])
     == ["Ac line_undeclared", "Bc line_undeclared"]
@@ -47,7 +54,13 @@ test "two birth parents who couldn't be merged are asked about" {
   expect asked([
     "a 종수 birth-parent=f; {son} birth-parent=a",
     "a /鍾洙 birth-parent=f; {son} birth-parent=a",
-  ]) == ["Ac several_parents(birth, [2, 5])", "Bc several_parents(birth, [2, 5])"]
+  ])
+    == [
+      "Aa other_script([5])",
+      "Ac several_parents(birth, [2, 5])",
+      "Ba other_script([2])",
+      "Bc several_parents(birth, [2, 5])",
+    ]
 }
 
 test "only the top of an unconnected line is asked about, with the namesakes who could fit" {
