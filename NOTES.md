@@ -7,6 +7,7 @@ SPEC.md is a short brief. These were decided without the association, which may 
 - **Which line counts if nobody declares one, or branches declare different ones?** Neither is chosen. The person is numbered only if both lines give the same number, and the branches are asked.
 - **Are spouses wanted as people?** An entry links only to the parent who belongs to the lineage. Spouses go in notes, which are kept but not used for matching.
 - **Does the table apply to daughters?** It's compared with everyone's name, though some lineages use it only for sons.
+- **How should an answered query be recorded?** Only by correcting the submissions. A query whose answer is "that's as we intended" appears again in the next draft.
 - **Should the letters be in Korean?** They're in English, like the brief, with names as the branches wrote them.
 
 ## Rules that must always hold
@@ -16,3 +17,18 @@ SPEC.md is a short brief. These were decided without the association, which may 
 4. Nobody is left out, and every birth link and adoptive link that was submitted is in the register, as that kind of link.
 5. Generations are counted from the founder along the declared line, and never guessed.
 6. A name is never altered, even if it departs from the table.
+
+## Other rules that a user would notice
+- The order of the files on the command line changes nothing.
+- A submission is refused, and nothing is written, if it has an unknown element or attribute, a DOCTYPE, an impossible date, a repeated or unknown id, or a loop within itself. A blank attribute counts as missing.
+- Two submissions can't have the same branch name. The name can't have a slash or a control character, or be `association`, which stands for the association's own entry for the founder.
+- Names are compared without spaces or invisible characters, and in Unicode's NFC. Variant forms of a hanja count as different characters.
+- Spellings that differ only by the initial sound rule, such as 렬 and 열, don't contradict each other, and either follows the table. They aren't a shared name unless the hanja agree.
+- Calendars aren't converted. A lunar date is never the same day as a solar one, and contradicts it only if the solar year is neither the same nor the next.
+- Lines of ancestors diverge where two ancestors in the same place have names that disagree, and agree in neither script. An ancestor's disputed date doesn't keep descendants apart.
+- A branch's own generation number never decides a merge, except for the founder's.
+- A merged person shows the fullest date, and each spelling from the first branch, in order of their names, that gives it.
+- A name isn't compared with the table if its generation is unknown, or if the table lacks that generation or that script.
+- Namesakes with nothing else in common raise no query. They're only mentioned to a branch whose line doesn't reach the founder.
+- Only the top of such a line is asked about, and descendants who inherit a wrong generation number share their ancestor's query.
+- Every branch gets a letter, even with no queries. The association gets one only if there's a query about its founder.
