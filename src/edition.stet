@@ -25,6 +25,15 @@ pub fn Edition.of(take association: Association, take branches: List<Submission>
 
   claim result.register.entries()[0].name == (old association).founder.name
     and result.generation_of(0) == 1
+  claim every at, person in result.register.people {
+    at == result.register.person_of[0]
+      or generations.is_counted_rightly(
+        result.register,
+        person,
+        result.generations,
+        result.generations[at],
+      )
+  }
 
   // The founder's entry comes first. The branches are sorted so that the files' order can't matter.
   founder = association.founder

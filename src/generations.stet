@@ -60,7 +60,7 @@ spec fn stands_below(register: Register, person: Person, generations: [Int?], ab
     }
 }
 
-spec fn is_counted_rightly(
+pub spec fn is_counted_rightly(
   register: Register,
   person: Person,
   generations: [Int?],
