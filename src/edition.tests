@@ -1,51 +1,21 @@
 // Tries the whole merge on random submissions that are full of namesakes and contradictions, and
 // checks the result with slow, plain code.
 import random
+import ./conflicts { Conflict }
+import ./dates { Date }
 import ./entries { Entry }
 import ./families
 import ./letters
+import ./names { Name, Spelling }
 import ./queries
+import ./random_families
 import ./register_xml
-
-const names: List<Str> = [
-  "재문/在文", "재문", "종수/鍾洙", "종수", "종수", "/鍾洙", "종수/鍾秀", "영호",
-]
-
-const births: List<Str> = [
-  "", "", "", "born=1850", "born=1850-03-02", "born=1850-03-02", "born=1851-03-02",
-]
-
-const deaths: List<Str> = ["", "", "", "died=1910", "died=1910-01-05"]
-
-const extras: List<Str> = [
-  "", "", "", "generation=1", "generation=3", "line=birth", "line=adoptive",
-]
-
-fn pick(edit rng: random.Rng, choices: [Str]) -> Text { choices[rng.below(choices.size)] }
-
-fn random_branches(edit rng: random.Rng) -> List<Submission> {
-  var branches = List<Text>()
-  for _ in 0..2 + rng.below(3) {
-    var people = List<Text>()
-    if rng.below(3) > 0 { people.push("p0 재문 generation=1") }
-    for at in people.size..2 + rng.below(5) {
-      var person = "p{at}"
-      for choices in [names, births, deaths, extras] { person += " " + pick(edit rng, choices) }
-      if at > 0 and rng.below(4) > 0 { person += " birth-parent=p{rng.below(at)}" }
-      if at > 0 and rng.below(4) == 0 { person += " adoptive-parent=p{rng.below(at)}" }
-      people.push(person)
-    }
-
-    branches.push(people.join(";"))
-  }
-
-  families.branches(branches.map(people => people[..]))
-}
 
 fn with_random_editions(seed: u32, check: fn(List<Submission>, Edition)) {
   var rng = random.new(seed)
   for _ in 0..10 {
-    branches = random_branches(edit rng)
+    drawn = random_families.draw(edit rng)
+    branches = families.branches(drawn.map(people => people[..]))
     check(branches, Edition.of(families.lineage(), branches))
   }
 }
@@ -64,12 +34,54 @@ fn ancestors(register: Register, person: Size) -> Set<Size> {
   found
 }
 
+// The models below go by what was written, and know only the names that random_families draws.
+fn tidied(spelling: Spelling?) -> Text? {
+  (try spelling).written.replace("\u{200b}", "").replace("\u{f99f}", "烈")
+}
+
+fn names_disagree(a: Name, b: Name) -> Bool {
+  [(a.hangul, b.hangul), (a.hanja, b.hanja)].any(((ours, theirs)) => {
+    tidied(ours) is some(x)
+      and tidied(theirs) is some(y)
+      and x.replace("렬", "열") != y.replace("렬", "열")
+  })
+}
+
+fn dates_disagree(first: Date?, second: Date?) -> Bool {
+  (some(a), some(b)) = (first, second) else return false
+  if a.calendar == b.calendar {
+    return not "{a.written}-".starts_with("{b.written}-")
+      and not "{b.written}-".starts_with("{a.written}-")
+  }
+
+  (lunar, solar) = if a.calendar == :lunar { (a.year, b.year) } else { (b.year, a.year) }
+  solar != lunar and solar != lunar + 1
+}
+
+fn contradictions(all: [Entry], first: Size, second: Size) -> List<Conflict> {
+  a = all[first]
+  b = all[second]
+  var found = List<Conflict>()
+  if names_disagree(a.name, b.name) { found.push(:names) }
+  if [a.sex, b.sex].has(:male) and [a.sex, b.sex].has(:female) { found.push(:sex) }
+  if dates_disagree(a.born, b.born) { found.push(:birth_dates) }
+  if dates_disagree(a.died, b.died) { found.push(:death_dates) }
+  for ours in a.parents {
+    theirs = b.parents.first_where(link => link.kind == ours.kind) else continue
+    if names_disagree(all[ours.parent].name, all[theirs.parent].name) {
+      found.push(:parents(ours.kind))
+    }
+  }
+
+  found
+}
+
 // README.md's rule for evidence, given which pairs of entries are known to be one person.
 fn has_evidence(all: [Entry], first: Size, second: Size, are_one: fn(Size, Size) -> Bool) -> Bool {
   a = all[first]
   b = all[second]
-  same_name = (a.name.hangul is not none and a.name.hangul == b.name.hangul)
-    or (a.name.hanja is not none and a.name.hanja == b.name.hanja)
+  same_name = (a.name.hangul is not none and tidied(a.name.hangul) == tidied(b.name.hangul))
+    or (a.name.hanja is not none and tidied(a.name.hanja) == tidied(b.name.hanja))
   if not same_name { return false }
 
   if a.stated_generation == 1 and b.stated_generation == 1 { return true }
@@ -141,6 +153,54 @@ test "entries with evidence are merged or queried, unless a branch lists both pe
       }
     }
   })
+}
+
+test "no two entries of one person contradict each other" (seed: u32) {
+  with_random_editions(seed, (_, edition) => {
+    all = edition.register.entries()
+    for person in edition.register.people {
+      for at, x in person.entries {
+        for y in person.entries[..at] {
+          expect all[x].branch != all[y].branch and contradictions(all, x, y) == []
+        }
+      }
+    }
+  })
+}
+
+test "a contradiction or a loop that's given as a reason is really there" (seed: u32) {
+  with_random_editions(seed, (_, edition) => {
+    register = edition.register
+    for doubt in edition.doubts {
+      x = register.person_of[doubt.first]
+      y = register.person_of[doubt.second]
+      if doubt.reason is :conflict(conflict) {
+        expect contradictions(register.entries(), doubt.first, doubt.second).has(conflict)
+      }
+
+      if doubt.reason == :own_ancestor {
+        expect ancestors(register, x).has(y) or ancestors(register, y).has(x)
+      }
+    }
+  })
+}
+
+// The other tests would pass on submissions in which nothing happens.
+test "the random submissions have every kind of evidence, and every reason for doubt" {
+  var seen = Set<Text>()
+  for seed in 0..60 {
+    with_random_editions(u32(seed), (_, edition) => {
+      for merge in edition.register.groups.merges { seen.add("{merge.evidence}".cut('(').0) }
+      for doubt in edition.doubts { seen.add("{doubt.reason}") }
+    })
+  }
+
+  expect seen.keys().sorted() == [
+    "ancestors_differ", "birth_date", "child", "conflict(birth_dates)", "conflict(death_dates)",
+    "conflict(names)", "conflict(parents(adoptive))", "conflict(parents(birth))", "conflict(sex)",
+    "death_date", "founder", "kind_of_link", "listed_twice", "own_ancestor", "parent", "rival",
+    "years",
+  ]
 }
 
 test "nobody is their own ancestor, and a missing generation is always asked about" (seed: u32) {
