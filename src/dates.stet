@@ -51,14 +51,39 @@ pub fn Date.is_same_day(self, other: Date) -> Bool {
   @exact_day() is some(day) and other.exact_day() == day
 }
 
+// NOTES.md's rule for dates that contradict each other. A leap month differs from the month whose
+// number it has.
+pub spec fn differ(first: Date, second: Date) -> Bool {
+  if first.calendar == second.calendar {
+    return first.year != second.year
+      or (first.month is not none and second.month is not none and first.month != second.month)
+      or (first.day is not none and second.day is not none and first.day != second.day)
+  }
+
+  (lunar, solar) = if first.calendar == :lunar { (first, second) } else { (second, first) }
+  solar.year != lunar.year and not is_next_year(lunar.year, solar.year)
+}
+
+// AD 1 follows 1 BC.
+spec fn is_next_year(year: Int, next: Int) -> Bool {
+  next == year + 1 or (year == -1 and next == 1)
+}
+
 // Whether the two can't be the same day. Calendars aren't converted, so between a lunar date and a
 // solar one, all that's known is that a lunar year ends early in the next solar year.
 pub fn Date.contradicts(self, other: Date) -> Bool {
+  claim result == differ(self, other)
+
   match (@calendar, other.calendar) {
-    (:lunar, :solar) => not 0 <= Int(other.year) - @year <= 1
-    (:solar, :lunar) => not 0 <= Int(@year) - other.year <= 1
+    (:lunar, :solar) => not years_overlap(@year, other.year)
+    (:solar, :lunar) => not years_overlap(other.year, @year)
     (:solar, :solar) | (:lunar, :lunar) => @year != other.year
       or (@month is some(ours) and other.month is some(theirs) and ours != theirs)
       or (@day is some(ours) and other.day is some(theirs) and ours != theirs)
   }
+}
+
+// There's no year 0.
+fn years_overlap(lunar: Int, solar: Int) -> Bool {
+  lunar <= solar <= if lunar == -1 { 1 } else { lunar + 1 }
 }

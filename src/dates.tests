@@ -21,6 +21,9 @@ test comparison {
   "lunar 1850-12-20", "1851-01-21"        => (false, false)
   "lunar 1850", "1849"                    => (false, true)
   "lunar 1850", "1852"                    => (false, true)
+  "lunar -1-12-20", "1-01-21"             => (false, false)
+  "lunar -2", "1"                         => (false, true)
+  "lunar 1", "-1"                         => (false, true)
 }
 
 test "dates that can't exist are refused" {
