@@ -50,8 +50,39 @@ pub fn Name.is_shared_with(self, other: Name) -> Bool {
     or (@hanja is some(ours) and other.hanja is some(theirs) and ours.key == theirs.key)
 }
 
+// NOTES.md's rule for names that contradict each other.
+pub spec fn differ(first: Name, second: Name) -> Bool {
+  (first.hanja is some(ours) and second.hanja is some(theirs) and ours.key != theirs.key)
+    or (first.hangul is some(ours)
+      and second.hangul is some(theirs)
+      and not are_variants(ours.key.chars.remaining(), theirs.key.chars.remaining()))
+}
+
+spec fn are_variants(first: [Char], second: [Char]) -> Bool {
+  first.size == second.size and every at, ours in first { is_variant(ours, second[at]) }
+}
+
+// Two syllables may differ only in their first letter: ㄹ or ㄴ, or before a y sound, ㅇ too.
+spec fn is_variant(first: Char, second: Char) -> Bool {
+  first == second
+    or (letters_of(first) is some(ours)
+      and letters_of(second) is some(theirs)
+      and ours.vowel == theirs.vowel
+      and ours.final == theirs.final
+      and can_vary(ours)
+      and can_vary(theirs))
+}
+
+spec fn can_vary(letters: Letters) -> Bool {
+  letters.initial == rieul
+    or letters.initial == nieun
+    or (letters.initial == ieung and letters.has_y_sound())
+}
+
 // Whether the names disagree in a script that both give.
 pub fn Name.differs_from(self, other: Name) -> Bool {
+  claim result == differ(self, other)
+
   if @hanja is some(ours) and other.hanja is some(theirs) and ours.key != theirs.key { return true }
 
   @hangul is some(ours) and other.hangul is some(theirs) and not sound_alike(ours.key, theirs.key)
@@ -60,23 +91,52 @@ pub fn Name.differs_from(self, other: Name) -> Bool {
 // Some characters are written in hangul in two ways, such as 烈 as 렬 or 열, and 龍 as 룡 or 용,
 // and branches choose differently. Such spellings don't contradict each other.
 fn sound_alike(first: Str, second: Str) -> Bool {
+  claim result == are_variants(first.chars.remaining(), second.chars.remaining())
+
+  prove every ours: Char {
+    every theirs: Char {
+      (initial_form(ours) == initial_form(theirs)) == is_variant(ours, theirs)
+    }
+  } by {
+    variants_share_a_form(ours, theirs)
+  }
+
   first == second or first.char_list().map(initial_form) == second.char_list().map(initial_form)
+}
+
+proof fn variants_share_a_form(first: Char, second: Char) {
+  claim (initial_form(first) == initial_form(second)) == is_variant(first, second)
 }
 
 // How a syllable is written at the start of a word, by the initial sound rule (두음 법칙).
 pub fn initial_form(syllable: Char) -> Char {
-  if syllable is not '가'..='힣' { return syllable }
+  letters = letters_of(syllable) else return syllable
+  if letters.initial != rieul and letters.initial != nieun { return syllable }
 
-  letters = unicode.nfd("{syllable}").char_list()
-  has_y_sound = "ᅣᅧᅨᅭᅲᅵ".char_list().has(letters[1])
-  initial: Char = match letters[0] {
-    'ᄅ' | 'ᄂ' if has_y_sound => 'ᄋ'
-    'ᄅ' => 'ᄂ'
-    else => return syllable
-  }
-
-  // Unicode orders the syllables by their first letter, and has this many for each.
-  syllables_per_initial = 588
-  code = Int(syllable) + (Int(initial) - Int(letters[0])) * syllables_per_initial
+  initial = if letters.has_y_sound() { ieung } else { nieun }
+  code = Int(syllable) + (initial - letters.initial) * vowel_count * final_count
   Char.of(u32(code)) else panic("every initial has every syllable")
 }
+
+// A syllable's letters, as Unicode numbers them. It orders the syllables by these three in turn.
+data Letters { initial: Int, vowel: Int, final: Int }
+
+const vowel_count = 21
+const final_count = 28
+const nieun = 2   // ㄴ
+const rieul = 5   // ㄹ
+const ieung = 11  // ㅇ
+
+fn letters_of(syllable: Char) -> Letters? {
+  if syllable is not '가'..='힣' { return none }
+
+  number = Int(syllable) - Int(Char('가'))
+  Letters {
+    initial: number / (vowel_count * final_count),
+    vowel: number % (vowel_count * final_count) / final_count,
+    final: number % final_count,
+  }
+}
+
+// Whether the vowel is ㅑ, ㅕ, ㅖ, ㅛ, ㅠ or ㅣ.
+fn Letters.has_y_sound(self) -> Bool { @vowel is 2 | 6 | 7 | 12 | 17 | 20 }

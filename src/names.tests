@@ -32,6 +32,21 @@ test initial_form {
   '龍' => '龍'
 }
 
+// The claims share `letters_of` with the code, so this goes by Unicode's own decomposition.
+test "every syllable follows the initial sound rule" {
+  for syllable in '가'..='힣' {
+    var letters = unicode.nfd("{syllable}").replace("\u{1105}", "\u{1102}")  // ㄹ becomes ㄴ,
+    for start in ["냐", "녀", "녜", "뇨", "뉴", "니"] {
+      // and then ㅇ.
+      if letters.starts_with(unicode.nfd(start)) {
+        letters = letters.replace("\u{1102}", "\u{110b}")
+      }
+    }
+
+    expect "{initial_form(syllable)}" == unicode.nfc(letters)
+  }
+}
+
 test "differences in typing are ignored, and kept" {
   typed =
     each(unicode.nfd("영룡") + "/", " 영 룡/", "/永\u{f9c4}", "/永龍\u{fe00}", "/永\u{3000}龍")
