@@ -2,10 +2,47 @@
 // nothing. Nor does a stated generation, which is checked after the merge.
 import ./dates { Date }
 import ./entries { Entry, Kind }
+import ./names
 
 pub type Conflict = names | sex | birth_dates | death_dates | parents(Kind)
 
+pub spec fn is_true_of(all: [Entry], first: Entry, second: Entry, conflict: Conflict) -> Bool {
+  match conflict {
+    :names => names.differ(first.name, second.name)
+    :sex => first.sex is not none and second.sex is not none and first.sex != second.sex
+    :birth_dates =>
+      first.born is some(ours) and second.born is some(theirs) and dates.differ(ours, theirs)
+    :death_dates =>
+      first.died is some(ours) and second.died is some(theirs) and dates.differ(ours, theirs)
+    :parents(kind) => any ours in first.parents {
+      any theirs in second.parents {
+        ours.kind == kind
+          and theirs.kind == kind
+          and ours.parent < all.size
+          and theirs.parent < all.size
+          and names.differ(all[ours.parent].name, all[theirs.parent].name)
+      }
+    }
+  }
+}
+
+pub spec fn contradict(all: [Entry], first: Entry, second: Entry) -> Bool {
+  opaque
+  any conflict: Conflict { is_true_of(all, first, second, conflict) }
+}
+
+pub proof fn order_is_ignored(all: [Entry], first: Entry, second: Entry) {
+  claim contradict(all, first, second) == contradict(all, second, first)
+}
+
 pub fn between(all: [Entry], first: Entry, second: Entry) -> Conflict? {
+  // No contradiction is missed, and none is made up.
+  claim if result is some(conflict) {
+    is_true_of(all, first, second, conflict)
+  } else {
+    not contradict(all, first, second)
+  }
+
   if first.name.differs_from(second.name) { return :names }
   if first.sex is some(ours) and second.sex is some(theirs) and ours != theirs { return :sex }
   if dates_contradict(first.born, second.born) { return :birth_dates }

@@ -36,7 +36,7 @@ pub type Groups {
   claim every first, ours in @entries {
     every second, theirs in @entries {
       if first != second and @leaders[first] == @leaders[second] {
-        not plainly_differ(ours, theirs)
+        not plainly_differ(@entries, ours, theirs)
       }
     }
   }
@@ -51,23 +51,8 @@ spec fn has_two_anchors(all: [Entry]) -> Bool {
   }
 }
 
-spec fn plainly_differ(first: Entry, second: Entry) -> Bool {
-  first.branch == second.branch
-    or (first.name.hanja is some(ours)
-      and second.name.hanja is some(theirs)
-      and ours.key != theirs.key)
-    or (first.sex is not none and second.sex is not none and first.sex != second.sex)
-    or dates_differ(first.born, second.born)
-    or dates_differ(first.died, second.died)
-}
-
-spec fn dates_differ(first: Date?, second: Date?) -> Bool {
-  first is some(ours)
-    and second is some(theirs)
-    and ours.calendar == theirs.calendar
-    and (ours.year != theirs.year
-      or (ours.month is not none and theirs.month is not none and ours.month != theirs.month)
-      or (ours.day is not none and theirs.day is not none and ours.day != theirs.day))
+spec fn plainly_differ(all: [Entry], first: Entry, second: Entry) -> Bool {
+  first.branch == second.branch or conflicts.contradict(all, first, second)
 }
 
 spec fn share_a_name(first: Entry, second: Entry) -> Bool {
@@ -165,7 +150,8 @@ pub fn Groups.merge(edit self, proposal: Match) -> Bool {
   prove every ours, our_leader in @leaders {
     every theirs, their_leader in @leaders {
       if our_leader == @leaders[first] and their_leader == @leaders[second] {
-        not plainly_differ(@entries[ours], @entries[theirs])
+        not plainly_differ(@entries, @entries[ours], @entries[theirs])
+          and not plainly_differ(@entries, @entries[theirs], @entries[ours])
       }
     }
   }
@@ -244,7 +230,10 @@ fn Groups.are_compatible(self, first: Size, second: Size) -> Bool {
 }
 
 fn could_be_one(all: [Entry], first: Size, second: Size) -> Bool {
-  claim if result { not plainly_differ(all[first], all[second]) }
+  claim if result { not plainly_differ(all, all[first], all[second]) }
+  claim if result { not plainly_differ(all, all[second], all[first]) } by {
+    conflicts.order_is_ignored(all, all[first], all[second])
+  }
 
   all[first].branch != all[second].branch
     and conflicts.between(all, all[first], all[second]) is none
