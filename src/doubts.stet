@@ -1,7 +1,8 @@
 // Explains the near misses: entries that have a name and something more in common, but that
 // weren't merged.
 import ./conflicts { Conflict }
-import ./groups { Groups, Match }
+import ./evidence { Match }
+import ./groups { Groups }
 import ./leads { Leads }
 
 pub type Reason =

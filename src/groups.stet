@@ -2,19 +2,8 @@
 // change that, so the rules for merging hold whatever the search proposes.
 import graph
 import ./conflicts
-import ./dates { Date }
 import ./entries { Entry, Link }
-
-// What two entries have in common, apart from a name.
-pub type Evidence =
-  | founder
-  | birth_date
-  | death_date
-  | years
-  | parent
-  | child(Size, Size)  // the two entries for that child
-
-pub data Match { first: Size, second: Size, evidence: Evidence }
+import ./evidence { Match }
 
 // A group is known by its leader, which is its earliest entry.
 pub type Groups {
@@ -55,54 +44,6 @@ spec fn plainly_differ(all: [Entry], first: Entry, second: Entry) -> Bool {
   first.branch == second.branch or conflicts.contradict(all, first, second)
 }
 
-spec fn share_a_name(first: Entry, second: Entry) -> Bool {
-  (first.name.hangul is not none and first.name.hangul?.key == second.name.hangul?.key)
-    or (first.name.hanja is not none and first.name.hanja?.key == second.name.hanja?.key)
-}
-
-spec fn same_day(first: Date?, second: Date?) -> Bool {
-  first is some(ours)
-    and second is some(theirs)
-    and ours.day is not none
-    and ours.calendar == theirs.calendar
-    and ours.year == theirs.year
-    and ours.month == theirs.month
-    and ours.day == theirs.day
-}
-
-spec fn same_year(first: Date?, second: Date?) -> Bool {
-  first is not none and first?.year == second?.year
-}
-
-spec fn are_merged(leaders: [Size], first: Size, second: Size) -> Bool {
-  first != second
-    and first < leaders.size
-    and second < leaders.size
-    and leaders[first] == leaders[second]
-}
-
-// What README.md says that two entries need besides a name.
-spec fn is_true_of(all: [Entry], leaders: [Size], proposal: Match) -> Bool {
-  first = all[proposal.first]
-  second = all[proposal.second]
-  match proposal.evidence {
-    :founder => first.stated_generation == 1 and second.stated_generation == 1
-    :birth_date => same_day(first.born, second.born)
-    :death_date => same_day(first.died, second.died)
-    :years => same_year(first.born, second.born) and same_year(first.died, second.died)
-    :parent => any ours in first.parents {
-      any theirs in second.parents {
-        ours.kind == theirs.kind and are_merged(leaders, ours.parent, theirs.parent)
-      }
-    }
-    :child(our_child, their_child) => are_merged(leaders, our_child, their_child)
-      and any ours in all[our_child].parents {
-        ours.parent == proposal.first
-          and all[their_child].parents.has(Link { kind: ours.kind, parent: proposal.second })
-      }
-  }
-}
-
 pub fn Groups.new(take all: List<Entry>) -> Groups {
   claim result.entries == old all
   claim every at, leader in result.leaders { leader == at }
@@ -127,8 +68,8 @@ pub fn Groups.merge(edit self, proposal: Match) -> Bool {
 
   // A merge needs a name, and something more that was already known.
   claim if result {
-    share_a_name(@entries[proposal.first], @entries[proposal.second])
-      and is_true_of(@entries, old @leaders, proposal)
+    evidence.share_a_name(@entries[proposal.first], @entries[proposal.second])
+      and evidence.is_true_of(@entries, old @leaders, proposal)
   }
 
   // It joins those two people, and nobody else.
@@ -184,8 +125,8 @@ spec fn is_in(leaders: [Size], proposal: Match, entry: Int) -> Bool {
 // they've been merged, so a father and a son can't vouch for each other with nothing but names.
 pub fn Groups.is_supported(self, proposal: Match) -> Bool {
   claim if result {
-    share_a_name(@entries[proposal.first], @entries[proposal.second])
-      and is_true_of(@entries, @leaders, proposal)
+    evidence.share_a_name(@entries[proposal.first], @entries[proposal.second])
+      and evidence.is_true_of(@entries, @leaders, proposal)
   }
 
   first = @entries[proposal.first]

@@ -1,3 +1,4 @@
+import ./evidence { Evidence }
 import ./families
 
 fn merges(first: Str, second: Str, evidence: Evidence) -> Bool {

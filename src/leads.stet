@@ -1,7 +1,8 @@
 // Finds the entries that might be the same person as a given one, without trying every pair.
 import ./dates { Day }
 import ./entries { Entry }
-import ./groups { Evidence, Groups, Match }
+import ./evidence { Evidence, Match }
+import ./groups { Groups }
 
 // A fact that entries can be looked up by, together with one spelling of their name.
 type Clue = founder | born(Day) | died(Day) | years(i32, i32)

@@ -1,7 +1,8 @@
 // Searches for entries to merge. Each merge is evidence about that person's parents and children,
 // so matches spread up and down the tree in rounds.
 import ./entries { Entry }
-import ./groups { Groups, Match }
+import ./evidence { Match }
+import ./groups { Groups }
 import ./leads { Leads }
 
 pub fn group(take all: List<Entry>, leads: Leads) -> Groups {

@@ -3,7 +3,7 @@ import codec
 import ./dates { Date }
 import ./edition { Edition }
 import ./entries { Entry, Kind }
-import ./groups { Match }
+import ./evidence { Match }
 import ./register { Person, Register }
 import ./syllables { Verdict }
 
