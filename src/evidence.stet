@@ -13,7 +13,7 @@ pub type Evidence =
 
 pub data Match { first: Size, second: Size, evidence: Evidence }
 
-pub spec fn share_a_name(first: Entry, second: Entry) -> Bool {
+spec fn share_a_name(first: Entry, second: Entry) -> Bool {
   (first.name.hangul is not none and first.name.hangul?.key == second.name.hangul?.key)
     or (first.name.hanja is not none and first.name.hanja?.key == second.name.hanja?.key)
 }
@@ -21,6 +21,7 @@ pub spec fn share_a_name(first: Entry, second: Entry) -> Bool {
 spec fn same_day(first: Date?, second: Date?) -> Bool {
   first is some(ours)
     and second is some(theirs)
+    and ours.month is not none
     and ours.day is not none
     and ours.calendar == theirs.calendar
     and ours.year == theirs.year
@@ -32,15 +33,32 @@ spec fn same_year(first: Date?, second: Date?) -> Bool {
   first is not none and first?.year == second?.year
 }
 
-spec fn are_merged(leaders: [Size], first: Size, second: Size) -> Bool {
-  first != second
-    and first < leaders.size
-    and second < leaders.size
-    and leaders[first] == leaders[second]
+// Whether these merges, and nothing else, make the two entries one person.
+pub spec fn are_joined(merges: [Match], first: Int, second: Int) -> Bool {
+  last = merges.last() else return first == second
+  earlier = merges[..merges.size - 1]
+  are_joined(earlier, first, second)
+    or (are_joined(earlier, first, last.first) and are_joined(earlier, second, last.second))
+    or (are_joined(earlier, first, last.second) and are_joined(earlier, second, last.first))
+}
+
+spec fn are_merged(merges: [Match], first: Size, second: Size) -> Bool {
+  first != second and are_joined(merges, first, second)
+}
+
+// Whether the two entries share a name, and the evidence is true once the `earlier` merges are
+// made.
+pub spec fn is_justified(all: [Entry], earlier: [Match], proposal: Match) -> Bool {
+  opaque
+
+  proposal.first < all.size
+    and proposal.second < all.size
+    and share_a_name(all[proposal.first], all[proposal.second])
+    and is_true_of(all, earlier, proposal)
 }
 
 // What README.md says that two entries need besides a name.
-pub spec fn is_true_of(all: [Entry], leaders: [Size], proposal: Match) -> Bool {
+spec fn is_true_of(all: [Entry], earlier: [Match], proposal: Match) -> Bool {
   first = all[proposal.first]
   second = all[proposal.second]
   match proposal.evidence {
@@ -50,10 +68,12 @@ pub spec fn is_true_of(all: [Entry], leaders: [Size], proposal: Match) -> Bool {
     :years => same_year(first.born, second.born) and same_year(first.died, second.died)
     :parent => any ours in first.parents {
       any theirs in second.parents {
-        ours.kind == theirs.kind and are_merged(leaders, ours.parent, theirs.parent)
+        ours.kind == theirs.kind and are_merged(earlier, ours.parent, theirs.parent)
       }
     }
-    :child(our_child, their_child) => are_merged(leaders, our_child, their_child)
+    :child(our_child, their_child) => our_child < all.size
+      and their_child < all.size
+      and are_merged(earlier, our_child, their_child)
       and any ours in all[our_child].parents {
         ours.parent == proposal.first
           and all[their_child].parents.has(Link { kind: ours.kind, parent: proposal.second })

@@ -10,12 +10,23 @@ pub type Groups {
   pub readonly entries: List<Entry>,
   pub readonly leaders: List<Size>,        // for each entry
   pub readonly members: List<List<Size>>,  // for each leader, and empty for other entries
-  pub readonly merges: List<Match> = [],
+  pub readonly merges: List<Match> = [],   // in the order that they were made
 }
   claim @leaders.size == @entries.size and @members.size == @entries.size
   claim every at, leader in @leaders { leader < @members.size and @members[leader].has(at) }
   claim every leader, group in @members {
     every member in group { member < @leaders.size and @leaders[member] == leader }
+  }
+
+  // The groups are just what `merges` makes them, and each of those had its evidence beforehand.
+  claim every first, ours in @leaders {
+    every second, theirs in @leaders {
+      (ours == theirs) == evidence.are_joined(@merges, first, second)
+    }
+  }
+  claim every at, merge in @merges {
+    evidence.is_justified(@entries, @merges[..at], merge)
+      and not evidence.are_joined(@merges[..at], merge.first, merge.second)
   }
 
   // Names merge nobody, however many relatives share them. It takes two dated or founding entries.
@@ -67,10 +78,8 @@ pub fn Groups.merge(edit self, proposal: Match) -> Bool {
   claim @entries == old @entries
 
   // A merge needs a name, and something more that was already known.
-  claim if result {
-    evidence.share_a_name(@entries[proposal.first], @entries[proposal.second])
-      and evidence.is_true_of(@entries, old @leaders, proposal)
-  }
+  claim if result { evidence.is_justified(@entries, old @merges, proposal) }
+  claim @merges == if result { old @merges + [proposal] } else { old @merges }
 
   // It joins those two people, and nobody else.
   claim if not result { @leaders == old @leaders }
@@ -124,10 +133,7 @@ spec fn is_in(leaders: [Size], proposal: Match, entry: Int) -> Bool {
 // Whether the entries share a name, and the evidence is true of them. A relative only counts once
 // they've been merged, so a father and a son can't vouch for each other with nothing but names.
 pub fn Groups.is_supported(self, proposal: Match) -> Bool {
-  claim if result {
-    evidence.share_a_name(@entries[proposal.first], @entries[proposal.second])
-      and evidence.is_true_of(@entries, @leaders, proposal)
-  }
+  claim result == evidence.is_justified(@entries, @merges, proposal)
 
   first = @entries[proposal.first]
   second = @entries[proposal.second]
