@@ -1,6 +1,7 @@
 // Which entries are the same person. Every entry starts alone, and `merge` is the only way to
 // change that, so the rules for merging hold whatever the search proposes.
 import graph
+import ./anchors
 import ./conflicts
 import ./entries { Entry, Link }
 import ./evidence { Match }
@@ -29,8 +30,8 @@ pub type Groups {
       and not evidence.are_joined(@merges[..at], merge.first, merge.second)
   }
 
-  // Names merge nobody, however many relatives share them. It takes two dated or founding entries.
-  claim every at, leader in @leaders { leader == at or has_two_anchors(@entries) }
+  // Names merge nobody, however many relatives share them, and whatever dates other families have.
+  claim anchors.names_merge_nobody(@entries, @merges)
 
   // Two entries that are plainly different people are never one, even by way of a third.
   claim every first, ours in @entries {
@@ -40,16 +41,6 @@ pub type Groups {
       }
     }
   }
-
-spec fn is_anchor(entry: Entry) -> Bool {
-  entry.stated_generation == 1 or entry.born is not none or entry.died is not none
-}
-
-spec fn has_two_anchors(all: [Entry]) -> Bool {
-  any first, ours in all {
-    any second, theirs in all { first != second and is_anchor(ours) and is_anchor(theirs) }
-  }
-}
 
 spec fn plainly_differ(all: [Entry], first: Entry, second: Entry) -> Bool {
   first.branch == second.branch or conflicts.contradict(all, first, second)
@@ -105,6 +96,8 @@ pub fn Groups.merge(edit self, proposal: Match) -> Bool {
       }
     }
   }
+
+  proof anchors.evidence_needs_an_anchor(@entries, @merges, proposal)
 
   kept = min(@leaders[first], @leaders[second])
   dropped = max(@leaders[first], @leaders[second])

@@ -16,6 +16,12 @@ test "a whole family of shared names merges nobody" {
   expect merged([family, family]) == ""
 }
 
+test "a founder and dates elsewhere in the files don't vouch for a family of names" {
+  family =
+    "f 재문 generation=1; g 종태 born=1815-03-02 birth-parent=f; a 종수; b 영호 birth-parent=a"
+  expect merged([family, family]) == "Af=Bf Ag=Bg"
+}
+
 test "one match spreads to ancestors, descendants and cousins" {
   family = """
     a 재문; b 종수 birth-parent=a; c 영호 {each("born=1850-03-02", "died=1910-01-05", "born=1850 died=1910")} birth-parent=b

@@ -1,0 +1,66 @@
+// States "a shared name alone never merges two people" without the rules for evidence, so that a
+// loophole in those, such as relatives who vouch for each other, would fail its proof.
+import ./entries { Entry }
+import ./evidence { Match, are_joined }
+
+// Nobody in a family is merged unless one of its anchors has been merged with another anchor.
+pub spec fn names_merge_nobody(all: [Entry], merges: [Match]) -> Bool {
+  opaque
+
+  every family: List<Size> {
+    if is_whole_family(all, family) and not is_anchored(all, merges, family) {
+      are_alone(merges, family)
+    }
+  }
+}
+
+// One year isn't enough, since cousins share a syllable and often a year.
+spec fn is_anchor(entry: Entry) -> Bool {
+  entry.stated_generation == 1
+    or entry.born?.day is not none
+    or entry.died?.day is not none
+    or (entry.born is not none and entry.died is not none)
+}
+
+// Whether these entries include all of their own parents and children.
+spec fn is_whole_family(all: [Entry], family: [Size]) -> Bool {
+  every child, entry in all {
+    every link in entry.parents { family.has(child) == family.has(link.parent) }
+  }
+}
+
+spec fn is_anchored(all: [Entry], merges: [Match], family: [Size]) -> Bool {
+  any merge in merges {
+    (family.has(merge.first) or family.has(merge.second))
+      and all.get(merge.first) is some(first)
+      and all.get(merge.second) is some(second)
+      and is_anchor(first)
+      and is_anchor(second)
+  }
+}
+
+spec fn are_alone(merges: [Match], family: [Size]) -> Bool {
+  every first: Size {
+    every second: Size {
+      if first != second and are_joined(merges, first, second) {
+        not family.has(first) and not family.has(second)
+      }
+    }
+  }
+}
+
+pub proof fn evidence_needs_an_anchor(all: [Entry], merges: [Match], next: Match) {
+  require names_merge_nobody(all, merges), evidence.is_justified(all, merges, next)
+
+  claim names_merge_nobody(all, merges + [next])
+
+  prove every family: List<Size> {
+    if is_whole_family(all, family) and not is_anchored(all, merges + [next], family) {
+      are_alone(merges + [next], family)
+    }
+  } by {
+    prove not is_anchored(all, merges, family)
+    prove are_alone(merges, family)
+    prove not family.has(next.first) and not family.has(next.second)
+  }
+}
