@@ -36,9 +36,8 @@ pub fn Edition.of(take association: Association, take branches: List<Submission>
   }
 
   // The founder's entry comes first. The branches are sorted so that the files' order can't matter.
-  founder = association.founder
   branches.sort_by(submission => submission.branch[..])
-  branches.insert(0, Submission { branch: founder.branch, editor: none, entries: [founder] })
+  branches.insert(0, Submission.of_founder(association.founder))
   all = entries.pool(branches)
 
   leads = Leads.new(all)

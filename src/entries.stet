@@ -1,6 +1,7 @@
 // What the branches say. An entry is one branch's record of one person, and several entries may
 // turn out to be the same person.
 import ./dates { Date }
+import ./loops
 import ./names { Name }
 
 pub type Kind = birth | adoptive
@@ -26,7 +27,30 @@ pub data Entry {
 // The years of birth and death, if both are known.
 pub fn Entry.years(self) -> (i32, i32)? { ((try @born).year, (try @died).year) }
 
-pub data Submission { branch: Text, editor: Text?, entries: List<Entry> }
+pub type Submission {
+  pub readonly branch: Text,
+  pub readonly editor: Text?,
+  pub readonly entries: List<Entry>,
+}
+  claim loops.is_loop_free(@entries)
+
+// Fails if there's a loop. Breaking it would mean choosing a link to drop, which only the branch
+// can do.
+pub fn Submission.new(branch: Str, editor: Str?, take people: List<Entry>) -> Submission {
+  claim if succeeds { result.entries == old people }
+
+  loops.refuse(people)
+  Submission { branch, editor, entries: people }
+}
+
+pub fn Submission.of_founder(founder: Entry) -> Submission {
+  require founder.parents.is_empty()
+
+  claim result.entries == [founder]
+
+  proof loops.none_without_links([founder])
+  Submission { branch: founder.branch, editor: none, entries: [founder] }
+}
 
 // Whether `all` has the submission's entries from `start` on, with nothing changed but the links'
 // positions.
@@ -54,10 +78,15 @@ pub fn pool(submissions: [Submission]) -> List<Entry> {
     has_at(result, submission, entry_count(submissions[..at]))
   }
 
+  claim loops.is_loop_free(result)
+
   var pooled = List<Entry>()
+  proof loops.none_without_links(pooled)
   for done, submission in submissions {
     invariant pooled.size == entry_count(submissions[..done])
+    invariant loops.is_loop_free(pooled)
 
+    spec before = pooled
     start = pooled.size
     pooled.append(submission.entries.map(entry => {
       Entry {
@@ -65,6 +94,8 @@ pub fn pool(submissions: [Submission]) -> List<Entry> {
         parents: entry.parents.map(link => Link { ..link, parent: start + link.parent }),
       }
     }))
+
+    proof loops.none_after_appending(before, submission, pooled)
   }
 
   pooled

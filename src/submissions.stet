@@ -1,5 +1,4 @@
 // Reads a branch's submission. README.md describes the format.
-import graph
 import ./dates { Date }
 import ./element_tree { Element }
 import ./elements { Invalid, attribute, converted, invalid }
@@ -25,8 +24,10 @@ pub fn read(document: [u8]) -> Submission {
     }
   }
 
-  refuse_loops(people)
-  Submission { branch, editor: attribute(all[0], "editor"), entries: people }
+  Submission.new(branch, attribute(all[0], "editor"), people) catch found {
+    ids = (found.ids + found.ids[..1]).join(", child of ")
+    fail Invalid { reason: "someone would be their own ancestor: {ids}" }
+  }
 }
 
 // A branch's name is also the name of its letter's file.
@@ -88,16 +89,4 @@ pub fn date_in(element: Element, name: Str) -> Date? {
 
 pub fn generation_in(element: Element, name: Str) -> Generation? {
   converted(element, name, "a number from 1 up", text => Generation.of(try text.to_int()))
-}
-
-// Breaking a loop would mean choosing a link to drop, which only the branch can do.
-fn refuse_loops(people: [Entry]) {
-  parents = graph.Graph.of(
-    people,
-    (edges, entry) => edges.add_all(entry.parents.map(link => Int(link.parent))),
-  )
-  _ = parents.reverse_toposort() catch cycle {
-    ids = (cycle.nodes + cycle.nodes[..1]).map(at => people[at].id).join(", child of ")
-    fail Invalid { reason: "someone would be their own ancestor: {ids}" }
-  }
 }
