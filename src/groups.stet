@@ -5,6 +5,7 @@ import ./anchors
 import ./conflicts
 import ./entries { Entry, Link }
 import ./evidence { Match }
+import ./loops
 
 // A group is known by its leader, which is its earliest entry.
 pub type Groups {
@@ -15,6 +16,7 @@ pub type Groups {
 }
   claim @leaders.size == @entries.size and @members.size == @entries.size
   claim every at, leader in @leaders { leader < @members.size and @members[leader].has(at) }
+  claim every leader in @leaders { leader < @leaders.size and @leaders[leader] == leader }
   claim every leader, group in @members {
     every member in group { member < @leaders.size and @leaders[member] == leader }
   }
@@ -33,6 +35,9 @@ pub type Groups {
   // Names merge nobody, however many relatives share them, and whatever dates other families have.
   claim anchors.names_merge_nobody(@entries, @merges)
 
+  // Nobody is their own ancestor, through any mix of branches and kinds of link.
+  claim loops.is_loop_free_when_merged(@entries, @leaders)
+
   // Two entries that are plainly different people are never one, even by way of a third.
   claim every first, ours in @entries {
     every second, theirs in @entries {
@@ -47,14 +52,15 @@ spec fn plainly_differ(all: [Entry], first: Entry, second: Entry) -> Bool {
 }
 
 pub fn Groups.new(take all: List<Entry>) -> Groups {
+  proved require loops.is_loop_free(all)
+
   claim result.entries == old all
   claim every at, leader in result.leaders { leader == at }
 
-  Groups {
-    leaders: List.filled_by(all.size, at => at),
-    members: List.filled_by(all.size, at => [at]),
-    entries: all,
-  }
+  leaders = List.filled_by(all.size, at => Size(at))
+  proof loops.none_before_merging(all, leaders)
+
+  Groups { leaders, members: List.filled_by(all.size, at => [at]), entries: all }
 }
 
 pub fn Groups.are_one(self, first: Size, second: Size) -> Bool {
@@ -105,6 +111,7 @@ pub fn Groups.merge(edit self, proposal: Match) -> Bool {
   relabel(edit @leaders, moved, kept)
   @members[kept].extend(moved)
   prove every at, leader in old @leaders { moved.has(at) == (leader == dropped) }
+  proof loops.none_after_merging(@entries, old @leaders, @leaders, kept, dropped)
 
   @merges.push(proposal)
   true
@@ -222,10 +229,26 @@ fn Groups.unmerged_parents(self, first: Size, second: Size) -> List<(Size, Size)
 
 // The links from all of this person's entries, each to the parent's leader.
 fn Groups.parents_of(self, entry: Size) -> List<Link> {
+  claim every link in result {
+    loops.is_child_of(@entries, @leaders, @leaders[entry], link.parent)
+  }
+
+  claim every parent: Size {
+    if loops.is_child_of(@entries, @leaders, @leaders[entry], parent) {
+      any link in result { link.parent == parent }
+    }
+  }
+
   var links = List<Link>()
   for member in @with_entry(entry) {
     for link in @entries[member].parents {
       links.push_unique(Link { ..link, parent: @leaders[link.parent] })
+    }
+  }
+
+  prove every member in @with_entry(entry) {
+    every link in @entries[member].parents {
+      link.parent < @leaders.size and links.has(Link { ..link, parent: @leaders[link.parent] })
     }
   }
 
@@ -234,9 +257,53 @@ fn Groups.parents_of(self, entry: Size) -> List<Link> {
 
 // Whether one of the two people descends from the other, through links of either kind.
 pub fn Groups.would_loop(self, first: Size, second: Size) -> Bool {
+  claim result
+    == (loops.descends_from(@entries, @leaders, @leaders[first], @leaders[second])
+      or loops.descends_from(@entries, @leaders, @leaders[second], @leaders[first]))
+
   @with_ancestors(first).has(@leaders[second]) or @with_ancestors(second).has(@leaders[first])
 }
 
+// graph.reachable would do, but a proof can't use its claims, since `parents_of` may panic.
 fn Groups.with_ancestors(self, entry: Size) -> Set<Size> {
-  graph.reachable([@leaders[entry]], leader => @parents_of(leader).map(link => link.parent))
+  claim entry < @leaders.size
+  claim loops.holds_ancestry(@entries, @leaders, result, @leaders[entry])
+  claim every ancestor in result {
+    loops.descends_from(@entries, @leaders, @leaders[entry], ancestor)
+  }
+
+  person = @leaders[entry]
+  var found = Set.of([person]), waiting: List<Size> = [person]
+  while waiting.pop() is some(child) {
+    invariant found.has(person)
+    invariant every ancestor in waiting { found.has(ancestor) }
+    invariant every ancestor in found {
+      ancestor < @leaders.size and @leaders[ancestor] == ancestor
+    }
+
+    invariant every ancestor in found { loops.descends_from(@entries, @leaders, person, ancestor) }
+    invariant every ancestor in found {
+      waiting.has(ancestor) or loops.holds_parents(@entries, @leaders, found, ancestor)
+    }
+
+    proof loops.descent_goes_on(@entries, @leaders, person, child)
+    add_new(edit found, edit waiting, @parents_of(child))
+  }
+
+  found
+}
+
+fn add_new(edit found: Set<Size>, edit waiting: List<Size>, links: [Link]) {
+  claim every person: Size {
+    found.has(person) == ((old found).has(person) or any link in links { link.parent == person })
+  }
+
+  claim every person: Size {
+    waiting.has(person)
+      == ((old waiting).has(person) or (found.has(person) and not (old found).has(person)))
+  }
+
+  for link in links {
+    if found.add(link.parent) { waiting.push(link.parent) }
+  }
 }

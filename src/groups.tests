@@ -58,3 +58,24 @@ test "a merge that would make someone their own ancestor is refused" {
   expect not groups.merge(Match { first: 1, second: 3, evidence: :birth_date })
   expect not groups.merge(Match { first: 3, second: 1, evidence: :birth_date })
 }
+
+test "a loop is seen even if it passes through three branches and both kinds of link" {
+  (a, b, c) = ("a 종수 born=1820-01-02", "b 영호 born=1850-03-02", "c 상민 born=1880-05-06")
+  all = families.pooled([
+    "{a}; {b} {each("birth", "adoptive")}-parent=a",
+    "{b}; {c} {each("birth", "adoptive")}-parent=b",
+    "{c}; {a} birth-parent=d adoptive-parent=e; d 만석; e 만수 birth-parent=c",
+  ])
+
+  // Any two of the three merges are allowed.
+  joins = [(1, 2), (3, 4), (5, 0)].map(((first, second)) => Match {
+    first,
+    second,
+    evidence: :birth_date,
+  })
+
+  last = each(0..3)
+  var groups = Groups.new(all)
+  expect groups.merge(joins[(last + 1) % 3]) and groups.merge(joins[(last + 2) % 3])
+  expect groups.could_merge(joins[last].first, joins[last].second) and not groups.merge(joins[last])
+}

@@ -19,6 +19,78 @@ pub spec fn is_loop_free(all: [Entry]) -> Bool {
   any ranks: Ranks { puts_parents_first(ranks, all) }
 }
 
+// The same, if entries with one leader are one person.
+pub spec fn is_loop_free_when_merged(all: [Entry], leaders: [Size]) -> Bool {
+  opaque
+
+  any ranks: Ranks { ranks_people(ranks, all, leaders) }
+}
+
+spec fn ranks_people(ranks: Ranks, all: [Entry], leaders: [Size]) -> Bool {
+  puts_parents_first(ranks, all) and ranks.of.size == leaders.size and every at, leader in leaders {
+    leader < leaders.size and leaders[leader] == leader and ranks.of[at] == ranks.of[leader]
+  }
+}
+
+// Here and below, a person is known by their leader. The link may be of either kind, from any
+// branch.
+pub spec fn is_child_of(all: [Entry], leaders: [Size], child: Size, parent: Size) -> Bool {
+  opaque
+
+  any at, entry in all {
+    any link in entry.parents {
+      leaders.get(at) == child and leaders.get(link.parent) == parent
+    }
+  }
+}
+
+pub spec fn holds_parents(all: [Entry], leaders: [Size], people: Set<Size>, child: Size) -> Bool {
+  every parent: Size {
+    if is_child_of(all, leaders, child, parent) { people.has(parent) }
+  }
+}
+
+pub spec fn holds_ancestry(all: [Entry], leaders: [Size], people: Set<Size>, person: Size) -> Bool {
+  people.has(person) and every child in people { holds_parents(all, leaders, people, child) }
+}
+
+// Everyone counts as descending from themselves.
+pub spec fn descends_from(all: [Entry], leaders: [Size], person: Size, ancestor: Size) -> Bool {
+  opaque
+
+  every people: Set<Size> {
+    if holds_ancestry(all, leaders, people, person) { people.has(ancestor) }
+  }
+}
+
+// What the ranks are for: a line in which each person is followed by a parent never ends where it
+// began.
+pub proof fn no_line_returns(all: [Entry], leaders: [Size], line: [Size]) {
+  require is_loop_free_when_merged(all, leaders), line.size >= 2
+  require every at in 1..line.size { is_child_of(all, leaders, line[at - 1], line[at]) }
+
+  claim line[line.size - 1] != line[0]
+
+  prove every ranks: Ranks {
+    if ranks_people(ranks, all, leaders) { line[line.size - 1] != line[0] }
+  } by {
+    ranks_fall(all, leaders, ranks, line)
+  }
+}
+
+proof fn ranks_fall(all: [Entry], leaders: [Size], ranks: Ranks, line: [Size]) {
+  require ranks_people(ranks, all, leaders), line.size >= 2
+  require every at in 1..line.size { is_child_of(all, leaders, line[at - 1], line[at]) }
+
+  claim line[0] < all.size
+    and line[line.size - 1] < all.size
+    and ranks.of[line[line.size - 1]] < ranks.of[line[0]]
+
+  prove is_child_of(all, leaders, line[0], line[1])
+
+  if line.size > 2 { ranks_fall(all, leaders, ranks, line[1..]) }
+}
+
 // Each of these entries is a child of the next, and the last is a child of the first.
 pub data Loop { ids: List<Text> }
 
@@ -84,4 +156,103 @@ pub proof fn none_after_appending(before: [Entry], submission: Submission, all: 
       }
     }
   }
+}
+
+pub proof fn none_before_merging(all: [Entry], leaders: [Size]) {
+  require is_loop_free(all), leaders.size == all.size, every at, leader in leaders { leader == at }
+
+  claim is_loop_free_when_merged(all, leaders)
+}
+
+pub proof fn descent_goes_on(all: [Entry], leaders: [Size], person: Size, ancestor: Size) {
+  require descends_from(all, leaders, person, ancestor)
+
+  claim every parent: Size {
+    if is_child_of(all, leaders, ancestor, parent) { descends_from(all, leaders, person, parent) }
+  }
+}
+
+pub spec fn is_relabeled(before: [Size], after: [Size], kept: Size, dropped: Size) -> Bool {
+  kept < before.size
+    and dropped < before.size
+    and before[kept] == kept
+    and before[dropped] == dropped
+    and after.size == before.size
+    and every at, leader in before {
+      after[at] == if leader == dropped { kept } else { leader }
+    }
+}
+
+pub proof fn none_after_merging(
+  all: [Entry],
+  before: [Size],
+  after: [Size],
+  kept: Size,
+  dropped: Size,
+) {
+  require is_loop_free_when_merged(all, before), is_relabeled(before, after, kept, dropped)
+  require not descends_from(all, before, kept, dropped),
+    not descends_from(all, before, dropped, kept)
+
+  claim is_loop_free_when_merged(all, after)
+
+  prove every ranks: Ranks {
+    if ranks_people(ranks, all, before) { is_loop_free_when_merged(all, after) }
+  } by {
+    (upper, lower) = if ranks.of[kept] <= ranks.of[dropped] {
+      (kept, dropped)
+    } else {
+      (dropped, kept)
+    }
+
+    gap = ranks.of[lower] - ranks.of[upper]
+    prove every ancestry: Set<Size> {
+      if holds_ancestry(all, before, ancestry, lower) and not ancestry.has(upper) {
+        is_loop_free_when_merged(all, after)
+      }
+    } by {
+      // The lower one and their ancestors stay, and everyone else moves down until the two are
+      // level.
+      moved = moved_down(ranks, before, ancestry, gap)
+      moving_down_keeps_order(all, before, ranks, ancestry, gap)
+      equals_can_merge(all, before, after, moved, kept, dropped)
+    }
+  }
+}
+
+spec fn moved_down(ranks: Ranks, leaders: [Size], staying: Set<Size>, gap: Int) -> Ranks {
+  Ranks {
+    of: range_list(0, ranks.of.size).map(
+      at => ranks.of[at] + if at < leaders.size and staying.has(leaders[at]) { 0 } else { gap }
+    ),
+  }
+}
+
+proof fn moving_down_keeps_order(
+  all: [Entry],
+  leaders: [Size],
+  ranks: Ranks,
+  staying: Set<Size>,
+  gap: Int,
+) {
+  require ranks_people(ranks, all, leaders), gap >= 0
+  require every child in staying { holds_parents(all, leaders, staying, child) }
+
+  claim ranks_people(moved_down(ranks, leaders, staying, gap), all, leaders)
+}
+
+proof fn equals_can_merge(
+  all: [Entry],
+  before: [Size],
+  after: [Size],
+  ranks: Ranks,
+  kept: Size,
+  dropped: Size,
+) {
+  require ranks_people(ranks, all, before), is_relabeled(before, after, kept, dropped)
+  require ranks.of[kept] == ranks.of[dropped]
+
+  claim is_loop_free_when_merged(all, after)
+
+  prove ranks_people(ranks, all, after)
 }

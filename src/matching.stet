@@ -4,8 +4,11 @@ import ./entries { Entry }
 import ./evidence { Match }
 import ./groups { Groups }
 import ./leads { Leads }
+import ./loops
 
 pub fn group(take all: List<Entry>, leads: Leads) -> Groups {
+  proved require loops.is_loop_free(all)
+
   claim result.entries == old all
 
   everyone = List.filled_by(all.size, at => Size(at))
