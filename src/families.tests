@@ -3,9 +3,9 @@ import ./association { Association }
 import ./entries { Entry, Submission }
 import ./submissions
 
-// Reads people such as "a 영호/永浩 born=1850 birth-parent=b", with a semicolon or a line between
-// them.
-pub fn submission(branch: Str, people: Str) -> Submission {
+// Spells out people such as "a 영호/永浩 born=1850 birth-parent=b", with a semicolon or a line
+// between them.
+pub fn submission_xml(branch: Str, people: Str) -> Text {
   var xml = "<submission branch='{branch}'>"
   for person in people.replace("\n", ";").split(';') {
     words = person.words().list()
@@ -15,12 +15,13 @@ pub fn submission(branch: Str, people: Str) -> Submission {
     xml += "/>"
   }
 
-  submissions.read(xml + "</submission>")
+  xml + "</submission>"
 }
 
-// Branches that are named A, B, C and so on.
+pub fn branch_name(at: Int) -> Text { "ABCDE"[at..at + 1] }
+
 pub fn branches(people: [Str]) -> List<Submission> {
-  List.filled_by(people.size, at => submission("ABCDE"[at..at + 1], people[at]))
+  List.filled_by(people.size, at => submissions.read(submission_xml(branch_name(at), people[at])))
 }
 
 pub fn pooled(people: [Str]) -> List<Entry> { entries.pool(branches(people)) }
