@@ -23,6 +23,9 @@ pub fn Edition.of(take association: Association, take branches: List<Submission>
     }
   }
 
+  // There are no others, apart from the association's founder.
+  claim result.register.groups.entries.size
+    == 1 + (old branches).sum(submission => submission.entries.size)
   claim result.register.entries()[0].name == (old association).founder.name
     and result.generation_of(0) == 1
   claim every at, person in result.register.people {

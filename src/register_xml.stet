@@ -4,6 +4,7 @@ import ./dates { Date }
 import ./edition { Edition }
 import ./entries { Entry, Kind }
 import ./evidence { Match }
+import ./names { Name }
 import ./register { Person, Register }
 import ./syllables { Verdict }
 
@@ -37,7 +38,10 @@ pub fn write(edition: Edition) -> Text {
 
 // By generation, and then the people who have none.
 fn printing_order(edition: Edition) -> List<Int> {
-  List.filled_by(edition.generations.size, at => at).sorted_by(at => {
+  // Everyone is printed, and only once.
+  claim is_permutation(result, range_list(0, edition.register.people.size))
+
+  List.filled_by(edition.register.people.size, at => at).sorted_by(at => {
     (edition.generations[at] else Int.max_value(), edition.register.people[at].entries[0])
   })
 }
@@ -54,12 +58,13 @@ fn person_attributes(edition: Edition, at: Int) -> Attributes {
   register = edition.register
   person = register.people[at]
   own = person.entries.map(entry => register.entries()[entry])
+  name = shown_name(own)
   lines = Kind.all.filter(line => register.declares(person, line))
   verdicts = person.entries.map(entry => edition.table_verdict(entry))
   [
     ("id", person_id(register, person)),
-    ("hangul", own.filter_map(entry => entry.name.hangul).first()?.written),
-    ("hanja", own.filter_map(entry => entry.name.hanja).first()?.written),
+    ("hangul", name.hangul?.written),
+    ("hanja", name.hanja?.written),
     ("sex", own.filter_map(entry => entry.sex).first()?.name),
     ("born", fullest(own.filter_map(entry => entry.born))),
     ("died", fullest(own.filter_map(entry => entry.died))),
@@ -67,6 +72,26 @@ fn person_attributes(edition: Edition, at: Int) -> Attributes {
     ("line", if lines.size > 1 { "disputed" } else { lines.first()?.name }),
     ("table", [Verdict.departs, :follows].first_where(verdict => verdicts.has(verdict))?.name),
   ]
+}
+
+fn shown_name(own: [Entry]) -> Name {
+  // Each spelling is one that a branch wrote, and a script is left out only if no branch gave it.
+  claim if result.hangul is none {
+    every entry in own { entry.name.hangul is none }
+  } else {
+    any entry in own { entry.name.hangul == result.hangul }
+  }
+
+  claim if result.hanja is none {
+    every entry in own { entry.name.hanja is none }
+  } else {
+    any entry in own { entry.name.hanja == result.hanja }
+  }
+
+  Name {
+    hangul: own.filter_map(entry => entry.name.hangul).first(),
+    hanja: own.filter_map(entry => entry.name.hanja).first(),
+  }
 }
 
 fn fullest(dates: [Date]) -> Text? {
