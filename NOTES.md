@@ -4,6 +4,7 @@
 SPEC.md is a short brief. These were decided without the association, which may want otherwise.
 - **What does a submission look like?** No format is given, so README.md defines one.
 - **How much evidence makes two entries one person?** Besides the name: the same parent, the same child, the same day of birth or death, the same years of both birth and death, or both being the founder. A year of birth isn't enough, since cousins share a syllable and often a year.
+- **Should a merge be undone if a later one makes its lines of ancestors diverge?** It isn't, since either merge could be the wrong one. Which came first can depend on the branches' names. The person keeps both parents, and the branches are asked about them.
 - **Which line counts if nobody declares one, or branches declare different ones?** Neither is chosen. The person is numbered only if both lines give the same number, and the branches are asked.
 - **Are spouses wanted as people?** An entry links only to the parent who belongs to the lineage. Spouses go in notes, which are kept but not used for matching.
 - **Does the table apply to daughters?** It's compared with everyone's name, though some lineages use it only for sons.

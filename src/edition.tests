@@ -4,6 +4,7 @@ import random
 import ./conflicts { Conflict }
 import ./dates { Date }
 import ./entries { Entry }
+import ./evidence { Match }
 import ./families
 import ./letters
 import ./names { Name, Spelling }
@@ -37,6 +38,11 @@ fn ancestors(register: Register, person: Size) -> Set<Size> {
 // The models below go by what was written, and know only the names that random_families draws.
 fn tidied(spelling: Spelling?) -> Text? {
   (try spelling).written.replace("\u{200b}", "").replace("\u{f99f}", "烈")
+}
+
+fn names_agree(a: Name, b: Name) -> Bool {
+  (a.hangul is not none and tidied(a.hangul) == tidied(b.hangul))
+    or (a.hanja is not none and tidied(a.hanja) == tidied(b.hanja))
 }
 
 fn names_disagree(a: Name, b: Name) -> Bool {
@@ -76,13 +82,47 @@ fn contradictions(all: [Entry], first: Size, second: Size) -> List<Conflict> {
   found
 }
 
+// NOTES.md's rule for lines that diverge, where entries with one label are one person.
+fn lines_diverge(all: [Entry], labels: [Int], first: Size, second: Size) -> Bool {
+  for ours in with_label(all, labels, first).flat_map(entry => entry.parents) {
+    for theirs in with_label(all, labels, second).flat_map(entry => entry.parents) {
+      if ours.kind != theirs.kind or labels[ours.parent] == labels[theirs.parent] { continue }
+
+      for a in with_label(all, labels, ours.parent) {
+        for b in with_label(all, labels, theirs.parent) {
+          if names_disagree(a.name, b.name) and not names_agree(a.name, b.name) { return true }
+        }
+      }
+
+      if lines_diverge(all, labels, ours.parent, theirs.parent) { return true }
+    }
+  }
+
+  false
+}
+
+fn with_label(all: [Entry], labels: [Int], entry: Size) -> List<Entry> {
+  List
+    .filled_by(all.size, at => at)
+    .filter(at => labels[at] == labels[entry])
+    .map(at => copy all[at])
+}
+
+fn labels_after(size: Size, merges: [Match]) -> List<Int> {
+  var labels = List.filled_by(size, at => at)
+  for merge in merges {
+    labels =
+      labels.map(label => if label == labels[merge.second] { labels[merge.first] } else { label })
+  }
+
+  labels
+}
+
 // README.md's rule for evidence, given which pairs of entries are known to be one person.
 fn has_evidence(all: [Entry], first: Size, second: Size, are_one: fn(Size, Size) -> Bool) -> Bool {
   a = all[first]
   b = all[second]
-  same_name = (a.name.hangul is not none and tidied(a.name.hangul) == tidied(b.name.hangul))
-    or (a.name.hanja is not none and tidied(a.name.hanja) == tidied(b.name.hanja))
-  if not same_name { return false }
+  if not names_agree(a.name, b.name) { return false }
 
   if a.stated_generation == 1 and b.stated_generation == 1 { return true }
   if a.born?.day is not none and a.born == b.born { return true }
@@ -168,6 +208,22 @@ test "no two entries of one person contradict each other" (seed: u32) {
   })
 }
 
+test "no merge joins lines that diverge, and any that come to diverge are asked about" (seed: u32) {
+  with_random_editions(seed, (_, edition) => {
+    all = edition.register.entries()
+    merges = edition.register.groups.merges
+    person_of = edition.register.person_of
+    for at, merge in merges {
+      expect not lines_diverge(all, labels_after(all.size, merges[..at]), merge.first, merge.second)
+      expect not lines_diverge(all, labels_after(all.size, merges), merge.first, merge.second)
+        or queries.find(edition).any(
+          query => query.question is :several_parents(_, _)
+            and person_of[query.entry] == person_of[merge.first]
+        )
+    }
+  })
+}
+
 test "a contradiction or a loop that's given as a reason is really there" (seed: u32) {
   with_random_editions(seed, (_, edition) => {
     register = edition.register
@@ -176,6 +232,11 @@ test "a contradiction or a loop that's given as a reason is really there" (seed:
       y = register.person_of[doubt.second]
       if doubt.reason is :conflict(conflict) {
         expect contradictions(register.entries(), doubt.first, doubt.second).has(conflict)
+      }
+
+      if doubt.reason == :ancestors_differ {
+        labels = labels_after(register.entries().size, register.groups.merges)
+        expect lines_diverge(register.entries(), labels, doubt.first, doubt.second)
       }
 
       if doubt.reason == :own_ancestor {

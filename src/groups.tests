@@ -79,3 +79,20 @@ test "a loop is seen even if it passes through three branches and both kinds of 
   expect groups.merge(joins[(last + 1) % 3]) and groups.merge(joins[(last + 2) % 3])
   expect groups.could_merge(joins[last].first, joins[last].second) and not groups.merge(joins[last])
 }
+
+test "lines of either kind diverge at any entry of an ancestor, and that stops a merge" {
+  kind = each("birth", "adoptive")
+  below = "b 영호 {kind}-parent=a; c 상민 born=1880-03-02 {kind}-parent=b"
+  all = families.pooled([
+    "a /鍾洙 died=1890-01-02; {below}",
+    "a 종태; {below}",
+    "a 종수/鍾洙 died=1890-01-02",
+  ])
+
+  // Only C shows that A's grandfather isn't called 종태.
+  (first, second) = each((2, 5), (5, 2))
+  var groups = Groups.new(all)
+  expect groups.could_merge(first, second)
+  expect groups.merge(Match { first: 0, second: 6, evidence: :death_date })
+  expect not groups.merge(Match { first, second, evidence: :birth_date })
+}

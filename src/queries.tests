@@ -63,6 +63,17 @@ test "two birth parents who couldn't be merged are asked about" {
     ]
 }
 
+test "a merge stands, and is asked about, if a later one makes its lines diverge" {
+  father = "p 영수 died=1900-01-02"
+  child = "x 상민 born=1880-03-02 birth-parent=p"
+  expect asked([
+    "g 종수; p 영수 birth-parent=g; {child}",
+    "{father}; {child}",
+    "g 종태; {father} birth-parent=g",
+  ]).filter(query => query[1] == 'x')
+    == ["Ax several_parents(birth, [3, 6])", "Bx several_parents(birth, [3, 6])"]
+}
+
 test "only the top of an unconnected line is asked about, with the namesakes who could fit" {
   expect asked([
     "a 종수 birth-parent=f; b 영호 born=1850 birth-parent=a; c 종태 birth-parent=f; d 영호 born=1851 birth-parent=c",
