@@ -39,6 +39,8 @@ test "dates that can't exist are refused" {
     "1850-03L",
     "1850-03-02-01",
     "lunar 1850-00",
+    "lunar 1850-13",
+    "lunar 1850-03-00",
     "lunar 1850-03-31",
     "1850-+3",
     "1850-03-99999999999999999999",

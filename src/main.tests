@@ -42,12 +42,15 @@ test "bad input is reported with its file, and nothing is written" with scenario
   with_tool(() => {
     write_file("cut.xml", "<submission>")
     write_file("own.xml", "<submission branch='association'/>")
+    write_file("capital.xml", "<submission branch='Association'/>")
     expect run_command("{merge} cut.xml")
       == refused(1, "cut.xml: no element found: line 1, column 12")
     expect run_command("{merge} east.xml")
       == refused(1, `east.xml: the branch name "동파" is already in use`)
     expect run_command("{merge} own.xml")
       == refused(1, `own.xml: the branch name "association" is already in use`)
+    expect run_command("{merge} capital.xml")
+      == refused(1, `capital.xml: the branch name "Association" is already in use`)
     expect run_command("{merge} table.xml")
       == refused(1, "table.xml: expected <submission>, but found <lineage>")
     expect run_command("{merge} north.xml") == refused(2, "north.xml: no such file or folder")

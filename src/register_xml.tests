@@ -49,6 +49,25 @@ test "the register has each person's facts, links, entries and evidence" {
     """
 }
 
+test "a person departs from the table if any of their entries does" {
+  branches = families.branches([
+    "a 재문 generation=1; b 종수 birth-parent=a",
+    "a 재문 generation=1; b 종수/宗洙 birth-parent=a",
+  ])
+
+  expect register_of(branches)
+    .contains(`<person id="A/b" hangul="종수" hanja="宗洙" generation="2" table="departs">`)
+}
+
+test "all of an entry's notes are printed, in order" {
+  submission = submissions.read(
+    `<submission branch="A"><person id="a" hangul="가"><note>배</note><note>묘</note></person></submission>`
+  )
+
+  notes = ElementTree.parse(register_of([submission])).filter(element => element.tag == "note")
+  expect notes.map(note => note.text) == ["배", "묘"]
+}
+
 // Characters that XML or Unicode normalization might change.
 table Awkward         | text: Str {
   markup              | "<&>]]>"
