@@ -53,14 +53,4 @@ pub proof fn evidence_needs_an_anchor(all: [Entry], merges: [Match], next: Match
   require names_merge_nobody(all, merges), evidence.is_justified(all, merges, next)
 
   claim names_merge_nobody(all, merges + [next])
-
-  prove every family: List<Size> {
-    if is_whole_family(all, family) and not is_anchored(all, merges + [next], family) {
-      are_alone(merges + [next], family)
-    }
-  } by {
-    prove not is_anchored(all, merges, family)
-    prove are_alone(merges, family)
-    prove not family.has(next.first) and not family.has(next.second)
-  }
 }

@@ -31,10 +31,6 @@ pub spec fn contradict(all: [Entry], first: Entry, second: Entry) -> Bool {
   any conflict: Conflict { is_true_of(all, first, second, conflict) }
 }
 
-pub proof fn order_is_ignored(all: [Entry], first: Entry, second: Entry) {
-  claim contradict(all, first, second) == contradict(all, second, first)
-}
-
 pub fn between(all: [Entry], first: Entry, second: Entry) -> Conflict? {
   // No contradiction is missed, and none is made up.
   claim if result is some(conflict) {

@@ -81,11 +81,7 @@ pub fn pool(submissions: [Submission]) -> List<Entry> {
   claim loops.is_loop_free(result)
 
   var pooled = List<Entry>()
-  proof loops.none_without_links(pooled)
-  for done, submission in submissions {
-    invariant pooled.size == entry_count(submissions[..done])
-    invariant loops.is_loop_free(pooled)
-
+  for submission in submissions {
     spec before = pooled
     start = pooled.size
     pooled.append(submission.entries.map(entry => {

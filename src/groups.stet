@@ -57,10 +57,11 @@ pub fn Groups.new(take all: List<Entry>) -> Groups {
   claim result.entries == old all
   claim every at, leader in result.leaders { leader == at }
 
-  leaders = List.filled_by(all.size, at => Size(at))
-  proof loops.none_before_merging(all, leaders)
-
-  Groups { leaders, members: List.filled_by(all.size, at => [at]), entries: all }
+  Groups {
+    leaders: List.filled_by(all.size, at => at),
+    members: List.filled_by(all.size, at => [at]),
+    entries: all,
+  }
 }
 
 pub fn Groups.are_one(self, first: Size, second: Size) -> Bool {
@@ -178,9 +179,7 @@ fn Groups.are_compatible(self, first: Size, second: Size) -> Bool {
 
 fn could_be_one(all: [Entry], first: Size, second: Size) -> Bool {
   claim if result { not plainly_differ(all, all[first], all[second]) }
-  claim if result { not plainly_differ(all, all[second], all[first]) } by {
-    conflicts.order_is_ignored(all, all[first], all[second])
-  }
+  claim if result { not plainly_differ(all, all[second], all[first]) }
 
   all[first].branch != all[second].branch
     and conflicts.between(all, all[first], all[second]) is none

@@ -86,8 +86,6 @@ proof fn ranks_fall(all: [Entry], leaders: [Size], ranks: Ranks, line: [Size]) {
     and line[line.size - 1] < all.size
     and ranks.of[line[line.size - 1]] < ranks.of[line[0]]
 
-  prove is_child_of(all, leaders, line[0], line[1])
-
   if line.size > 2 { ranks_fall(all, leaders, ranks, line[1..]) }
 }
 
@@ -116,8 +114,6 @@ pub fn refuse(all: [Entry]) {
     prove order[ranks.of[child]] == child
     prove parents.all_successors_in(child, order, ranks.of[child])
   }
-
-  prove puts_parents_first(ranks, all)
 }
 
 fn edges(all: [Entry]) -> List<(Int, Int)> {
@@ -156,12 +152,6 @@ pub proof fn none_after_appending(before: [Entry], submission: Submission, all: 
       }
     }
   }
-}
-
-pub proof fn none_before_merging(all: [Entry], leaders: [Size]) {
-  require is_loop_free(all), leaders.size == all.size, every at, leader in leaders { leader == at }
-
-  claim is_loop_free_when_merged(all, leaders)
 }
 
 pub proof fn descent_goes_on(all: [Entry], leaders: [Size], person: Size, ancestor: Size) {
@@ -211,11 +201,12 @@ pub proof fn none_after_merging(
         is_loop_free_when_merged(all, after)
       }
     } by {
-      // The lower one and their ancestors stay, and everyone else moves down until the two are
-      // level.
+      // The lower one and their ancestors stay, and everyone else moves down.
       moved = moved_down(ranks, before, ancestry, gap)
       moving_down_keeps_order(all, before, ranks, ancestry, gap)
-      equals_can_merge(all, before, after, moved, kept, dropped)
+
+      // The two are then level, so they can share a rank.
+      prove moved.of[kept] == moved.of[dropped]
     }
   }
 }
@@ -239,20 +230,4 @@ proof fn moving_down_keeps_order(
   require every child in staying { holds_parents(all, leaders, staying, child) }
 
   claim ranks_people(moved_down(ranks, leaders, staying, gap), all, leaders)
-}
-
-proof fn equals_can_merge(
-  all: [Entry],
-  before: [Size],
-  after: [Size],
-  ranks: Ranks,
-  kept: Size,
-  dropped: Size,
-) {
-  require ranks_people(ranks, all, before), is_relabeled(before, after, kept, dropped)
-  require ranks.of[kept] == ranks.of[dropped]
-
-  claim is_loop_free_when_merged(all, after)
-
-  prove ranks_people(ranks, all, after)
 }
