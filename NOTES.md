@@ -22,13 +22,13 @@ SPEC.md is a short brief. These were decided without the association, which may 
 ## Other rules that a user would notice
 - The order of the files on the command line changes nothing.
 - A submission is refused, and nothing is written, if it has an unknown element or attribute, a DOCTYPE, an impossible date, a repeated or unknown id, or a loop within itself. A blank attribute counts as missing.
-- Two submissions can't have the same branch name. The name can't have a slash or a control character, or be `association`, which stands for the association's own entry for the founder.
+- Two submissions can't have the same branch name, even with different capitals. The name can't have a slash or a control character, or be `association`, which stands for the association's own entry for the founder.
 - Names are compared without spaces or invisible characters, and in Unicode's NFC. Variant forms of a hanja count as different characters.
 - Spellings that differ only by the initial sound rule, such as 렬 and 열, don't contradict each other, and either follows the table. They aren't a shared name unless the hanja agree.
-- Calendars aren't converted. A lunar date is never the same day as a solar one, and contradicts it only if the solar year is neither the same nor the next.
+- Calendars aren't converted. A lunar date is never the same day as a solar one, and contradicts it only if the solar year is neither the same nor the next. AD 1 follows 1 BC. Years of birth and death count as the same evidence in either calendar.
 - Lines of ancestors diverge where two ancestors in the same place have names that disagree, and agree in neither script. An ancestor's disputed date doesn't keep descendants apart.
 - A branch's own generation number never decides a merge, except for the founder's.
-- A merged person shows the fullest date, and each spelling from the first branch, in order of their names, that gives it.
+- A merged person shows the fullest date, and each spelling from the first branch, in order of their names, that gives it. For the founder, the association's spelling comes first.
 - A name isn't compared with the table if its generation is unknown, or if the table lacks that generation or that script.
 - Namesakes with nothing else in common raise no query. They're only mentioned to a branch whose line doesn't reach the founder.
 - Only the top of such a line is asked about, and descendants who inherit a wrong generation number share their ancestor's query.

@@ -54,12 +54,24 @@ Even then they stay apart, and the editors are asked, if their names, sexes, dat
 
 ## What's proved
 These hold from the entries that were read to the register that's about to be written.
-- **A shared name alone never merges two people.** Every merge has a shared name and one of the kinds of evidence above, known before that merge, and it joins nobody else.
-- **Plainly different people are never merged,** even through a third entry: two from one branch, or with different hanja, different sexes, or different dates in one calendar.
-- **Birth and adoptive links are all kept,** each as its own kind, and none is invented. Every entry belongs to exactly one person.
-- **Generations follow the declared line.** The founder is 1. Anyone else is numbered exactly when every declared line has a parent, and the parents on those lines (all parents, if none is declared) have one generation. The number is then the next.
+- **A shared name alone never merges two people.** Two entries are one person exactly when the recorded matches join them. Each match has a shared name and one of the kinds of evidence above, which rests only on earlier matches. However many names two families share, nobody in one is merged unless one of its entries has a match in which each side is a founder, gives a day, or gives both years.
+- **Entries that contradict each other are never merged,** even through a third entry. That covers two from one branch, different hanja, hangul that differs by more than the initial sound rule, different sexes, different dates in one calendar (a leap month is its own month), a solar year that's neither the lunar year nor the next, and parents of one kind whose names disagree.
+- **Nobody becomes their own ancestor.** Each submission is checked for loops, and none with a loop passes. From there no merge makes one, through any mix of branches, births and adoptions. The test that holds such a merge back says yes only if one of the two does descend from the other.
+- **Birth and adoptive links are all kept,** each as its own kind. No link or entry is invented, and every entry belongs to exactly one person.
+- **Generations follow the declared line.** The founder is 1. Anyone else is numbered exactly when they have a parent, every declared line has one, and the parents on those lines (all parents, if none is declared) have one generation. The number is then the next.
 - **No entry's name is altered,** whatever the table says.
 
-**Nobody becomes their own ancestor** is checked on every run. No register can hold a loop, which is proved, because the program would stop before writing one. That the matching avoids loops, and so never causes that stop, is only tested.
+Two parts of writing register.xml are proved as well: the order of printing has each person once, and the spellings that are chosen from a person's entries are unaltered.
 
-Also only tested are reading and writing the XML, ignoring differences in how a name was typed, the other reasons for keeping entries apart, finding the matches that should be found, the comparison with the table, the queries, and saving the folder whole or not at all. The tests include random conflicting submissions, and splitting up and rejoining an invented lineage of 50,000 people.
+## What's checked on every run
+The merged people are sorted, parents first, by Stet's graph library. That such an order exists is proved, but that the library always finds it is only tested. The order is checked, and the program would stop before writing a wrong one.
+
+## What's only tested
+- **Reading the XML and the dates,** and accepting every valid submission.
+- **The text of register.xml.** It's read back on random conflicting submissions, and every entry, name, link, generation and match is checked against the submissions' XML.
+- **Ignoring how a name was typed, and splitting a syllable into its letters.** The proofs about names take both as given. The initial sound rule is tried on all 11,172 syllables.
+- **Keeping entries apart for a rival, or for lines of ancestors that diverge.** Both are judged on what's known at the time of the merge (see NOTES.md).
+- **Finding the matches that should be found.** A search that merged nobody would pass the proofs. One test splits up and rejoins an invented lineage of 50,000 people.
+- **The comparison with the table, the queries, and saving the folder** whole or not at all.
+
+The random submissions have sexes, both calendars, leap months and variant spellings. A test checks that they reach every kind of evidence, and every reason for keeping entries apart.
