@@ -79,6 +79,13 @@ pub fn Groups.merge(edit self, proposal: Match) -> Bool {
   claim if result { evidence.is_justified(@entries, old @merges, proposal) }
   claim @merges == if result { old @merges + [proposal] } else { old @merges }
 
+  // Nothing but these stops a match that has its evidence.
+  claim if not result and evidence.is_justified(@entries, @merges, proposal) {
+    @are_one(proposal.first, proposal.second)
+      or not @could_merge(proposal.first, proposal.second)
+      or @would_loop(proposal.first, proposal.second)
+  }
+
   // It joins those two people, and nobody else.
   claim if not result { @leaders == old @leaders }
   claim if result {
@@ -173,12 +180,18 @@ pub fn Groups.could_merge(self, first: Size, second: Size) -> Bool {
 // Whether every entry of one person could be the same as every entry of the other. A branch that
 // lists two people is taken at its word.
 fn Groups.are_compatible(self, first: Size, second: Size) -> Bool {
+  claim result == every ours in @with_entry(first) {
+    every theirs in @with_entry(second) {
+      not plainly_differ(@entries, @entries[ours], @entries[theirs])
+    }
+  }
+
   @with_entry(first)
     .all(ours => @with_entry(second).all(theirs => could_be_one(@entries, ours, theirs)))
 }
 
 fn could_be_one(all: [Entry], first: Size, second: Size) -> Bool {
-  claim if result { not plainly_differ(all, all[first], all[second]) }
+  claim result == not plainly_differ(all, all[first], all[second])
   claim if result { not plainly_differ(all, all[second], all[first]) }
 
   all[first].branch != all[second].branch
