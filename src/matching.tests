@@ -93,3 +93,10 @@ test "a match is made once its rival has been ruled out" {
     "b 종수/鍾洙 died=1900-01-02",
   ]) == "Ab=Bb Ac=Cb=Db"
 }
+
+test "a son who died young isn't merged with the brother who was later given his name" {
+  expect merged([
+    "a 재문 generation=1; b 종수 died=1820 birth-parent=a",
+    "a 재문 generation=1; b 종수 born=1825 birth-parent=a",
+  ]) == "Aa=Ba"
+}
