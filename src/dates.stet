@@ -64,6 +64,22 @@ pub spec fn differ(first: Date, second: Date) -> Bool {
   solar.year != lunar.year and not is_next_year(lunar.year, solar.year)
 }
 
+// Whether every day that `first` could be comes before every day that `second` could be.
+pub spec fn is_earlier(first: Date, second: Date) -> Bool {
+  if first.calendar != second.calendar {
+    return first.year < second.year
+      and not (first.calendar == :lunar and is_next_year(first.year, second.year))
+  }
+
+  if first.year != second.year { return first.year < second.year }
+
+  (some(ours), some(theirs)) = (first.month, second.month) else return false
+  if ours.number != theirs.number { return ours.number < theirs.number }
+  if ours.is_leap != theirs.is_leap { return theirs.is_leap }
+
+  first.day is some(our_day) and second.day is some(their_day) and our_day < their_day
+}
+
 // AD 1 follows 1 BC.
 spec fn is_next_year(year: Int, next: Int) -> Bool {
   next == year + 1 or (year == -1 and next == 1)

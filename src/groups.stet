@@ -3,6 +3,7 @@
 import graph
 import ./anchors
 import ./conflicts
+import ./dates
 import ./entries { Entry, Link }
 import ./evidence { Match }
 import ./loops
@@ -43,6 +44,18 @@ pub type Groups {
     every second, theirs in @entries {
       if first != second and @leaders[first] == @leaders[second] {
         not plainly_differ(@entries, ours, theirs)
+      }
+    }
+  }
+
+  // No merge makes someone die before they were born.
+  claim every first, ours in @entries {
+    every second, theirs in @entries {
+      if first != second
+          and @leaders[first] == @leaders[second]
+          and ours.died is some(died)
+          and theirs.born is some(born) {
+        not dates.is_earlier(died, born)
       }
     }
   }
