@@ -50,12 +50,12 @@ They have to come from different branches, share a name in at least one script, 
 - the day of birth, the day of death, or the years of both
 - being the founder
 
-Even then they stay apart, and the editors are asked, if their names, sexes, dates or parents' names disagree, if their lines of ancestors diverge, if either also fits someone who can't be the other, or if someone would become their own ancestor.
+Even then they stay apart, and the editors are asked, if their names, sexes, dates or parents' names disagree, if one died before the other was born, if their lines of ancestors diverge, if either also fits someone who can't be the other, or if someone would become their own ancestor.
 
 ## What's proved
 These hold from the entries that were read to the register that's about to be written.
 - **A shared name alone never merges two people.** Two entries are one person exactly when the recorded matches join them. Each match has a shared name and one of the kinds of evidence above, which rests only on earlier matches. However many names two families share, nobody in one is merged unless one of its entries has a match in which each side is a founder, gives a day, or gives both years.
-- **Entries that contradict each other are never merged,** even through a third entry. That covers two from one branch, different hanja, hangul that differs by more than the initial sound rule, different sexes, different dates in one calendar (a leap month is its own month), a solar year that's neither the lunar year nor the next, and parents of one kind whose names disagree.
+- **Entries that contradict each other are never merged,** even through a third entry. That covers two from one branch, different hanja, hangul that differs by more than the initial sound rule, different sexes, different dates in one calendar (a leap month is its own month), a solar year that's neither the lunar year nor the next, a death in one entry before the birth in the other, and parents of one kind whose names disagree.
 - **Nobody becomes their own ancestor.** Each submission is checked for loops, and none with a loop passes. From there no merge makes one, through any mix of branches, births and adoptions. The test that holds such a merge back says yes only if one of the two does descend from the other.
 - **Birth and adoptive links are all kept,** each as its own kind. No link or entry is invented, and every entry belongs to exactly one person.
 - **Generations follow the declared line.** The founder is 1. Anyone else is numbered exactly when they have a parent, every declared line has one, and the parents on those lines (all parents, if none is declared) have one generation. The number is then the next.

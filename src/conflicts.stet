@@ -4,7 +4,7 @@ import ./dates { Date }
 import ./entries { Entry, Kind }
 import ./names
 
-pub type Conflict = names | sex | birth_dates | death_dates | parents(Kind)
+pub type Conflict = names | sex | birth_dates | death_dates | death_before_birth | parents(Kind)
 
 pub spec fn is_true_of(all: [Entry], first: Entry, second: Entry, conflict: Conflict) -> Bool {
   match conflict {
@@ -14,6 +14,7 @@ pub spec fn is_true_of(all: [Entry], first: Entry, second: Entry, conflict: Conf
       first.born is some(ours) and second.born is some(theirs) and dates.differ(ours, theirs)
     :death_dates =>
       first.died is some(ours) and second.died is some(theirs) and dates.differ(ours, theirs)
+    :death_before_birth => is_earlier_life(first, second) or is_earlier_life(second, first)
     :parents(kind) => any ours in first.parents {
       any theirs in second.parents {
         ours.kind == kind
@@ -26,9 +27,29 @@ pub spec fn is_true_of(all: [Entry], first: Entry, second: Entry, conflict: Conf
   }
 }
 
+spec fn is_earlier_life(first: Entry, second: Entry) -> Bool {
+  first.died is some(died) and second.born is some(born) and dates.is_earlier(died, born)
+}
+
 pub spec fn contradict(all: [Entry], first: Entry, second: Entry) -> Bool {
   opaque
   any conflict: Conflict { is_true_of(all, first, second, conflict) }
+}
+
+pub proof fn death_before_birth_contradicts(all: [Entry]) {
+  claim every first in all {
+    every second in all {
+      if is_earlier_life(first, second) { contradict(all, first, second) }
+    }
+  }
+
+  prove every first in all {
+    every second in all {
+      if is_earlier_life(first, second) { contradict(all, first, second) }
+    }
+  } by {
+    prove is_true_of(all, first, second, :death_before_birth)
+  }
 }
 
 pub fn between(all: [Entry], first: Entry, second: Entry) -> Conflict? {
@@ -43,6 +64,9 @@ pub fn between(all: [Entry], first: Entry, second: Entry) -> Conflict? {
   if first.sex is some(ours) and second.sex is some(theirs) and ours != theirs { return :sex }
   if dates_contradict(first.born, second.born) { return :birth_dates }
   if dates_contradict(first.died, second.died) { return :death_dates }
+  if is_before(first.died, second.born) or is_before(second.died, first.born) {
+    return :death_before_birth
+  }
 
   // A birth parent is never compared with an adoptive one.
   for ours in first.parents {
@@ -58,4 +82,8 @@ pub fn between(all: [Entry], first: Entry, second: Entry) -> Conflict? {
 
 fn dates_contradict(first: Date?, second: Date?) -> Bool {
   first is some(ours) and second is some(theirs) and ours.contradicts(theirs)
+}
+
+fn is_before(first: Date?, second: Date?) -> Bool {
+  first is some(ours) and second is some(theirs) and ours.is_surely_before(theirs)
 }

@@ -15,6 +15,13 @@ test conflict {
   "a 영호 sex=male", "b 영호 sex=female"                              => :sex
   "a 영호 born=1850", "b 영호 born=1851"                              => :birth_dates
   "a 영호 died=1910", "b 영호 died=1911"                              => :death_dates
+  "a 영호 died=1849", "b 영호 born=1850"                              => :death_before_birth
+  "a 영호 died=1850", "b 영호 born=1850-03-02"                        => none
+  "a 영호 died=1850-03-02", "b 영호 born=1850-03-02"                  => none
+  "a 영호 died=1850-03-01", "b 영호 born=1850-03-02"                  => :death_before_birth
+  "a 영호 died=lunar_1851-08-30", "b 영호 born=lunar_1851-08L"        => :death_before_birth
+  "a 영호 died=lunar_1849", "b 영호 born=1850"                        => none
+  "a 영호 died=1849", "b 영호 born=lunar_1850"                        => :death_before_birth
   "a 영호 birth-parent=p; p 종수", "b 영호 birth-parent=p; p 종태"    => :parents(:birth)
   "a 영호 adoptive-parent=p; p 종수", "b 영호 adoptive-parent=p; p 종태" => :parents(:adoptive)
   "a 영호 birth-parent=p; p 종수", "b 영호 adoptive-parent=p; p 종태" => none

@@ -7,6 +7,7 @@ pub type Calendar = solar | lunar
 pub data Month { number: Int, is_leap: Bool }
 
 pub data Date { written: Text, calendar: Calendar, year: i32, month: Month?, day: Int? }
+  where day is none or month is not none
 
 // Reads a date such as "1850", "1850-03", "1850-03-02", "lunar 1851-08L-30" or "-57".
 pub fn Date.parse(written: Str) -> Date? {
@@ -97,6 +98,18 @@ pub fn Date.contradicts(self, other: Date) -> Bool {
       or (@month is some(ours) and other.month is some(theirs) and ours != theirs)
       or (@day is some(ours) and other.day is some(theirs) and ours != theirs)
   }
+}
+
+// Two dates that can't be one day are in the order that they're written in.
+pub fn Date.is_surely_before(self, other: Date) -> Bool {
+  claim result == is_earlier(self, other)
+
+  @contradicts(other) and @sort_key() < other.sort_key()
+}
+
+fn Date.sort_key(self) -> (i32, Int, Bool, Int) {
+  month = @month else return (@year, 0, false, 0)
+  (@year, month.number, month.is_leap, @day else 0)
 }
 
 // There's no year 0.

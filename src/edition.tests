@@ -72,6 +72,12 @@ fn contradictions(all: [Entry], first: Size, second: Size) -> List<Conflict> {
   if [a.sex, b.sex].has(:male) and [a.sex, b.sex].has(:female) { found.push(:sex) }
   if dates_disagree(a.born, b.born) { found.push(:birth_dates) }
   if dates_disagree(a.died, b.died) { found.push(:death_dates) }
+  for (died, born) in [(a.died, b.born), (b.died, a.born)] {
+    if died?.year is some(last) and born?.year is some(start) and last < start {
+      found.push(:death_before_birth)
+    }
+  }
+
   for ours in a.parents {
     theirs = b.parents.first_where(link => link.kind == ours.kind) else continue
     if names_disagree(all[ours.parent].name, all[theirs.parent].name) {
@@ -257,10 +263,10 @@ test "the random submissions have every kind of evidence, and every reason for d
   }
 
   expect seen.keys().sorted() == [
-    "ancestors_differ", "birth_date", "child", "conflict(birth_dates)", "conflict(death_dates)",
-    "conflict(names)", "conflict(parents(adoptive))", "conflict(parents(birth))", "conflict(sex)",
-    "death_date", "founder", "kind_of_link", "listed_twice", "own_ancestor", "parent", "rival",
-    "years",
+    "ancestors_differ", "birth_date", "child", "conflict(birth_dates)",
+    "conflict(death_before_birth)", "conflict(death_dates)", "conflict(names)",
+    "conflict(parents(adoptive))", "conflict(parents(birth))", "conflict(sex)", "death_date",
+    "founder", "kind_of_link", "listed_twice", "own_ancestor", "parent", "rival", "years",
   ]
 }
 

@@ -124,6 +124,7 @@ pub fn Groups.merge(edit self, proposal: Match) -> Bool {
     }
   }
 
+  proof conflicts.death_before_birth_contradicts(@entries)
   proof anchors.evidence_needs_an_anchor(@entries, @merges, proposal)
 
   kept = min(@leaders[first], @leaders[second])

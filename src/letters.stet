@@ -79,6 +79,7 @@ fn Writer.difference(self, ours: Entry, theirs: Entry, conflict: Conflict) -> Te
     :sex => ("sex", given(ours.sex?.name), given(theirs.sex?.name))
     :birth_dates => ("date of birth", given(ours.born?.written), given(theirs.born?.written))
     :death_dates => ("date of death", given(ours.died?.written), given(theirs.died?.written))
+    :death_before_birth => return "one would have died before the other was born ({life_of(ours)} in your records, and {life_of(theirs)} in theirs)"
     :parents(kind) => ("{kind.name} parent", @parent_of(ours, kind), @parent_of(theirs, kind))
   }
 
@@ -153,6 +154,12 @@ fn Writer.parent_of(self, entry: Entry, kind: Kind) -> Text {
   link =
     entry.parents.first_where(each => each.kind == kind) else panic("only given parents conflict")
   @entry(link.parent).name.label()
+}
+
+fn life_of(entry: Entry) -> Text {
+  [("born", entry.born), ("died", entry.died)]
+    .filter_map(((event, date)) => "{event} {(try date).written}")
+    .join(" and ")
 }
 
 fn given(fact: Str?) -> Text { fact else panic("only given facts conflict") }

@@ -36,6 +36,7 @@ test "each side of a conflict is given to the right branch" {
       " died=lunar_1881",
       "date of death is 1880 in your records and lunar 1881 in theirs",
     ),
+    (" died=1820", " born=1825", "was born (died 1820 in your records, and born 1825 in theirs)"),
   )
 
   expect says("a 종수{ours} birth-parent=f", "a 종수{theirs} birth-parent=f", words)

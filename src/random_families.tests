@@ -26,7 +26,7 @@ const births: List<Str> = [
 
 const deaths: List<Str> = [
   "", "", "", "", "", "died=1910", "died=1910-01-05", "died=1910-01-05", "died=lunar_1909-02L-05",
-  "died=lunar_1909-02", "died=lunar_1910-01-05", "died=lunar_1911",
+  "died=lunar_1909-02", "died=lunar_1910-01-05", "died=lunar_1911", "died=1849",
 ]
 
 const sexes: List<Str> = ["", "", "", "sex=male", "sex=male", "sex=female"]
