@@ -100,3 +100,8 @@ test "a son who died young isn't merged with the brother who was later given his
     "a 재문 generation=1; b 종수 born=1825 birth-parent=a",
   ]) == "Aa=Ba"
 }
+
+test "namesakes whom their branches number 1 aren't merged, unless they're the founder" {
+  family = "a 종수 generation=1; b 영호 birth-parent=a"
+  expect merged(["f 재문 generation=1", family, family]) == ""
+}
