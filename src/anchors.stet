@@ -1,14 +1,17 @@
 // States "a shared name alone never merges two people" without the rules for evidence, so that a
 // loophole in those, such as relatives who vouch for each other, would fail its proof.
-import ./entries { Entry }
+import ./entries { Entry, founder_entry }
 import ./evidence { Match, are_joined }
 
-// Nobody in a family is merged unless one of its anchors has been merged with another anchor.
+// Nobody in a family is merged unless one of them is the association's founder, or one of its
+// anchors has been merged with another anchor.
 pub spec fn names_merge_nobody(all: [Entry], merges: [Match]) -> Bool {
   opaque
 
   every family: List<Size> {
-    if is_whole_family(all, family) and not is_anchored(all, merges, family) {
+    if is_whole_family(all, family)
+        and not has_founder(merges, family)
+        and not is_anchored(all, merges, family) {
       are_alone(merges, family)
     }
   }
@@ -16,8 +19,7 @@ pub spec fn names_merge_nobody(all: [Entry], merges: [Match]) -> Bool {
 
 // One year isn't enough, since cousins share a syllable and often a year.
 spec fn is_anchor(entry: Entry) -> Bool {
-  entry.stated_generation == 1
-    or entry.born?.day is not none
+  entry.born?.day is not none
     or entry.died?.day is not none
     or (entry.born is not none and entry.died is not none)
 }
@@ -27,6 +29,10 @@ spec fn is_whole_family(all: [Entry], family: [Size]) -> Bool {
   every child, entry in all {
     every link in entry.parents { family.has(child) == family.has(link.parent) }
   }
+}
+
+spec fn has_founder(merges: [Match], family: [Size]) -> Bool {
+  any member in family { are_joined(merges, member, founder_entry) }
 }
 
 spec fn is_anchored(all: [Entry], merges: [Match], family: [Size]) -> Bool {

@@ -24,6 +24,9 @@ pub data Entry {
   notes: List<Text> = [],
 }
 
+// Among the pooled entries, the association's own entry for the founder comes first.
+pub const founder_entry: Size = 0
+
 // The years of birth and death, if both are known.
 pub fn Entry.years(self) -> (i32, i32)? { ((try @born).year, (try @died).year) }
 

@@ -164,7 +164,9 @@ test "generations are printed in order, as counted along the printed lines" (see
 
 fn Files.have_in_common(self, first: Facts, second: Facts, evidence: Str) -> Bool {
   match evidence {
-    "founder" => first["generation"] == "1" and second["generation"] == "1"
+    "founder" => first["generation"] == "1"
+      and second["generation"] == "1"
+      and @holder(id_of(first)).facts["id"] == founder
     "birth date" => first["born"] == second["born"] and first["born"].count("-") == 2
     "death date" => first["died"] == second["died"] and first["died"].count("-") == 2
     "years of birth and death" =>
