@@ -3,7 +3,7 @@
 ## Open questions
 SPEC.md is a short brief. These were decided without the association, which may want otherwise.
 - **What does a submission look like?** No format is given, so README.md defines one.
-- **How much evidence makes two entries one person?** Besides the name: the same parent, the same child, the same day of birth or death, the same years of both birth and death, or both being the founder. A year of birth isn't enough, since cousins share a syllable and often a year.
+- **How much evidence makes two entries one person?** Besides the name: the same parent, the same child, the same day of birth or death, the same years of both birth and death, or both being the association's founder. A year of birth isn't enough, since cousins share a syllable and often a year.
 - **Should a merge be undone if a later one makes its lines of ancestors diverge?** It isn't, since either merge could be the wrong one. Which came first can depend on the branches' names. The person keeps both parents, and the branches are asked about them.
 - **Which line counts if nobody declares one, or branches declare different ones?** Neither is chosen. The person is numbered only if both lines give the same number, and the branches are asked.
 - **Are spouses wanted as people?** An entry links only to the parent who belongs to the lineage. Spouses go in notes, which are kept but not used for matching.
@@ -27,7 +27,7 @@ SPEC.md is a short brief. These were decided without the association, which may 
 - Spellings that differ only by the initial sound rule, such as 렬 and 열, don't contradict each other, and either follows the table. They aren't a shared name unless the hanja agree.
 - Calendars aren't converted. A lunar date is never the same day as a solar one, and contradicts it only if the solar year is neither the same nor the next. AD 1 follows 1 BC. Years of birth and death count as the same evidence in either calendar.
 - Lines of ancestors diverge where two ancestors in the same place have names that disagree, and agree in neither script. An ancestor's disputed date doesn't keep descendants apart.
-- A branch's own generation number never decides a merge, except for the founder's.
+- A branch's own generation number never decides a merge, except that a 1 matches the association's founder. Other namesakes who are numbered 1 stay apart.
 - A merged person shows the fullest date, and each spelling from the first branch, in order of their names, that gives it. For the founder, the association's spelling comes first.
 - A name isn't compared with the table if its generation is unknown, or if the table lacks that generation or that script.
 - Namesakes with nothing else in common raise no query. They're only mentioned to a branch whose line doesn't reach the founder.

@@ -48,13 +48,13 @@ The register has a `<person>` for each person, in order of generation. Its attri
 They have to come from different branches, share a name in at least one script, and have one of these in common:
 - a parent or a child who has already been merged, by the same kind of link
 - the day of birth, the day of death, or the years of both
-- being the founder
+- being the association's founder: both are numbered 1, and one is the association's own entry, or has been merged with it
 
 Even then they stay apart, and the editors are asked, if their names, sexes, dates or parents' names disagree, if one died before the other was born, if their lines of ancestors diverge, if either also fits someone who can't be the other, or if someone would become their own ancestor.
 
 ## What's proved
 These hold from the entries that were read to the register that's about to be written.
-- **A shared name alone never merges two people.** Two entries are one person exactly when the recorded matches join them. Each match has a shared name and one of the kinds of evidence above, which rests only on earlier matches. However many names two families share, nobody in one is merged unless one of its entries has a match in which each side is a founder, gives a day, or gives both years.
+- **A shared name alone never merges two people.** Two entries are one person exactly when the recorded matches join them. Each match has a shared name and one of the kinds of evidence above, which rests only on earlier matches. However many names two families share, nobody in one is merged unless one of them is the association's founder, or has a match in which each side gives a day or both years.
 - **Entries that contradict each other are never merged,** even through a third entry. That covers two from one branch, different hanja, hangul that differs by more than the initial sound rule, different sexes, different dates in one calendar (a leap month is its own month), a solar year that's neither the lunar year nor the next, a death in one entry before the birth in the other, and parents of one kind whose names disagree.
 - **Nobody becomes their own ancestor.** Each submission is checked for loops, and none with a loop passes. From there no merge makes one, through any mix of branches, births and adoptions. The test that holds such a merge back says yes only if one of the two does descend from the other.
 - **Birth and adoptive links are all kept,** each as its own kind. No link or entry is invented, and every entry belongs to exactly one person.

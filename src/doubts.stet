@@ -22,7 +22,9 @@ pub fn find(groups: Groups, leads: Leads) -> List<Doubt> {
   for leader in 0..groups.entries.size {
     later = leads.for_person(groups, leader).filter(lead => groups.leaders[lead.second] > leader)
     for _, same_pair in later.group_by(lead => groups.leaders[lead.second]) {
-      best = same_pair.first_where(lead => groups.is_supported(lead)) else same_pair[0]
+      best = same_pair.first_where(lead => groups.is_supported(lead))
+        else same_pair.first_where(lead => lead.evidence != :founder)
+        else same_pair[0]
       if explain(groups, best) is some(doubt) { doubts.push(doubt) }
     }
   }
@@ -56,6 +58,9 @@ fn explain(groups: Groups, lead: Match) -> Doubt? {
   }
 
   if conflict is not none { return conflict }
+
+  // Two namesakes who are numbered 1, but aren't known to be the founder, share only their name.
+  if lead.evidence == :founder and not groups.is_supported(lead) { return none }
 
   reason: Reason = if groups.would_loop(lead.first, lead.second) {
     :own_ancestor

@@ -14,6 +14,7 @@ fn doubts(first: Str, second: Str) -> Text {
 test doubts {
   "a 종수 birth-parent=f", "a 종수 birth-parent=f"           => ""
   "a 종수", "a 종수"                                         => ""
+  "a 종수 generation=1", "a 종수 generation=1"               => ""
   "a 종수/鍾洙 birth-parent=f", "a 종수/鍾秀 birth-parent=f" => "Aa-Ba conflict(names)"
   "a 종수 born=1820 birth-parent=f", "a 종수 born=1821 birth-parent=f" => "Aa-Ba conflict(birth_dates)"
   "a 종수 birth-parent=f", "a 종수 adoptive-parent=f"        => "Aa-Ba kind_of_link"

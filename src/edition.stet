@@ -1,7 +1,7 @@
 // The new edition: everything that's worked out from the association's file and the submissions.
 import ./association { Association }
 import ./doubts { Doubt }
-import ./entries { Submission }
+import ./entries { Submission, founder_entry }
 import ./generations
 import ./leads { Leads }
 import ./matching
@@ -26,10 +26,10 @@ pub fn Edition.of(take association: Association, take branches: List<Submission>
   // There are no others, apart from the association's founder.
   claim result.register.groups.entries.size
     == 1 + (old branches).sum(submission => submission.entries.size)
-  claim result.register.entries()[0].name == (old association).founder.name
-    and result.generation_of(0) == 1
+  claim result.register.entries()[founder_entry].name == (old association).founder.name
+    and result.generation_of(founder_entry) == 1
   claim every at, person in result.register.people {
-    at == result.register.person_of[0]
+    at == result.register.person_of[founder_entry]
       or generations.is_counted_rightly(
         result.register,
         person,
@@ -47,7 +47,7 @@ pub fn Edition.of(take association: Association, take branches: List<Submission>
   register = Register.of(matching.group(all, leads))
   Edition {
     association,
-    generations: generations.count(register, register.person_of[0]),
+    generations: generations.count(register, register.person_of[founder_entry]),
     doubts: doubts.find(register.groups, leads),
     register,
   }

@@ -130,7 +130,12 @@ fn has_evidence(all: [Entry], first: Size, second: Size, are_one: fn(Size, Size)
   b = all[second]
   if not names_agree(a.name, b.name) { return false }
 
-  if a.stated_generation == 1 and b.stated_generation == 1 { return true }
+  if a.stated_generation == 1
+      and b.stated_generation == 1
+      and [first, second].any(at => at == 0 or are_one(at, 0)) {
+    return true
+  }
+
   if a.born?.day is not none and a.born == b.born { return true }
   if a.died?.day is not none and a.died == b.died { return true }
   if a.born is not none

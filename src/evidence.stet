@@ -1,6 +1,6 @@
 // What it takes for two entries to be one person. groups.stet is proved against these definitions.
 import ./dates { Date }
-import ./entries { Entry, Link }
+import ./entries { Entry, Link, founder_entry }
 
 // What two entries have in common, apart from a name.
 pub type Evidence =
@@ -42,6 +42,17 @@ pub spec fn are_joined(merges: [Match], first: Int, second: Int) -> Bool {
     or (are_joined(earlier, first, last.second) and are_joined(earlier, second, last.first))
 }
 
+pub proof fn joins_go_both_ways(merges: [Match]) {
+  claim every entry: Size { are_joined(merges, entry, entry) }
+  claim every first: Size {
+    every second: Size {
+      are_joined(merges, first, second) == are_joined(merges, second, first)
+    }
+  }
+
+  if not merges.is_empty() { joins_go_both_ways(merges[..merges.size - 1]) }
+}
+
 spec fn are_merged(merges: [Match], first: Size, second: Size) -> Bool {
   first != second and are_joined(merges, first, second)
 }
@@ -62,7 +73,11 @@ spec fn is_true_of(all: [Entry], earlier: [Match], proposal: Match) -> Bool {
   first = all[proposal.first]
   second = all[proposal.second]
   match proposal.evidence {
-    :founder => first.stated_generation == 1 and second.stated_generation == 1
+    // The number alone isn't enough, since a branch may count from its own first ancestor.
+    :founder => first.stated_generation == 1
+      and second.stated_generation == 1
+      and (are_joined(earlier, proposal.first, founder_entry)
+        or are_joined(earlier, proposal.second, founder_entry))
     :birth_date => same_day(first.born, second.born)
     :death_date => same_day(first.died, second.died)
     :years => same_year(first.born, second.born) and same_year(first.died, second.died)

@@ -4,7 +4,7 @@ import graph
 import ./anchors
 import ./conflicts
 import ./dates
-import ./entries { Entry, Link }
+import ./entries { Entry, Link, founder_entry }
 import ./evidence { Match }
 import ./loops
 
@@ -160,7 +160,9 @@ pub fn Groups.is_supported(self, proposal: Match) -> Bool {
   first = @entries[proposal.first]
   second = @entries[proposal.second]
   first.name.is_shared_with(second.name) and match proposal.evidence {
-    :founder => first.stated_generation == 1 and second.stated_generation == 1
+    :founder => first.stated_generation == 1
+      and second.stated_generation == 1
+      and (@are_one(proposal.first, founder_entry) or @are_one(proposal.second, founder_entry))
     :birth_date =>
       first.born is some(ours) and second.born is some(theirs) and ours.is_same_day(theirs)
     :death_date =>

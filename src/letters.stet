@@ -3,7 +3,7 @@
 import ./conflicts { Conflict }
 import ./doubts { Reason }
 import ./edition { Edition }
-import ./entries { Entry, Kind }
+import ./entries { Entry, Kind, founder_entry }
 import ./queries { Query }
 
 pub data Letter { branch: Text, text: Text }
@@ -49,7 +49,7 @@ fn Writer.paragraph(self, query: Query) -> Text {
     :line_undeclared => "The records give both a birth parent and an adoptive parent, and we have kept both. Could you tell us along which line the generations should be counted?{@if_unnumbered(query.entry)}"
     :line_disputed(other) => "Your entry counts the generations along the {line_of(entry)} line, and {@who(other)} along the {line_of(@entry(other))} line. Would you kindly confer with that branch, and tell us which to follow?{@if_unnumbered(query.entry)}"
     :parent_missing(line) => "Your entry counts the generations along the {line.name} line, but we could not find the {line.name} parent in the records. Could you tell us who that was?{@if_unnumbered(query.entry)}"
-    :unconnected(namesakes) => "We could not trace this line back to the founder, so we have not yet been able to count its generations. Could you give us this person's parent, or fuller dates?{@namesakes(namesakes)}"
+    :unconnected(namesakes) => "We could not trace this line back to the founder, so we have not yet been able to count its generations. Could you give us this person's parent, or fuller dates?{@if_numbered_first(entry)}{@namesakes(namesakes)}"
     :generation_differs(counted, descendants) => @generation_differs(entry, counted, descendants)
     :departs_from_table(generation) => @departs_from_table(entry, generation)
   }
@@ -121,6 +121,12 @@ fn Writer.namesakes(self, namesakes: [Size]) -> Text {
   if namesakes.is_empty() { return "" }
 
   " The name is shared by {@list(namesakes)}, but we never join two people on a name alone."
+}
+
+fn Writer.if_numbered_first(self, entry: Entry) -> Text {
+  if entry.stated_generation != 1 { return "" }
+
+  " Your entry gives generation 1, but we could not match it with {@who(founder_entry)}."
 }
 
 fn Writer.if_unnumbered(self, entry: Size) -> Str {

@@ -92,3 +92,9 @@ test "a long list of descendants is cut short" {
     "we reach 2. The same difference carries down to 영0 [your s0], 영1 [your s1], 영2 [your s2], 영3 [your s3], 영4 [your s4] and 2 others."
   )
 }
+
+test "a branch whose first generation wasn't matched is told who the founder is" {
+  words = "gives generation 1, but we could not match it with 재문(在文) [association founder]."
+  expect says("a 종수 generation=1", "a 종수 generation=1", words)
+  expect not says("a 종수 generation=2", "a 종수 generation=1", words)
+}
