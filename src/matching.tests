@@ -105,3 +105,21 @@ test "namesakes whom their branches number 1 aren't merged, unless they're the f
   family = "a 종수 generation=1; b 영호 birth-parent=a"
   expect merged(["f 재문 generation=1", family, family]) == ""
 }
+
+test "a rival counts even if the merge that brought them in has only just been made" {
+  // Once Ab and Bb are one, he fits both Cb and Db, who can't be each other.
+  expect merged([
+    "a 재문 generation=1; b 종수 born=1820-03-02 birth-parent=a",
+    "b 종수 born=1820-03-02 died=1880-01-02",
+    "a 재문 generation=1; b 종수/鍾洙 birth-parent=a",
+    "b 종수/鍾秀 died=1880-01-02",
+  ]) == "Aa=Ca Ab=Bb"
+}
+
+test "an entry that fits both a man and his grandson is merged with neither" {
+  expect merged([
+    "a 재문 generation=1; b 종수 born=1820-03-02; c 영호 birth-parent=b adoptive-parent=a",
+    "a 재문 generation=1; c 영호 adoptive-parent=a; d 종수 died=1900-01-02 birth-parent=c",
+    "x 종수 born=1820-03-02 died=1900-01-02",
+  ]) == "Aa=Ba Ac=Bc"
+}
