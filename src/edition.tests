@@ -22,13 +22,13 @@ fn with_random_editions(seed: u32, check: fn(List<Submission>, Edition)) {
 }
 
 // The people who are above this one, going by the entries' own links.
-fn ancestors(register: Register, person: Size) -> Set<Size> {
+fn ancestors(all: [Entry], labels: [Size], person: Size) -> Set<Size> {
   var found = Set<Size>()
-  for _ in register.people {
-    for at, entry in register.entries() {
-      if register.person_of[at] != person and not found.has(register.person_of[at]) { continue }
+  for _ in all {
+    for at, entry in all {
+      if labels[at] != person and not found.has(labels[at]) { continue }
 
-      for link in entry.parents { found.add(register.person_of[link.parent]) }
+      for link in entry.parents { found.add(labels[link.parent]) }
     }
   }
 
@@ -89,7 +89,7 @@ fn contradictions(all: [Entry], first: Size, second: Size) -> List<Conflict> {
 }
 
 // NOTES.md's rule for lines that diverge, where entries with one label are one person.
-fn lines_diverge(all: [Entry], labels: [Int], first: Size, second: Size) -> Bool {
+fn lines_diverge(all: [Entry], labels: [Size], first: Size, second: Size) -> Bool {
   for ours in with_label(all, labels, first).flat_map(entry => entry.parents) {
     for theirs in with_label(all, labels, second).flat_map(entry => entry.parents) {
       if ours.kind != theirs.kind or labels[ours.parent] == labels[theirs.parent] { continue }
@@ -107,15 +107,15 @@ fn lines_diverge(all: [Entry], labels: [Int], first: Size, second: Size) -> Bool
   false
 }
 
-fn with_label(all: [Entry], labels: [Int], entry: Size) -> List<Entry> {
+fn with_label(all: [Entry], labels: [Size], entry: Size) -> List<Entry> {
   List
     .filled_by(all.size, at => at)
     .filter(at => labels[at] == labels[entry])
     .map(at => copy all[at])
 }
 
-fn labels_after(size: Size, merges: [Match]) -> List<Int> {
-  var labels = List.filled_by(size, at => at)
+fn labels_after(size: Size, merges: [Match]) -> List<Size> {
+  var labels = List.filled_by(size, at => Size(at))
   for merge in merges {
     labels =
       labels.map(label => if label == labels[merge.second] { labels[merge.first] } else { label })
@@ -235,6 +235,48 @@ test "no merge joins lines that diverge, and any that come to diverge are asked 
   })
 }
 
+// Whether nothing says that these two entries' people are different.
+fn can_be_one(all: [Entry], labels: [Size], first: Size, second: Size) -> Bool {
+  entry_pairs(labels, first, second)
+      .all(((x, y)) => all[x].branch != all[y].branch and contradictions(all, x, y) == [])
+    and not lines_diverge(all, labels, first, second)
+    and not ancestors(all, labels, labels[first]).has(labels[second])
+    and not ancestors(all, labels, labels[second]).has(labels[first])
+}
+
+fn entry_pairs(labels: [Size], first: Size, second: Size) -> List<(Size, Size)> {
+  everyone = List.filled_by(labels.size, at => Size(at))
+  theirs = everyone.filter(at => labels[at] == labels[second])
+  everyone.filter(at => labels[at] == labels[first]).flat_map(x => theirs.map(y => (x, y)))
+}
+
+// README.md's rule for rivals: one of the two also fits someone who can't be the other.
+fn has_rival(all: [Entry], labels: [Size], first: Size, second: Size) -> Bool {
+  [(first, second), (second, first)].any(((one, other)) => Set.of(labels).any(rival => {
+    rival != labels[other]
+      and entry_pairs(labels, one, rival)
+        .any(((x, y)) => has_evidence(all, x, y, (a, b) => a != b and labels[a] == labels[b]))
+      and can_be_one(all, labels, one, rival)
+      and not can_be_one(all, labels, other, rival)
+  }))
+}
+
+test "no merge has a rival when it's made, and a rival that's given as a reason is there" (
+  seed: u32,
+) {
+  with_random_editions(seed, (_, edition) => {
+    all = edition.register.entries()
+    merges = edition.register.groups.merges
+    for at, merge in merges {
+      expect not has_rival(all, labels_after(all.size, merges[..at]), merge.first, merge.second)
+    }
+
+    for doubt in edition.doubts.filter(doubt => doubt.reason == :rival) {
+      expect has_rival(all, labels_after(all.size, merges), doubt.first, doubt.second)
+    }
+  })
+}
+
 test "a contradiction or a loop that's given as a reason is really there" (seed: u32) {
   with_random_editions(seed, (_, edition) => {
     register = edition.register
@@ -251,7 +293,8 @@ test "a contradiction or a loop that's given as a reason is really there" (seed:
       }
 
       if doubt.reason == :own_ancestor {
-        expect ancestors(register, x).has(y) or ancestors(register, y).has(x)
+        expect ancestors(register.entries(), register.person_of, x).has(y)
+          or ancestors(register.entries(), register.person_of, y).has(x)
       }
     }
   })
@@ -289,7 +332,7 @@ test "nobody is their own ancestor, and a missing generation is always asked abo
       .map(query => register.person_of[query.entry])
 
     for person, generation in edition.generations {
-      above = ancestors(register, person)
+      above = ancestors(register.entries(), register.person_of, person)
       expect not above.has(person)
       expect generation is not none or asked.any(other => other == person or above.has(other))
     }
