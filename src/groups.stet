@@ -95,7 +95,7 @@ pub fn Groups.merge(edit self, proposal: Match) -> Bool {
   // Nothing but these stops a match that has its evidence.
   claim if not result and evidence.is_justified(@entries, @merges, proposal) {
     @are_one(proposal.first, proposal.second)
-      or not @could_merge(proposal.first, proposal.second)
+      or not @records_agree(proposal.first, proposal.second)
       or @would_loop(proposal.first, proposal.second)
   }
 
@@ -113,7 +113,7 @@ pub fn Groups.merge(edit self, proposal: Match) -> Bool {
 
   Match { first, second, .. } = proposal
   if @are_one(first, second) or not @is_supported(proposal) { return false }
-  if not @could_merge(first, second) or @would_loop(first, second) { return false }
+  if not @records_agree(first, second) or @would_loop(first, second) { return false }
 
   prove every ours, our_leader in @leaders {
     every theirs, their_leader in @leaders {
@@ -189,8 +189,15 @@ fn Groups.were_merged(self, first: Size, second: Size) -> Bool {
 }
 
 // Whether nothing about the two people or their ancestors says that they're different.
-pub fn Groups.could_merge(self, first: Size, second: Size) -> Bool {
+fn Groups.records_agree(self, first: Size, second: Size) -> Bool {
   @are_compatible(first, second) and @diverging_ancestors(first, second) is none
+}
+
+// Whether the records agree, and neither descends from the other.
+pub fn Groups.could_merge(self, first: Size, second: Size) -> Bool {
+  // Most pairs have the same parents, and then there's no need to follow their lines.
+  @records_agree(first, second)
+    and (@parents_of(first) == @parents_of(second) or not @would_loop(first, second))
 }
 
 // Whether every entry of one person could be the same as every entry of the other. A branch that

@@ -34,14 +34,20 @@ fn spread(edit groups: Groups, leads: Leads, start: [Size]) -> Bool {
 }
 
 // Merges these entries' clear matches, and returns the entries that may have new ones as a result.
-// All are chosen before any is merged, so that an entry can't win by coming before its rival.
 fn merge_round(edit groups: Groups, leads: Leads, waiting: [Size]) -> List<Size> {
   var merged = List<Size>()
-  for chosen in clear_matches(groups, leads, waiting) {
-    if groups.merge(chosen) { merged.push(chosen.first) }
+  for leader in leaders_of(groups, waiting) {
+    // Someone who has been merged in this round was looked at as part of their new group.
+    if groups.leaders[leader] != leader { continue }
+
+    // Each merge can bring in a rival for the next, so they're chosen one at a time.
+    while clear_match(groups, leads, groups.leaders[leader]) is some(chosen) {
+      if not groups.merge(chosen) { panic("a clear match meets every rule for a merge") }
+      merged.push(leader)
+    }
   }
 
-  var affected = leaders_of(groups, merged).keys()
+  var affected = List<Size>()
   for leader in leaders_of(groups, merged) {
     for member in groups.members[leader] { affected.extend(leads.relatives(groups, member)) }
   }
@@ -54,27 +60,16 @@ fn leaders_of(groups: Groups, entries: [Size]) -> Set<Size> {
 }
 
 // A match is clear unless one side also matches a rival, who can't be the same as the other side.
-fn clear_matches(groups: Groups, leads: Leads, waiting: [Size]) -> List<Match> {
-  var clear = List<Match>(), known = Map<Size, List<Match>>(), chosen = Set<Size>()
-  for leader in leaders_of(groups, waiting) {
-    // Someone who's about to be merged is looked at in the next round, as part of their new group.
-    if chosen.has(leader) { continue }
-
-    ours = copy known.get_or_insert_by(leader, () => candidates(groups, leads, leader))
-    for candidate in ours {
-      other = groups.leaders[candidate.second]
-      theirs = known.get_or_insert_by(other, () => candidates(groups, leads, other))
-      if not has_rival(groups, ours, other) and not has_rival(groups, theirs, leader) {
-        clear.push(candidate)
-        chosen.add(other)
-      }
-    }
-  }
-
-  clear
+fn clear_match(groups: Groups, leads: Leads, leader: Size) -> Match? {
+  ours = candidates(groups, leads, leader)
+  ours.first_where(candidate => {
+    other = groups.leaders[candidate.second]
+    not has_rival(groups, ours, other)
+      and not has_rival(groups, candidates(groups, leads, other), leader)
+  })
 }
 
-// One match for each person who has evidence of being this one, and doesn't contradict them.
+// One match for each person who has evidence of being this one, and could be.
 fn candidates(groups: Groups, leads: Leads, leader: Size) -> List<Match> {
   var seen = Set<Size>()
   leads.for_person(groups, leader).filter(lead => {

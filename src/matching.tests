@@ -85,13 +85,22 @@ test "an entry that fits one namesake by parent and another by date is merged wi
 }
 
 test "a match is made once its rival has been ruled out" {
-  // Bb could be Ab or Ac, until Cb and Db show that Ac is a woman.
+  // Bb could be Ab or Ac, until Cp shows that Ac's father isn't called 종태.
+  expect merged([
+    "b 영호 born=1850-03-02; c 영호 born=1850-03-02 birth-parent=p; p /鍾洙 died=1890-01-02",
+    "b 영호 born=1850-03-02 birth-parent=p; p 종태",
+    "p 종수/鍾洙 died=1890-01-02",
+  ]) == "Ab=Bb Ap=Cp"
+}
+
+test "a rival isn't ruled out by the match that they compete with" {
+  // Once Ac and Db are one, they fit Bb, a man, as well as Cb, a woman.
   expect merged([
     "b 종수 born=1820-03-02; c 종수 born=1820-03-02 died=1900-01-02",
     "b 종수 born=1820-03-02 sex=male",
     "b /鍾洙 died=1900-01-02 sex=female",
     "b 종수/鍾洙 died=1900-01-02",
-  ]) == "Ab=Bb Ac=Cb=Db"
+  ]) == "Ac=Db"
 }
 
 test "a son who died young isn't merged with the brother who was later given his name" {
