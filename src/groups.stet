@@ -233,8 +233,9 @@ pub fn Groups.diverging_ancestors(self, first: Size, second: Size) -> (Size, Siz
     parents,
     pair => @unmerged_parents(pair.0, pair.1),
   ) {
-    for ours in @members[our_leader] {
-      for theirs in @members[their_leader] {
+    their_entries = @one_entry_per_name(their_leader)
+    for ours in @one_entry_per_name(our_leader) {
+      for theirs in their_entries {
         our_name = @entries[ours].name
         their_name = @entries[theirs].name
         if our_name.differs_from(their_name) and not our_name.is_shared_with(their_name) {
@@ -245,6 +246,16 @@ pub fn Groups.diverging_ancestors(self, first: Size, second: Size) -> (Size, Siz
   }
 
   none
+}
+
+// An early ancestor has an entry from every branch, but only a few ways of writing the name.
+fn Groups.one_entry_per_name(self, leader: Size) -> List<Size> {
+  var found = List<Size>()
+  for member in @members[leader] {
+    if found.all(other => @entries[other].name != @entries[member].name) { found.push(member) }
+  }
+
+  found
 }
 
 // The pairs of leaders that would have to be one person too, if these two people were one.

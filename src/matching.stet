@@ -1,6 +1,6 @@
 // Searches for entries to merge. Each merge is evidence about that person's parents and children,
 // so matches spread up and down the tree in rounds.
-import ./entries { Entry }
+import ./entries { Entry, founder_entry }
 import ./evidence { Match }
 import ./groups { Groups }
 import ./leads { Leads }
@@ -40,14 +40,10 @@ fn merge_round(edit groups: Groups, leads: Leads, waiting: [Size]) -> List<Size>
     // Someone who has been merged in this round was looked at as part of their new group.
     if groups.leaders[leader] != leader { continue }
 
-    // Each merge can bring in a rival for the next, so they're chosen one at a time.
-    while clear_match(groups, leads, groups.leaders[leader]) is some(chosen) {
-      if not groups.merge(chosen) { panic("a clear match meets every rule for a merge") }
-      merged.push(leader)
-    }
+    if merge_clear_matches(edit groups, leads, leader) { merged.push(leader) }
   }
 
-  var affected = List<Size>()
+  var affected = copy merged
   for leader in leaders_of(groups, merged) {
     for member in groups.members[leader] { affected.extend(leads.relatives(groups, member)) }
   }
@@ -59,29 +55,46 @@ fn leaders_of(groups: Groups, entries: [Size]) -> Set<Size> {
   Set.of(entries.map(at => groups.leaders[at]))
 }
 
-// A match is clear unless one side also matches a rival, who can't be the same as the other side.
-fn clear_match(groups: Groups, leads: Leads, leader: Size) -> Match? {
-  ours = candidates(groups, leads, leader)
-  ours.first_where(candidate => {
-    other = groups.leaders[candidate.second]
-    not has_rival(groups, ours, other)
-      and not has_rival(groups, candidates(groups, leads, other), leader)
-  })
+// Tries each of this person's matches once, and returns whether any was merged. A match is clear
+// unless one side also matches a rival, who can't be the same as the other side.
+fn merge_clear_matches(edit groups: Groups, leads: Leads, entry: Size) -> Bool {
+  before = groups.merges.size
+  var ours = matches_of(groups, leads, entry)
+  for proposal in copy ours {
+    if not groups.could_merge(entry, proposal.second) { continue }
+
+    theirs = matches_of(groups, leads, proposal.second)
+    if has_rival(groups, theirs, entry) or has_rival(groups, ours, proposal.second) { continue }
+    if not groups.merge(proposal) { panic("a clear match meets every rule for a merge") }
+
+    // The merge may have brought in a rival for the next. Only the founder can gain a match that
+    // neither side had.
+    ours = if groups.are_one(entry, founder_entry) {
+      matches_of(groups, leads, entry)
+    } else {
+      one_per_person(groups, ours + theirs)
+    }
+  }
+
+  groups.merges.size > before
 }
 
-// One match for each person who has evidence of being this one, and could be.
-fn candidates(groups: Groups, leads: Leads, leader: Size) -> List<Match> {
+// A match with each person who has evidence of being this one.
+fn matches_of(groups: Groups, leads: Leads, entry: Size) -> List<Match> {
+  found = leads.for_person(groups, groups.leaders[entry])
+  one_per_person(groups, found.filter(lead => groups.is_supported(lead)))
+}
+
+fn one_per_person(groups: Groups, matches: [Match]) -> List<Match> {
   var seen = Set<Size>()
-  leads.for_person(groups, leader).filter(lead => {
-    groups.is_supported(lead)
-      and seen.add(groups.leaders[lead.second])
-      and groups.could_merge(lead.first, lead.second)
-  })
+  matches.filter(each => seen.add(groups.leaders[each.second]))
 }
 
 fn has_rival(groups: Groups, matches: [Match], chosen: Size) -> Bool {
   matches.any(
     other => not groups.are_one(other.second, chosen)
+      and not groups.are_one(other.second, other.first)
       and not groups.could_merge(other.second, chosen)
+      and groups.could_merge(other.second, other.first)
   )
 }
