@@ -94,3 +94,18 @@ test "a name is compared with the generation that was counted, in the branch tha
   expect asked(["a 종수/宗洙 birth-parent=f", "a 종수 birth-parent=f"])
     == ["Aa departs_from_table(2)"]
 }
+
+test "a child who may be listed twice is asked about, however the names fail to meet" {
+  expect asked(["a 종렬 born=1820-03-02 birth-parent=f", "a 종열 born=1820-03-02 birth-parent=f"])
+    == ["Aa other_script([4])", "Ba other_script([2])"]
+
+  expect asked(["a 종수 birth-parent=f", "a /鍾洙 adoptive-parent=f"])
+    == ["Aa other_script([4])", "Ba other_script([2])"]
+
+  // The entry that has both scripts isn't the one that has the adoptive father.
+  expect asked([
+    "{uncles}; c 영호/永浩 born=1850-03-02 birth-parent=a",
+    "{uncles}; {son} adoptive-parent=b line=adoptive",
+    "{uncles}; c /永浩 adoptive-parent=b",
+  ]) == ["Bc other_script([12])", "Cc other_script([8])"]
+}
