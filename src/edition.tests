@@ -277,6 +277,31 @@ test "no merge has a rival when it's made, and a rival that's given as a reason 
   })
 }
 
+test "two children of one parent are asked about, unless something tells them apart" (seed: u32) {
+  with_random_editions(seed, (_, edition) => {
+    all = edition.register.entries()
+    person_of = edition.register.person_of
+    asked = queries.find(edition).flat_map(query => {
+      others: List<Size> = match query.question {
+        :same_person(other, _) => [other]
+        :other_script(siblings) => siblings
+        else => []
+      }
+
+      others.map(other => Set.of([person_of[query.entry], person_of[other]]))
+    })
+
+    parents = all.map(entry => Set.of(entry.parents.map(link => person_of[link.parent])))
+    for x in 0..all.size {
+      for y in 0..x {
+        if parents[x].has_any(parents[y]) and can_be_one(all, person_of, x, y) {
+          expect asked.has(Set.of([person_of[x], person_of[y]]))
+        }
+      }
+    }
+  })
+}
+
 test "a contradiction or a loop that's given as a reason is really there" (seed: u32) {
   with_random_editions(seed, (_, edition) => {
     register = edition.register
