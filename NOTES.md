@@ -25,6 +25,7 @@ SPEC.md is a short brief. These were decided without the association, which may 
 - Two submissions can't have the same branch name, even with different capitals. The name can't have a slash or a control character, or be `association`, which stands for the association's own entry for the founder.
 - Names are compared without spaces or invisible characters, and in Unicode's NFC. Variant forms of a hanja count as different characters.
 - Spellings that differ only by the initial sound rule, such as 렬 and 열, don't contradict each other, and either follows the table. They aren't a shared name unless the hanja agree.
+- Two children of one parent, by either kind of link, are asked about if nothing tells them apart. If they share no spelling, a branch that gave only one script is asked for both.
 - Calendars aren't converted. A lunar date is never the same day as a solar one, and contradicts it only if the solar year is neither the same nor the next. AD 1 follows 1 BC. Years of birth and death count as the same evidence in either calendar.
 - Lines of ancestors diverge where two ancestors in the same place have names that disagree, and agree in neither script. An ancestor's disputed date doesn't keep descendants apart.
 - A branch's own generation number never decides a merge, except that a 1 matches the association's founder. Other namesakes who are numbered 1 stay apart.

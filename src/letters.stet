@@ -43,7 +43,7 @@ fn Writer.paragraph(self, query: Query) -> Text {
   entry = @entry(query.entry)
   match query.question {
     :same_person(other, reason) => @same_person(query.entry, other, reason)
-    :other_script(siblings) => "The same parent's children include {@list(siblings)}. We could not compare the names, since they are in different scripts. Could you give us this name in both hangul and hanja, so that we list nobody twice?"
+    :other_script(siblings) => "The same parent's children include {@list(siblings)}. We could not tell whether the names are the same, since they are written in different ways. Could you give us this name in both hangul and hanja, so that we list nobody twice?"
     :several_parents(kind, parents) => "The branches give more than one {kind.name} parent: {@list(parents)}. We have kept each link. Could you tell us whether they are one person, or else which is right?"
     :birth_and_adoption(parent) => "Your entry gives {@who(parent)} as the birth parent, and the records also give that person as the adoptive parent. We have kept both links. Could you tell us whether this was a birth or an adoption?"
     :line_undeclared => "The records give both a birth parent and an adoptive parent, and we have kept both. Could you tell us along which line the generations should be counted?{@if_unnumbered(query.entry)}"

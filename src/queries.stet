@@ -1,7 +1,7 @@
 // Decides what to ask the editors. letters.stet has the wording.
 import ./doubts { Reason }
 import ./edition { Edition }
-import ./entries { Kind, Link }
+import ./entries { Entry, Kind, Link }
 import ./register { Person, Register }
 
 // Every Size here is an entry.
@@ -44,21 +44,23 @@ fn about_doubts(edition: Edition) -> List<Query> {
   queries
 }
 
-// A child who's named only in hangul may be the child that another branch names only in hanja.
+// Two children of one parent may be one person without sharing a name, if one branch gives only
+// hangul and another only hanja, or one writes 렬 and another 열. Those who do share one are
+// doubts.
 fn about_scripts(register: Register) -> List<Query> {
-  var children = Map<(Link, Script), List<Size>>()
-  for person in register.people {
-    script = only_script(register, person) else continue
-    for link in person.parents {
-      children.get_or_insert((link, script), []).push(person.entries[0])
-    }
-  }
-
+  all = register.entries()
   var queries = List<Query>()
-  for (link, script), ours in children {
-    theirs = children.get((link, if script == :hangul { :hanja } else { :hangul })) else continue
-    for entry in ours {
-      siblings = theirs.filter(other => register.groups.could_merge(entry, other))
+  for _, child_entries in children_by_parent(register) {
+    children = child_entries.group_by(entry => register.person_of[entry]).values()
+    for ours in children {
+      entry = ours.first_where(at => all[at].name.hangul is none or all[at].name.hanja is none)
+        else continue
+      siblings = children
+        .filter(
+          theirs => register.groups.could_merge(entry, theirs[0])
+            and not share_a_name(all, ours, theirs)
+        )
+        .map(theirs => theirs[0])
       if not siblings.is_empty() {
         queries.push(Query { entry, question: :other_script(siblings) })
       }
@@ -68,12 +70,20 @@ fn about_scripts(register: Register) -> List<Query> {
   queries
 }
 
-type Script = hangul | hanja
+// For each person, the entries that give them as a parent of either kind.
+fn children_by_parent(register: Register) -> Map<Size, List<Size>> {
+  var children = Map<Size, List<Size>>()
+  for at, entry in register.entries() {
+    for link in entry.parents {
+      children.get_or_insert(register.person_of[link.parent], []).push(at)
+    }
+  }
 
-fn only_script(register: Register, person: Person) -> Script? {
-  all = register.entries()
-  if person.entries.all(at => all[at].name.hanja is none) { return :hangul }
-  if person.entries.all(at => all[at].name.hangul is none) { :hanja } else { none }
+  children
+}
+
+fn share_a_name(all: [Entry], ours: [Size], theirs: [Size]) -> Bool {
+  ours.any(first => theirs.any(second => all[first].name.is_shared_with(all[second].name)))
 }
 
 fn about_links(register: Register) -> List<Query> {
