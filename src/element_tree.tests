@@ -44,3 +44,12 @@ test "a DOCTYPE is refused" {
 test "deep nesting doesn't overflow a stack" {
   expect ElementTree.parse("<a>".repeat(20_000) + "</a>".repeat(20_000)).size == 20_000
 }
+
+test "a syllable that EUC-KR spells out letter by letter is read as that syllable" {
+  letters: List<u8> = [0xa4, 0xd4, 0xa4, 0xa8, 0xa4, 0xc7, 0xa4, 0xb1]
+  expect root_text(concat(["<?xml version='1.0' encoding='EUC-KR'?><a>", letters, "</a>"])) == "똠"
+}
+
+test "UTF-8 is read if it's declared without its hyphen" {
+  expect root_text("<?xml version='1.0' encoding='utf8'?><a>한</a>") == "한"
+}
