@@ -1,13 +1,11 @@
 """The Python side of element_tree.stet."""
+import codecs
 import re
 from xml.etree import ElementTree
 
 from stet import Attribute, BadXml, Element
 
 ENCODING_DECLARATION = re.compile(rb"""<\?xml[^>]*?\sencoding\s*=\s*["']([\w.-]+)["']""")
-
-# Windows programs say EUC-KR when they write CP949, which adds the syllables that EUC-KR lacks.
-KOREAN_ENCODINGS = {b"euc-kr", b"cp949", b"ks_c_5601-1987"}
 
 
 class TreeBuilder(ElementTree.TreeBuilder):
@@ -17,10 +15,18 @@ class TreeBuilder(ElementTree.TreeBuilder):
 
 
 def decoded(document):
-    """Decodes the older Korean encodings, which ElementTree can't do itself."""
+    """Decodes what ElementTree can't: the older Korean encodings, and UTF-8 by another name."""
     declaration = ENCODING_DECLARATION.match(document)
-    if declaration and declaration[1].lower() in KOREAN_ENCODINGS:
-        return document.decode("cp949")
+    encoding = declaration and codecs.lookup(declaration[1].decode()).name
+    if encoding == "euc_kr":
+        # EUC-KR spells out a rare syllable in eight bytes. Windows programs say EUC-KR too, but
+        # write CP949, which has two bytes for it, and would take those eight for loose letters.
+        try:
+            return document.decode("euc_kr")
+        except UnicodeDecodeError:
+            return document.decode("cp949")
+    if encoding in ("cp949", "utf-8"):
+        return document.decode(encoding)
     return document
 
 
