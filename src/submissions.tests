@@ -68,3 +68,7 @@ test "the root has to name a branch that can name a file" {
   expect read("<submission/>") fails Invalid { reason: "<submission>: branch is missing" }
   expect read("<submission branch='{each("../a", "a\\b", "a&#10;b")}'/>") fails Invalid { .. }
 }
+
+test "a branch's name can't be too long for a file" {
+  expect read("<submission branch='{"파".repeat(90)}'/>") fails Invalid { .. }
+}
