@@ -59,6 +59,18 @@ test "bad input is reported with its file, and nothing is written" with scenario
   })
 }
 
+test "a branch gets its letter, unless its name is refused as it's read" with scenarios {
+  branch = each("a", "파", ".", ":*?").repeat(each(1, 2, 83, 84, 251, 252))
+  with_tool(() => {
+    write_file("north.xml", "<submission branch='{branch}'/>")
+    fits = "{branch}.txt".size <= 255
+    expect run_command("{merge} north.xml").exit_code == if fits { 0 } else { 1 }
+    if fits {
+      expect scenarios.read_file("draft/queries/{branch}.txt") is not none
+    }
+  })
+}
+
 test "an earlier draft or an input is never overwritten" with scenarios {
   with_tool(() => {
     expect run_command(merge).exit_code == 0
