@@ -22,7 +22,7 @@ SPEC.md is a short brief. These were decided without the association, which may 
 ## Other rules that a user would notice
 - The order of the files on the command line changes nothing.
 - A submission is refused, and nothing is written, if it has an unknown element or attribute, a DOCTYPE, an impossible date, a repeated or unknown id, or a loop within itself. A blank attribute counts as missing.
-- Two submissions can't have the same branch name, even with different capitals. The name can't have a slash or a control character, or be `association`, which stands for the association's own entry for the founder.
+- Two submissions can't have the same branch name, even with different capitals. The name can't have a slash or a control character, have more than 251 bytes (83 syllables), or be `association`, which stands for the association's own entry for the founder.
 - Names are compared without spaces or invisible characters, and in Unicode's NFC. Variant forms of a hanja count as different characters.
 - Spellings that differ only by the initial sound rule, such as 렬 and 열, don't contradict each other, and either follows the table. They aren't a shared name unless the hanja agree.
 - Two children of one parent, by either kind of link, are asked about if nothing tells them apart. If they share no spelling, a branch that gave only one script is asked for both.

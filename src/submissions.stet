@@ -30,12 +30,19 @@ pub fn read(document: [u8]) -> Submission {
   }
 }
 
+// A file's name may have 255 bytes, and a letter's ends in .txt.
+const max_branch_bytes = 251
+
 // A branch's name is also the name of its letter's file.
 fn branch_name(root: Element) -> Str {
   branch = elements.required(root, "branch")
   if branch.char_list()
       .any(character => character is '/' | '\\' or character.is_unsafe_to_print()) {
     fail invalid(root, "a branch's name can't have a slash or a control character")
+  }
+
+  if branch.size > max_branch_bytes {
+    fail invalid(root, "a branch's name can't be longer than {max_branch_bytes} bytes")
   }
 
   branch
