@@ -61,26 +61,4 @@ pub proof fn evidence_needs_an_anchor(all: [Entry], merges: [Match], next: Match
   claim names_merge_nobody(all, merges + [next])
 
   evidence.joins_go_both_ways(merges)
-  after = merges + [next]
-  prove every first: Size {
-    every second: Size {
-      are_joined(after, first, second)
-        == (are_joined(merges, first, second)
-          or (are_joined(merges, first, next.first) and are_joined(merges, second, next.second))
-          or (are_joined(merges, first, next.second) and are_joined(merges, second, next.first)))
-    }
-  }
-
-  prove every family: List<Size> {
-    if is_whole_family(all, family)
-        and not has_founder(after, family)
-        and not is_anchored(all, after, family) {
-      are_alone(after, family)
-    }
-  } by {
-    prove not has_founder(merges, family)
-    prove not is_anchored(all, merges, family)
-    prove are_alone(merges, family)
-    prove not family.has(next.first) and not family.has(next.second)
-  }
 }

@@ -132,7 +132,6 @@ pub fn Groups.merge(edit self, proposal: Match) -> Bool {
   moved = replace(edit @members[dropped], [])
   relabel(edit @leaders, moved, kept)
   @members[kept].extend(moved)
-  prove every at, leader in old @leaders { moved.has(at) == (leader == dropped) }
   proof loops.none_after_merging(@entries, old @leaders, @leaders, kept, dropped)
 
   @merges.push(proposal)
