@@ -9,7 +9,7 @@ Building needs Python 3.11 or later, whose `xml.etree.ElementTree` reads the fil
 
 This writes `register.xml`, and a letter for each branch in `queries/`. [examples/draft](examples/draft) has that output, for an invented family. When the editors have answered, correct the submissions and run it again with another `--out`, since a folder that has anything in it is never replaced.
 
-It exits with 0 when the folder is written, even if there are queries, 1 for an invalid file, 2 for a wrong option or an unreadable file, and 3 if the folder can't be created. A lineage of 50,000 people in 280,000 entries takes about 10 seconds, and one five times as large takes about a minute and 1.5 GB.
+It exits with 0 when the folder is written, even if there are queries, 1 for an invalid file, 2 for a wrong option or an unreadable file, and 3 if the folder can't be created. A lineage of 50,000 people in 280,000 entries takes about 10 seconds, and one five times as large takes about a minute and 1.5 GB. Time grows with about the cube of the number of branches that list one disputed ancestor: 100 branches that dispute 100 ancestors also take about 10 seconds.
 
 ## The files
 The association's file names the founder, who is generation 1. A generation may have several syllables, each `first` or `last` in the given name.
@@ -67,10 +67,10 @@ Two parts of writing register.xml are proved as well: the order of printing has 
 The merged people are sorted, parents first, by Stet's graph library. That such an order exists is proved, but that the library always finds it is only tested. The order is checked, and the program would stop before writing a wrong one.
 
 ## What's only tested
-- **Reading the XML and the dates,** and accepting every valid submission.
+- **Reading the XML and the dates,** and accepting every valid submission. Every hangul syllable is tried in each encoding.
 - **The text of register.xml.** It's read back on random conflicting submissions, and every entry, name, link, generation and match is checked against the submissions' XML.
 - **Ignoring how a name was typed, and splitting a syllable into its letters.** The proofs about names take both as given. The initial sound rule is tried on all 11,172 syllables.
-- **Keeping entries apart for a rival, or for lines of ancestors that diverge.** Both are judged on what's known at the time of the merge (see NOTES.md).
+- **Keeping entries apart for a rival, or for lines of ancestors that diverge.** Both are judged on what's known at the time of the merge (see NOTES.md), and each merge of the random submissions is compared with a plain model.
 - **Finding the matches that should be found.** A search that merged nobody would pass the proofs. One test splits up and rejoins an invented lineage of 50,000 people.
 - **The comparison with the table, the queries, and saving the folder** whole or not at all.
 
