@@ -66,8 +66,10 @@ test "two birth parents who couldn't be merged are asked about" {
 test "a merge stands, and is asked about, if a later one makes its lines diverge" {
   father = "p 영수 died=1900-01-02"
   child = "x 상민 born=1880-03-02 birth-parent=p"
+
+  // Bp and Cp are merged only in the second case, where Ap isn't a rival.
   expect asked([
-    "g 종수; p 영수 birth-parent=g; {child}",
+    "g 종수; p {each("영수", "/永洙")} birth-parent=g; {child}",
     "{father}; {child}",
     "g 종태; {father} birth-parent=g",
   ]).filter(query => query[1] == 'x')
