@@ -15,7 +15,10 @@ class TreeBuilder(ElementTree.TreeBuilder):
 
 
 def decoded(document):
-    """Decodes what ElementTree can't: the older Korean encodings, and UTF-8 by another name."""
+    """Decodes what ElementTree can't: the older Korean encodings, and Unicode's by other names."""
+    if document.startswith((codecs.BOM_UTF16_LE, codecs.BOM_UTF16_BE)):
+        return document.decode("utf-16")
+
     declaration = ENCODING_DECLARATION.match(document)
     encoding = declaration and codecs.lookup(declaration[1].decode()).name
     if encoding == "euc_kr":

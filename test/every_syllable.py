@@ -7,7 +7,7 @@ from xml.etree import ElementTree
 
 HANGUL = "".join(chr(code) for code in range(ord("가"), ord("힣") + 1))
 HANJA = "".join(bytes([row, cell]).decode("euc-kr") for row in range(0xCA, 0xFE) for cell in range(0xA1, 0xFF))
-ENCODINGS = ["EUC-KR", "euc_kr", "ks_c_5601-1987", "CP949", "MS949", "UTF-8", "utf8", "UTF-16"]
+ENCODINGS = ["EUC-KR", "euc_kr", "ks_c_5601-1987", "CP949", "MS949", "UTF-8", "utf8", "UTF-16", "utf16"]
 
 with open("table.xml", "w", encoding="utf-8") as table:
     table.write('<lineage name="해솔 한씨"><founder hangul="재문"/></lineage>')
