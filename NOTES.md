@@ -2,20 +2,11 @@
 
 ## Open questions
 SPEC.md is a short brief. These were decided without the association, which may want otherwise.
-- **What does a submission look like?** No format is given, so README.md defines one.
-- **How much evidence makes two entries one person?** Besides the name: the same parent, the same child, the same day of birth or death, the same years of both birth and death, or both being the association's founder. A year of birth isn't enough, since cousins share a syllable and often a year.
-- **Should a merge be undone if a later one makes its lines of ancestors diverge?** It isn't, since either merge could be the wrong one. Which came first can depend on the branches' names and the order of their entries. The person keeps both parents, and the branches are asked about them. Nor is a merge undone for a rival who comes to light later.
 - **Should a lunar date be compared with a solar one more closely?** Only the years are, so a father's sons of one name who were born on lunar 1820-01-02 and solar 1821-12-20 are merged, with no query. Comparing months would part them, but also anyone whose branch forgot to write `lunar`.
-- **Should a dispute about the founder leave branches unnumbered?** If the association gives no date for him and two branches give different ones, neither is matched with him, so neither gets generations. All three are asked. A date in the association's file settles it.
 - **Should an unlikely date within one submission be asked about?** It isn't. An entry may die before its own birth, or be born before its parent.
 - **Is a word such as 미상 (unknown) a name?** It's treated as one, so two branches' unnamed children of one father are merged. There could be a list of words that never match.
 - **Should variant hanja, such as 鍾 and 鐘, be asked about?** Without hangul they're different names, so the person is listed twice with no query, even with one father and one birthday. Asking would take a table of variants, or a query about all twins.
 - **May a branch list the founder's own ancestors?** They're kept without generations, and the earliest is asked about as a line that doesn't reach the founder.
-- **Which line counts if nobody declares one, or branches declare different ones?** Neither is chosen. The person is numbered only if both lines give the same number, and the branches are asked.
-- **Are spouses wanted as people?** An entry links only to the parent who belongs to the lineage. Spouses go in notes, which are kept but not used for matching.
-- **Does the table apply to daughters?** It's compared with everyone's name, though some lineages use it only for sons.
-- **How should an answered query be recorded?** Only by correcting the submissions. A query whose answer is "that's as we intended" appears again in the next draft.
-- **Should the letters be in Korean?** They're in English, like the brief, with names as the branches wrote them.
 
 ## Rules that must always hold
 1. A shared name alone never merges two people.
@@ -26,10 +17,22 @@ SPEC.md is a short brief. These were decided without the association, which may 
 6. A name is never altered, even if it departs from the table.
 
 ## Other rules that a user would notice
+The association has decided that these stay as built:
+- A submission has the format that README.md defines.
+- Besides the name, two entries need the same parent, the same child, the same day of birth or death, the same years of both birth and death, or both to be the association's founder. A year of birth isn't enough, since cousins share a syllable and often a year.
+- A merge is never undone, whether a later one makes its lines of ancestors diverge or brings a rival to light. Which came first can depend on the branches' names and the order of their entries. Where lines diverge, the person keeps both parents, and the branches are asked about them.
+- A disputed founder leaves branches unnumbered. If the association gives no date for him and two branches give different ones, neither is matched with him, and all three are asked. A date in the association's file settles it.
+- Variant forms of a hanja, such as 鍾 and 鐘, are different characters.
+- An undeclared or disputed line is never chosen. The person is numbered only if both lines give the same number, and the branches are asked.
+- Spouses go in notes, which are kept but not used for matching. An entry links only to the parent who belongs to the lineage.
+- Letters are in English, with names as the branches wrote them.
+- For now, an answer is recorded only by correcting the submissions. A query whose answer is "that's as we intended" appears again in the next draft.
+
+The rest:
 - The order of the files on the command line changes nothing.
 - A submission is refused, and nothing is written, if it has an unknown element or attribute, a DOCTYPE, an impossible date, a repeated or unknown id, or a loop within itself. A blank attribute counts as missing.
 - Two submissions can't have the same branch name, even with different capitals. The name can't have a slash or a control character, have more than 251 bytes (83 syllables), or be `association`, which stands for the association's own entry for the founder.
-- Names are compared without spaces or invisible characters, and in Unicode's NFC. Variant forms of a hanja count as different characters.
+- Names are compared without spaces or invisible characters, and in Unicode's NFC.
 - Spellings that differ only by the initial sound rule, such as 렬 and 열, don't contradict each other, and either follows the table. They aren't a shared name unless the hanja agree.
 - Two children of one parent, by either kind of link, are asked about if nothing tells them apart. If they share no spelling, a branch that gave only one script is asked for both.
 - Calendars aren't converted. A lunar date is never the same day as a solar one, and contradicts it only if the solar year is neither the same nor the next. AD 1 follows 1 BC. Years of birth and death count as the same evidence in either calendar.
@@ -37,6 +40,7 @@ SPEC.md is a short brief. These were decided without the association, which may 
 - A branch's own generation number never decides a merge, except that a 1 matches the association's founder. Other namesakes who are numbered 1 need other evidence, and are asked about if their records disagree.
 - A merged person shows the fullest date, and each spelling from the first branch, in order of their names, that gives it. For the founder, the association's spelling comes first.
 - A name isn't compared with the table if its generation is unknown, or if the table lacks that generation or that script.
+- The table is for everyone, unless the association's file says `table-for="sons"`. Then a person whom any entry gives as female isn't compared with it, but one whose sex nobody gives still is. A blank `table-for` counts as missing, and any other value but `everyone` is refused.
 - Namesakes with nothing else in common raise no query. They're only mentioned to a branch whose line doesn't reach the founder.
 - Only the top of such a line is asked about, and descendants who inherit a wrong generation number share their ancestor's query.
 - Every branch gets a letter, even with no queries. The association gets one only if there's a query about its founder.
