@@ -62,3 +62,24 @@ pub proof fn evidence_needs_an_anchor(all: [Entry], merges: [Match], next: Match
 
   evidence.joins_go_both_ways(merges)
 }
+
+// Whether all that's known of this entry could as well be said of a brother or a sister: it has no
+// real name, no telling dates and no children, and isn't numbered as the founder.
+pub spec fn is_anonymous(all: [Entry], at: Size) -> Bool {
+  opaque
+
+  at < all.size
+    and (all[at].name.hangul?.is_stand_in() else true)
+    and (all[at].name.hanja?.is_stand_in() else true)
+    and not is_anchor(all[at])
+    and all[at].stated_generation != 1
+    and every entry in all {
+      every link in entry.parents { link.parent != at }
+    }
+}
+
+pub proof fn evidence_is_never_anonymous(all: [Entry], merges: [Match], next: Match) {
+  require evidence.is_justified(all, merges, next)
+
+  claim not is_anonymous(all, next.first) and not is_anonymous(all, next.second)
+}

@@ -45,6 +45,12 @@ fn names_agree(a: Name, b: Name) -> Bool {
     or (a.hanja is not none and tidied(a.hanja) == tidied(b.hanja))
 }
 
+fn real_names_agree(a: Name, b: Name) -> Bool {
+  [(a.hangul, b.hangul), (a.hanja, b.hanja)].any(((ours, theirs)) => {
+    tidied(ours) is some(word) and tidied(theirs) == word and word is not "女" | "미상" | "未詳"
+  })
+}
+
 fn names_disagree(a: Name, b: Name) -> Bool {
   [(a.hangul, b.hangul), (a.hanja, b.hanja)].any(((ours, theirs)) => {
     tidied(ours) is some(x)
@@ -150,7 +156,12 @@ fn has_evidence(all: [Entry], first: Size, second: Size, are_one: fn(Size, Size)
       for up_x in child_x.parents {
         for up_y in child_y.parents {
           if up_x.kind != up_y.kind { continue }
-          if (x, y) == (first, second) and are_one(up_x.parent, up_y.parent) { return true }
+          if (x, y) == (first, second)
+              and are_one(up_x.parent, up_y.parent)
+              and real_names_agree(a.name, b.name) {
+            return true
+          }
+
           if (up_x.parent, up_y.parent) == (first, second) and are_one(x, y) { return true }
         }
       }

@@ -18,6 +18,15 @@ spec fn share_a_name(first: Entry, second: Entry) -> Bool {
     or (first.name.hanja is not none and first.name.hanja?.key == second.name.hanja?.key)
 }
 
+spec fn share_a_real_name(first: Entry, second: Entry) -> Bool {
+  (first.name.hangul is some(ours)
+      and not ours.is_stand_in()
+      and second.name.hangul?.key == ours.key)
+    or (first.name.hanja is some(ours)
+      and not ours.is_stand_in()
+      and second.name.hanja?.key == ours.key)
+}
+
 spec fn same_day(first: Date?, second: Date?) -> Bool {
   first is some(ours)
     and second is some(theirs)
@@ -81,7 +90,7 @@ spec fn is_true_of(all: [Entry], earlier: [Match], proposal: Match) -> Bool {
     :birth_date => same_day(first.born, second.born)
     :death_date => same_day(first.died, second.died)
     :years => same_year(first.born, second.born) and same_year(first.died, second.died)
-    :parent => any ours in first.parents {
+    :parent => share_a_real_name(first, second) and any ours in first.parents {
       any theirs in second.parents {
         ours.kind == theirs.kind and are_merged(earlier, ours.parent, theirs.parent)
       }

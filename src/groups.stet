@@ -36,6 +36,13 @@ pub type Groups {
   // Names merge nobody, however many relatives share them, and whatever dates other families have.
   claim anchors.names_merge_nobody(@entries, @merges)
 
+  // An unnamed child is never taken for another, whoever their parents are.
+  claim every first, ours in @leaders {
+    every second, theirs in @leaders {
+      if first != second and ours == theirs { not anchors.is_anonymous(@entries, first) }
+    }
+  }
+
   // Nobody is their own ancestor, through any mix of branches and kinds of link.
   claim loops.is_loop_free_when_merged(@entries, @leaders)
 
@@ -126,6 +133,7 @@ pub fn Groups.merge(edit self, proposal: Match) -> Bool {
 
   proof conflicts.death_before_birth_contradicts(@entries)
   proof anchors.evidence_needs_an_anchor(@entries, @merges, proposal)
+  proof anchors.evidence_is_never_anonymous(@entries, @merges, proposal)
 
   kept = min(@leaders[first], @leaders[second])
   dropped = max(@leaders[first], @leaders[second])

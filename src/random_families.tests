@@ -14,6 +14,9 @@ const names: List<Str> = [
   "종주/鍾洙",
   "종렬/鍾烈",
   "종열",
+  "/女",
+  "미상/未詳",
+  "종수/未詳",
   "종열/鍾\u{f99f}",
   "종\u{200b}수",
 ]
