@@ -50,11 +50,14 @@ They have to come from different branches, share a name in at least one script, 
 - the day of birth, the day of death, or the years of both
 - being the association's founder: both are numbered 1, and one is the association's own entry, or has been merged with it
 
-Even then they stay apart, and the editors are asked, if their names, sexes, dates or parents' names disagree, if one died before the other was born, if their lines of ancestors diverge, if either also fits someone who can't be the other, or if someone would become their own ancestor.
+The words 女, 여, 未詳, 미상, 失傳 and 실전, as a whole spelling, stand in for a name. Any other word is a name. If two entries share no spelling but such a word, a parent in common isn't enough, and each branch is asked whether they're one person. The other kinds of evidence still count.
+
+Even with evidence they stay apart, and the editors are asked, if their names, sexes, dates or parents' names disagree, if one died before the other was born, if their lines of ancestors diverge, if either also fits someone who can't be the other, or if someone would become their own ancestor.
 
 ## What's proved
 These hold from the entries that were read to the register that's about to be written.
 - **A shared name alone never merges two people.** Two entries are one person exactly when the recorded matches join them. Each match has a shared name and one of the kinds of evidence above, which rests only on earlier matches. However many names two families share, nobody in one is merged unless one of them is the association's founder, or has a match in which each side gives a day or both years.
+- **A word that stands in for a name never merges two people on a common parent alone.** A match by a parent always has a shared spelling that's a real name. An entry that has no real name, no children, neither a day nor both years, and isn't numbered 1, is merged with nobody.
 - **Entries that contradict each other are never merged,** even through a third entry. That covers two from one branch, different hanja, hangul that differs by more than the initial sound rule, different sexes, different dates in one calendar (a leap month is its own month), a solar year that's neither the lunar year nor the next, a death in one entry before the birth in the other, and parents of one kind whose names disagree.
 - **Nobody becomes their own ancestor.** Each submission is checked for loops, and none with a loop passes. From there no merge makes one, through any mix of branches, births and adoptions. The test that holds such a merge back says yes only if one of the two does descend from the other.
 - **Birth and adoptive links are all kept,** each as its own kind. No link or entry is invented, and every entry belongs to exactly one person.
@@ -69,7 +72,7 @@ The merged people are sorted, parents first, by Stet's graph library. That such 
 ## What's only tested
 - **Reading the XML and the dates,** and accepting every valid submission. Every hangul syllable is tried in each encoding.
 - **The text of register.xml.** It's read back on random conflicting submissions, and every entry, name, link, generation and match is checked against the submissions' XML.
-- **Ignoring how a name was typed, and splitting a syllable into its letters.** The proofs about names take both as given. The initial sound rule is tried on all 11,172 syllables.
+- **Ignoring how a name was typed, splitting a syllable into its letters, and knowing the six words that stand in for a name.** The proofs about names take these as given. The initial sound rule is tried on all 11,172 syllables.
 - **Keeping entries apart for a rival, or for lines of ancestors that diverge.** Both are judged on what's known at the time of the merge (see NOTES.md), and each merge of the random submissions is compared with a plain model.
 - **Finding the matches that should be found.** A search that merged nobody would pass the proofs. One test splits up and rejoins an invented lineage of 50,000 people.
 - **The comparison with the table, the queries, and saving the folder** whole or not at all.

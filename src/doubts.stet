@@ -10,6 +10,7 @@ pub type Reason =
   | ancestors_differ
   | listed_twice  // one branch has both, and nothing tells them apart
   | kind_of_link  // the same relative, by birth in one and by adoption in the other
+  | unnamed       // the same parent, but only a word that stands in for a name
   | own_ancestor
   | rival
 
@@ -23,6 +24,7 @@ pub fn find(groups: Groups, leads: Leads) -> List<Doubt> {
     later = leads.for_person(groups, leader).filter(lead => groups.leaders[lead.second] > leader)
     for _, same_pair in later.group_by(lead => groups.leaders[lead.second]) {
       best = same_pair.first_where(lead => groups.is_supported(lead))
+        else same_pair.first_where(lead => is_by_same_parent(groups, lead))
         else same_pair.first_where(lead => lead.evidence != :founder)
         else same_pair[0]
       if explain(groups, best) is some(doubt) { doubts.push(doubt) }
@@ -30,6 +32,11 @@ pub fn find(groups: Groups, leads: Leads) -> List<Doubt> {
   }
 
   doubts
+}
+
+// Such a lead is unsupported only if the name that's shared isn't a real one.
+fn is_by_same_parent(groups: Groups, lead: Match) -> Bool {
+  lead.evidence == :parent and groups.have_same_parent(lead.first, lead.second)
 }
 
 fn explain(groups: Groups, lead: Match) -> Doubt? {
@@ -66,6 +73,8 @@ fn explain(groups: Groups, lead: Match) -> Doubt? {
     :own_ancestor
   } else if groups.is_supported(lead) {
     :rival
+  } else if is_by_same_parent(groups, lead) {
+    :unnamed
   } else {
     :kind_of_link
   }

@@ -32,3 +32,11 @@ test "a merge that would have closed a loop is explained" {
     "a 종수 born=1820-01-02 birth-parent=b; b 영호 born=1850-03-02",
   ) == "Ab-Bb own_ancestor"
 }
+
+test "unnamed children of one parent are a doubt, unless there's a better reason" {
+  daughter = "a /女 birth-parent=f"
+  expect doubts(daughter, daughter) == "Aa-Ba unnamed"
+  expect doubts("a 순이/女 birth-parent=f", daughter) == "Aa-Ba unnamed"
+  expect doubts(daughter, "a /女 adoptive-parent=f") == "Aa-Ba kind_of_link"
+  expect doubts("{daughter} born=1820", "{daughter} born=1822") == "Aa-Ba conflict(birth_dates)"
+}

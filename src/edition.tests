@@ -8,7 +8,7 @@ import ./evidence { Match }
 import ./families
 import ./letters
 import ./names { Name, Spelling }
-import ./queries
+import ./queries { Query }
 import ./random_families
 import ./register_xml
 
@@ -313,6 +313,46 @@ test "two children of one parent are asked about, unless something tells them ap
   })
 }
 
+// The branches that are asked whether these two entries' people are one, once for each query.
+fn asked_if_one(edition: Edition, asked: [Query], first: Size, second: Size) -> List<Text> {
+  person_of = edition.register.person_of
+  asked
+    .filter(
+      query => query.question is :same_person(other, _)
+        and Set.of([person_of[query.entry], person_of[other]])
+          == Set.of([person_of[first], person_of[second]])
+    )
+    .map(query => copy edition.register.entries()[query.entry].branch)
+    .sorted()
+}
+
+fn branches_listing(all: [Entry], labels: [Size], first: Size, second: Size) -> List<Text> {
+  (with_label(all, labels, first) + with_label(all, labels, second))
+    .map(entry => copy entry.branch)
+    .sorted()
+}
+
+test "each branch is asked once about children who are apart only for want of a name" (seed: u32) {
+  with_random_editions(seed, (_, edition) => {
+    all = edition.register.entries()
+    person_of = edition.register.person_of
+    asked = queries.find(edition)
+    links = all.map(entry => Set.of(entry.parents.map(link => (link.kind, person_of[link.parent]))))
+    for x in 0..all.size {
+      for y in 0..x {
+        if links[x].has_any(links[y])
+            and names_agree(all[x].name, all[y].name)
+            and can_be_one(all, person_of, x, y)
+            and not entry_pairs(person_of, x, y).any(
+              ((a, b)) => has_evidence(all, a, b, (c, d) => c != d and person_of[c] == person_of[d])
+            ) {
+          expect asked_if_one(edition, asked, x, y) == branches_listing(all, person_of, x, y)
+        }
+      }
+    }
+  })
+}
+
 test "a contradiction or a loop that's given as a reason is really there" (seed: u32) {
   with_random_editions(seed, (_, edition) => {
     register = edition.register
@@ -350,7 +390,8 @@ test "the random submissions have every kind of evidence, and every reason for d
     "ancestors_differ", "birth_date", "child", "conflict(birth_dates)",
     "conflict(death_before_birth)", "conflict(death_dates)", "conflict(names)",
     "conflict(parents(adoptive))", "conflict(parents(birth))", "conflict(sex)", "death_date",
-    "founder", "kind_of_link", "listed_twice", "own_ancestor", "parent", "rival", "years",
+    "founder", "kind_of_link", "listed_twice", "own_ancestor", "parent", "rival", "unnamed",
+    "years",
   ]
 }
 

@@ -175,11 +175,8 @@ pub fn Groups.is_supported(self, proposal: Match) -> Bool {
     :death_date =>
       first.died is some(ours) and second.died is some(theirs) and ours.is_same_day(theirs)
     :years => first.years() is some(years) and second.years() == years
-    :parent => first.parents.any(
-      ours => second.parents.any(
-        theirs => ours.kind == theirs.kind and @were_merged(ours.parent, theirs.parent)
-      )
-    )
+    :parent => @have_same_parent(proposal.first, proposal.second)
+      and first.name.shares_real_name_with(second.name)
     :child(our_child, their_child) => @were_merged(our_child, their_child)
       and @entries[our_child].parents.any(
         ours => @entries[their_child].parents.any(
@@ -189,6 +186,15 @@ pub fn Groups.is_supported(self, proposal: Match) -> Bool {
         )
       )
   }
+}
+
+// Whether the two entries give parents who have been merged, by the same kind of link.
+pub fn Groups.have_same_parent(self, first: Size, second: Size) -> Bool {
+  @entries[first].parents.any(
+    ours => @entries[second].parents.any(
+      theirs => ours.kind == theirs.kind and @were_merged(ours.parent, theirs.parent)
+    )
+  )
 }
 
 fn Groups.were_merged(self, first: Size, second: Size) -> Bool {

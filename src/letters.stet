@@ -65,6 +65,7 @@ fn Writer.same_person(self, ours: Size, theirs: Size, reason: Reason) -> Text {
     }
     :listed_twice => "you list them separately, and we found nothing that tells them apart"
     :kind_of_link => "one record shows a birth where the other shows an adoption"
+    :unnamed => "a parent in common is not enough to go on, where a word stands in for the name"
     :own_ancestor => "the links, taken together, would then make that person their own ancestor"
     :rival =>
       "another entry of that name fits too, and more dates or the hanja would help us to choose"

@@ -98,3 +98,11 @@ test "a branch whose first generation wasn't matched is told who the founder is"
   expect says("a 종수 generation=1", "a 종수 generation=1", words)
   expect not says("a 종수 generation=2", "a 종수 generation=1", words)
 }
+
+test "a query about unnamed children says why they're apart" {
+  expect says(
+    "a /女 birth-parent=f",
+    "a /女 birth-parent=f",
+    "the same person as 女 [B a], but a parent in common is not enough to go on, where a word stands in for the name.",
+  )
+}

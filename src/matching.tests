@@ -138,3 +138,28 @@ test "children who have only a word in place of a name aren't merged on their fa
     "a 재문 generation=1; b {each("/女", "여", "/未詳", "미상", "/失傳", "실전")} birth-parent=a"
   expect merged([family, family]) == "Aa=Ba"
 }
+
+test "a word stands in for a name however it's typed, but only as a whole spelling" {
+  (child, is_merged) = each(
+    ("/\u{f981}", false),
+    ("미\u{200b}상", false),
+    ("女", false),
+    ("여/女", false),
+    ("순이/女", true),
+    ("미상/鍾洙", true),
+    ("여진", true),
+    ("/長女", true),
+  )
+
+  family = "a 재문 generation=1; b {child} {each("birth", "adoptive")}-parent=a"
+  expect merged([family, family]) == if is_merged { "Aa=Ba Ab=Bb" } else { "Aa=Ba" }
+}
+
+test "unnamed people are still merged by their dates, or by a child" {
+  family = "a 재문 generation=1; b 미상 birth-parent=a"
+  dated = "{family} {each("born=1820-03-02", "died=1880-01-02", "born=1820 died=1880")}"
+  expect merged([dated, dated]) == "Aa=Ba Ab=Bb"
+
+  with_son = "{family}; c 민수 born=1843-05-06 birth-parent=b"
+  expect merged([with_son, with_son]) == "Aa=Ba Ab=Bb Ac=Bc"
+}

@@ -56,6 +56,18 @@ pub fn Name.is_shared_with(self, other: Name) -> Bool {
     or (@hanja is some(ours) and other.hanja is some(theirs) and ours.key == theirs.key)
 }
 
+// Whether a spelling that they share is more than a word that stands in for a name.
+pub fn Name.shares_real_name_with(self, other: Name) -> Bool {
+  are_one_real_name(@hangul, other.hangul) or are_one_real_name(@hanja, other.hanja)
+}
+
+fn are_one_real_name(first: Spelling?, second: Spelling?) -> Bool {
+  first is some(ours)
+    and second is some(theirs)
+    and ours.key == theirs.key
+    and not ours.is_stand_in()
+}
+
 // NOTES.md's rule for names that contradict each other.
 pub spec fn differ(first: Name, second: Name) -> Bool {
   (first.hanja is some(ours) and second.hanja is some(theirs) and ours.key != theirs.key)

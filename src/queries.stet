@@ -32,12 +32,18 @@ pub fn find(edition: Edition) -> List<Query> {
 }
 
 fn about_doubts(edition: Edition) -> List<Query> {
-  all = edition.register.entries()
+  groups = edition.register.groups
   var queries = List<Query>()
   for doubt in edition.doubts {
-    queries.push(Query { entry: doubt.first, question: :same_person(doubt.second, doubt.reason) })
-    if all[doubt.first].branch != all[doubt.second].branch {
-      queries.push(Query { entry: doubt.second, question: :same_person(doubt.first, doubt.reason) })
+    for (ours, theirs) in [(doubt.first, doubt.second), (doubt.second, doubt.first)] {
+      // The other reasons are about two entries, but any branch may know who an unnamed child was.
+      asked: List<Size> = if doubt.reason == :unnamed { groups.with_entry(ours) } else { [ours] }
+      queries.extend(asked.map(entry => Query {
+        entry,
+        question: :same_person(theirs, doubt.reason),
+      }))
+
+      if groups.entries[ours].branch == groups.entries[theirs].branch { break }
     }
   }
 
