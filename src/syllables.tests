@@ -32,3 +32,15 @@ test verdict {
   4, "민수/敏洙"       => :departs
   5, "영호/永浩"       => :not_compared
 }
+
+test "a word that stands in for a name counts as no spelling at all" {
+  word = each("女", "여", "未詳", "미상", "失傳", "실전")
+  generation = each(2..=5)
+  for given in ["{word}/", "/{word}", "{word}/{word}"] {
+    expect verdict(generation, given) == :not_compared
+  }
+
+  (hangul, hanja) = each(("영호", "永浩"), ("민기", "敏基"))
+  expect verdict(generation, "{hangul}/{word}") == verdict(generation, hangul)
+  expect verdict(generation, "{word}/{hanja}") == verdict(generation, "/{hanja}")
+}
