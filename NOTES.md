@@ -41,7 +41,7 @@ The rest:
 - Lines of ancestors diverge where two ancestors in the same place have names that disagree, and agree in neither script. An ancestor's disputed date doesn't keep descendants apart, but they then need evidence of their own.
 - A branch's own generation number never decides a merge, except that a 1 matches the association's founder. Other namesakes who are numbered 1 need other evidence, and are asked about if their records disagree.
 - A merged person shows the fullest date, and each spelling from the first branch, in order of their names, that gives it. For the founder, the association's spelling comes first.
-- A name isn't compared with the table if its generation is unknown, or if the table lacks that generation or that script.
+- A name isn't compared with the table if its generation is unknown, or if the table lacks that generation or that script. If one script has a word that stands in for a name, the other is still compared.
 - The table is for everyone, unless the association's file says `table-for="sons"`. Then a person whom any entry gives as female isn't compared with it, but one whose sex nobody gives still is. A blank `table-for` counts as missing, and any other value but `everyone` is refused.
 - Namesakes with nothing else in common raise no query. They're only mentioned to a branch whose line doesn't reach the founder.
 - Only the top of such a line is asked about, and descendants who inherit a wrong generation number share their ancestor's query.

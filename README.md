@@ -50,7 +50,7 @@ They have to come from different branches, share a name in at least one script, 
 - the day of birth, the day of death, or the years of both
 - being the association's founder: both are numbered 1, and one is the association's own entry, or has been merged with it
 
-The words 女, 여, 未詳, 미상, 失傳 and 실전, as a whole spelling, stand in for a name. Any other word is a name. If two entries share no spelling but such a word, a parent in common isn't enough, and each branch is asked whether they're one person. The other kinds of evidence still count.
+The words 女, 여, 未詳, 미상, 失傳 and 실전, as a whole spelling, stand in for a name. Any other word is a name. If two entries share no spelling but such a word, a parent in common isn't enough, and each branch is asked whether they're one person. The other kinds of evidence still count. Such a word isn't compared with the table.
 
 Even with evidence they stay apart, and the editors are asked, if their names, sexes, dates or parents' names disagree, if one died before the other was born, if their lines of ancestors diverge, if either also fits someone who can't be the other, or if someone would become their own ancestor.
 

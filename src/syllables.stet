@@ -8,7 +8,8 @@ pub type Position = first | last
 // A generation may have several, any one of which will do.
 pub data Syllable { generation: Generation, position: Position, name: Name }
 
-// A name is `not_compared` if the table has nothing for that generation in the name's script.
+// A name is `not_compared` if the table has nothing for that generation in the name's script. A
+// word that stands in for a name counts as no spelling.
 pub type Verdict = follows | departs | not_compared
 
 pub fn compare(table: [Syllable], generation: Int, name: Name) -> Verdict {
@@ -24,7 +25,7 @@ pub fn compare(table: [Syllable], generation: Int, name: Name) -> Verdict {
 pub fn Syllable.compare(self, name: Name) -> Verdict {
   var verdict = Verdict.not_compared
   for (ours, theirs) in [(@name.hangul, name.hangul), (@name.hanja, name.hanja)] {
-    if ours is some(expected) and theirs is some(given) {
+    if ours is some(expected) and theirs is some(given) and not given.is_stand_in() {
       if @sound_in(given) != @sound_in(expected) { return :departs }
 
       verdict = :follows
