@@ -163,3 +163,10 @@ test "unnamed people are still merged by their dates, or by a child" {
   with_son = "{family}; c 민수 born=1843-05-06 birth-parent=b"
   expect merged([with_son, with_son]) == "Aa=Ba Ab=Bb Ac=Bc"
 }
+
+test "brothers born nearly two years apart aren't merged, though their calendars differ" {
+  expect merged([
+    "a 재문 generation=1; b 종수 born=lunar_1820-01-02 birth-parent=a",
+    "a 재문 generation=1; b 종수 born=1821-12-20 birth-parent=a",
+  ]) == "Aa=Ba"
+}
