@@ -3,11 +3,13 @@ import time
 
 pub type Calendar = solar | lunar
 
+pub type MonthNumber = Int where 1 <= it <= 12
+
 // A leap month is the second lunar month with its number in one year.
-pub data Month { number: Int, is_leap: Bool }
+pub data Month { number: MonthNumber, is_leap: Bool }
 
 pub data Date { written: Text, calendar: Calendar, year: i32, month: Month?, day: Int? }
-  where day is none or month is not none
+  where year != 0 and (day is none or month is not none)
 
 // Reads a date such as "1850", "1850-03", "1850-03-02", "lunar 1851-08L-30" or "-57".
 pub fn Date.parse(written: Str) -> Date? {
@@ -17,10 +19,12 @@ pub fn Date.parse(written: Str) -> Date? {
   if not 1 <= parts.size <= 3 or parts[0].size > 4 { return none }
 
   digits = try i32.of(try parts[0].parse_digits(10))
+  if digits == 0 { return none }
+
   year = if signed.starts_with("-") { -digits } else { digits }
   var date = Date { written, calendar, year, month: none, day: none }
   if parts.get(1) is some(month) {
-    number = try Int.of(try month.trim_suffix("L").parse_digits(10))
+    number = try MonthNumber.of(try month.trim_suffix("L").parse_digits(10))
     date.month = Month { number, is_leap: month.ends_with("L") }
   }
 
@@ -30,13 +34,11 @@ pub fn Date.parse(written: Str) -> Date? {
 }
 
 fn Date.could_exist(self) -> Bool {
-  if @year == 0 { return false }
-
   month = @month else return true
   day = @day else 1
   match @calendar {
     :solar => not month.is_leap and time.Date.of(@year, month.number, day) is not none
-    :lunar => 1 <= month.number <= 12 and 1 <= day <= 30
+    :lunar => 1 <= day <= 30
   }
 }
 
@@ -61,15 +63,19 @@ pub spec fn differ(first: Date, second: Date) -> Bool {
       or (first.day is not none and second.day is not none and first.day != second.day)
   }
 
-  (lunar, solar) = if first.calendar == :lunar { (first, second) } else { (second, first) }
-  solar.year != lunar.year and not is_next_year(lunar.year, solar.year)
+  every month: Int {
+    not (may_fall_in(first, month) and may_fall_in(second, month))
+  }
 }
 
 // Whether every day that `first` could be comes before every day that `second` could be.
 pub spec fn is_earlier(first: Date, second: Date) -> Bool {
   if first.calendar != second.calendar {
-    return first.year < second.year
-      and not (first.calendar == :lunar and is_next_year(first.year, second.year))
+    return every ours: Int {
+      every theirs: Int {
+        if may_fall_in(first, ours) and may_fall_in(second, theirs) { ours < theirs }
+      }
+    }
   }
 
   if first.year != second.year { return first.year < second.year }
@@ -81,15 +87,29 @@ pub spec fn is_earlier(first: Date, second: Date) -> Bool {
   first.day is some(our_day) and second.day is some(their_day) and our_day < their_day
 }
 
-// AD 1 follows 1 BC.
-spec fn is_next_year(year: Int, next: Int) -> Bool {
-  next == year + 1 or (year == -1 and next == 1)
+// Whether the date may fall in this solar month, where 1 is January of AD 1, and 0 is December of
+// 1 BC. A lunar month, leap or not, may fall in the month of its number or either of the next two.
+spec fn may_fall_in(date: Date, solar_month: Int) -> Bool {
+  opaque
+
+  years_before = if date.year > 0 { date.year - 1 } else { date.year }
+  any number in 1..=12 {
+    (date.month is none or date.month?.number == number)
+      and 0
+        <= solar_month - (12 * years_before + number)
+        <= if date.calendar == :lunar { 2 } else { 0 }
+  }
 }
 
 // Whether the two can't be the same day. Calendars aren't converted, so between a lunar date and a
 // solar one, all that's known is that a lunar year ends early in the next solar year.
 pub fn Date.contradicts(self, other: Date) -> Bool {
   claim result == differ(self, other)
+
+  // Whatever the calendars, dates in different years can only be one day around the new year.
+  claim if not result and @year < other.year {
+    (@month?.number else 12) >= 11 and (other.month?.number else 1) <= 2
+  }
 
   match (@calendar, other.calendar) {
     (:lunar, :solar) => not years_overlap(@year, other.year)

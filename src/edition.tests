@@ -66,8 +66,28 @@ fn dates_disagree(first: Date?, second: Date?) -> Bool {
       and not "{b.written}-".starts_with("{a.written}-")
   }
 
-  (lunar, solar) = if a.calendar == :lunar { (a.year, b.year) } else { (b.year, a.year) }
-  solar != lunar and solar != lunar + 1
+  not solar_months(a).any(month => solar_months(b).has(month))
+}
+
+// Each year and month of the solar calendar that the date may fall in.
+fn solar_months(date: Date) -> List<(Int, Int)> {
+  var months = List<(Int, Int)>()
+  for own in 1..=12 {
+    if (date.month?.number else own) != own { continue }
+
+    for month in own..=if date.calendar == :lunar { own + 2 } else { own } {
+      months.push(if month > 12 { (date.year + 1, month - 12) } else { (date.year, month) })
+    }
+  }
+
+  months
+}
+
+fn is_earlier(first: Date?, second: Date?) -> Bool {
+  (some(a), some(b)) = (first, second) else return false
+  if a.calendar == b.calendar { return dates_disagree(a, b) and a.written < b.written }
+
+  solar_months(a).all(ours => solar_months(b).all(theirs => ours < theirs))
 }
 
 fn contradictions(all: [Entry], first: Size, second: Size) -> List<Conflict> {
@@ -78,11 +98,7 @@ fn contradictions(all: [Entry], first: Size, second: Size) -> List<Conflict> {
   if [a.sex, b.sex].has(:male) and [a.sex, b.sex].has(:female) { found.push(:sex) }
   if dates_disagree(a.born, b.born) { found.push(:birth_dates) }
   if dates_disagree(a.died, b.died) { found.push(:death_dates) }
-  for (died, born) in [(a.died, b.born), (b.died, a.born)] {
-    if died?.year is some(last) and born?.year is some(start) and last < start {
-      found.push(:death_before_birth)
-    }
-  }
+  if is_earlier(a.died, b.born) or is_earlier(b.died, a.born) { found.push(:death_before_birth) }
 
   for ours in a.parents {
     theirs = b.parents.first_where(link => link.kind == ours.kind) else continue

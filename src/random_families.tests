@@ -24,12 +24,13 @@ const names: List<Str> = [
 const births: List<Str> = [
   "", "", "", "", "", "born=1850", "born=1850-03", "born=1850-03-02", "born=1850-03-02",
   "born=1850-03-09", "born=1851-03-02", "born=lunar_1850-03-02", "born=lunar_1850-03L-02",
-  "born=lunar_1848",
+  "born=lunar_1848", "born=1850-06", "born=lunar_1849-12-20",
 ]
 
 const deaths: List<Str> = [
   "", "", "", "", "", "died=1910", "died=1910-01-05", "died=1910-01-05", "died=lunar_1909-02L-05",
-  "died=lunar_1909-02", "died=lunar_1910-01-05", "died=lunar_1911", "died=1849",
+  "died=lunar_1909-02", "died=lunar_1910-01-05", "died=lunar_1911", "died=1849", "died=1850-02",
+  "died=lunar_1850-01", "died=lunar_1909-11",
 ]
 
 const sexes: List<Str> = ["", "", "", "sex=male", "sex=male", "sex=female"]
