@@ -2,7 +2,6 @@
 
 ## Open questions
 SPEC.md is a short brief. These were decided without the association, which may want otherwise.
-- **Should a lunar date be compared with a solar one more closely?** Only the years are, so a father's sons of one name who were born on lunar 1820-01-02 and solar 1821-12-20 are merged, with no query. Comparing months would part them, but also anyone whose branch forgot to write `lunar`.
 - **Should an unlikely date within one submission be asked about?** It isn't. An entry may die before its own birth, or be born before its parent.
 - **Should a word such as 미상 (unknown) contradict a real name?** It does, as any other spelling would. So a man who is 미상 in one branch and 종수 in another is two people, and so are his children.
 - **Should variant hanja, such as 鍾 and 鐘, be asked about?** Without hangul they're different names, so the person is listed twice with no query, even with one father and one birthday. Asking would take a table of variants, or a query about all twins.
@@ -10,7 +9,7 @@ SPEC.md is a short brief. These were decided without the association, which may 
 
 ## Rules that must always hold
 1. A shared name alone never merges two people.
-2. Entries that contradict each other are never merged.
+2. Entries that contradict each other are never merged, even through a third. That includes months across calendars.
 3. Nobody becomes their own ancestor.
 4. Nobody is left out, and every birth link and adoptive link that was submitted is in the register, as that kind of link.
 5. Generations are counted from the founder along the declared line, and never guessed.
@@ -37,7 +36,7 @@ The rest:
 - Spellings that differ only by the initial sound rule, such as 렬 and 열, don't contradict each other, and either follows the table. They aren't a shared name unless the hanja agree.
 - Two children of one parent, by either kind of link, are asked about if nothing tells them apart. If they share no spelling, a branch that gave only one script is asked for both.
 - A word that stands in for a name does so in either attribute. 녀 and 長女 aren't on the list, so they're names. If only the want of a name keeps two children apart, every branch that lists either is asked.
-- Calendars aren't converted. A lunar date is never the same day as a solar one, and contradicts it only if the solar year is neither the same nor the next. AD 1 follows 1 BC. Years of birth and death count as the same evidence in either calendar.
+- Where a lunar year runs into the next solar one, AD 1 follows 1 BC. Years of birth and death count as the same evidence in either calendar.
 - Lines of ancestors diverge where two ancestors in the same place have names that disagree, and agree in neither script. An ancestor's disputed date doesn't keep descendants apart, but they then need evidence of their own.
 - A branch's own generation number never decides a merge, except that a 1 matches the association's founder. Other namesakes who are numbered 1 need other evidence, and are asked about if their records disagree.
 - A merged person shows the fullest date, and each spelling from the first branch, in order of their names, that gives it. For the founder, the association's spelling comes first.

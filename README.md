@@ -54,11 +54,13 @@ The words 女, 여, 未詳, 미상, 失傳 and 실전, as a whole spelling, stan
 
 Even with evidence they stay apart, and the editors are asked, if their names, sexes, dates or parents' names disagree, if one died before the other was born, if their lines of ancestors diverge, if either also fits someone who can't be the other, or if someone would become their own ancestor.
 
+Calendars aren't converted, but compared by month. A lunar month, leap or not, may fall in the solar month of the same number or either of the next two, running into the next year. A date without a month may be any month of its year. A lunar and a solar date disagree when no month fits both, and the same months decide whether one is surely earlier. They're never the same day.
+
 ## What's proved
 These hold from the entries that were read to the register that's about to be written.
 - **A shared name alone never merges two people.** Two entries are one person exactly when the recorded matches join them. Each match has a shared name and one of the kinds of evidence above, which rests only on earlier matches. However many names two families share, nobody in one is merged unless one of them is the association's founder, or has a match in which each side gives a day or both years.
 - **A word that stands in for a name never merges two people on a common parent alone.** A match by a parent always has a shared spelling that's a real name. An entry that has no real name, no children, neither a day nor both years, and isn't numbered 1, is merged with nobody.
-- **Entries that contradict each other are never merged,** even through a third entry. That covers two from one branch, different hanja, hangul that differs by more than the initial sound rule, different sexes, different dates in one calendar (a leap month is its own month), a solar year that's neither the lunar year nor the next, a death in one entry before the birth in the other, and parents of one kind whose names disagree.
+- **Entries that contradict each other are never merged,** even through a third entry. That covers two from one branch, different hanja, hangul that differs by more than the initial sound rule, different sexes, different dates in one calendar (a leap month is its own month), a lunar and a solar date that no month fits, a death in one entry before the birth in the other, and parents of one kind whose names disagree.
 - **Nobody becomes their own ancestor.** Each submission is checked for loops, and none with a loop passes. From there no merge makes one, through any mix of branches, births and adoptions. The test that holds such a merge back says yes only if one of the two does descend from the other.
 - **Birth and adoptive links are all kept,** each as its own kind. No link or entry is invented, and every entry belongs to exactly one person.
 - **Generations follow the declared line.** The founder is 1. Anyone else is numbered exactly when they have a parent, every declared line has one, and the parents on those lines (all parents, if none is declared) have one generation. The number is then the next.

@@ -102,7 +102,7 @@ spec fn may_fall_in(date: Date, solar_month: Int) -> Bool {
 }
 
 // Whether the two can't be the same day. Calendars aren't converted, so between a lunar date and a
-// solar one, all that's known is that a lunar year ends early in the next solar year.
+// solar one, all that's known is which months each may fall in.
 pub fn Date.contradicts(self, other: Date) -> Bool {
   claim result == differ(self, other)
 
@@ -111,18 +111,18 @@ pub fn Date.contradicts(self, other: Date) -> Bool {
     (@month?.number else 12) >= 11 and (other.month?.number else 1) <= 2
   }
 
-  match (@calendar, other.calendar) {
-    (:lunar, :solar) => not years_overlap(@year, other.year)
-    (:solar, :lunar) => not years_overlap(other.year, @year)
-    (:solar, :solar) | (:lunar, :lunar) => @year != other.year
-      or (@month is some(ours) and other.month is some(theirs) and ours != theirs)
-      or (@day is some(ours) and other.day is some(theirs) and ours != theirs)
-  }
+  if @calendar != other.calendar { return @ends_before(other) or other.ends_before(self) }
+
+  @year != other.year
+    or (@month is some(ours) and other.month is some(theirs) and ours != theirs)
+    or (@day is some(ours) and other.day is some(theirs) and ours != theirs)
 }
 
-// Two dates that can't be one day are in the order that they're written in.
+// In one calendar, two dates that can't be one day are in the order that they're written in.
 pub fn Date.is_surely_before(self, other: Date) -> Bool {
   claim result == is_earlier(self, other)
+
+  if @calendar != other.calendar { return @ends_before(other) }
 
   @contradicts(other) and @sort_key() < other.sort_key()
 }
@@ -132,7 +132,21 @@ fn Date.sort_key(self) -> (i32, Int, Bool, Int) {
   (@year, month.number, month.is_leap, @day else 0)
 }
 
-// There's no year 0.
-fn years_overlap(lunar: Int, solar: Int) -> Bool {
-  lunar <= solar <= if lunar == -1 { 1 } else { lunar + 1 }
+// Whether every solar month that this date may fall in comes before all of the other's.
+fn Date.ends_before(self, other: Date) -> Bool { @solar_months().last < other.solar_months().first }
+
+// Both ends are included, and are counted as in `may_fall_in`.
+data Months { first: Int, last: Int }
+
+fn Date.solar_months(self) -> Months {
+  claim every month: Int {
+    may_fall_in(self, month) == (result.first <= month <= result.last)
+  }
+
+  claim may_fall_in(self, result.first) and may_fall_in(self, result.last)
+
+  year = Int(@year)
+  start = 12 * if year > 0 { year - 1 } else { year }
+  lag = if @calendar == :lunar { 2 } else { 0 }
+  Months { first: start + (@month?.number else 1), last: start + (@month?.number else 12) + lag }
 }

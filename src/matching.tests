@@ -170,3 +170,8 @@ test "brothers born nearly two years apart aren't merged, though their calendars
     "a 재문 generation=1; b 종수 born=1821-12-20 birth-parent=a",
   ]) == "Aa=Ba"
 }
+
+test "a third entry can't join two whose months differ across the calendars" {
+  son = "a 재문 generation=1; b 종수 birth-parent=a"
+  expect merged(["{son} born=lunar_1820-01", "{son} born=1820", "{son} born=1820-06"]) == "Aa=Ba=Ca"
+}
