@@ -106,3 +106,9 @@ test "a query about unnamed children says why they're apart" {
     "the same person as 女 [B a], but a parent in common is not enough to go on, where a word stands in for the name.",
   )
 }
+
+test "a son whose name each branch writes with another form of a hanja is asked about" {
+  facts = "born=1815-03-02 birth-parent=f"
+  expect says("a /鍾泰 {facts}", "a /鐘泰 {facts}", "This may be the same person as 鐘泰 [B a]")
+  expect says("a /鐘泰 {facts}", "a /鍾泰 {facts}", "This may be the same person as 鍾泰 [B a]")
+}
