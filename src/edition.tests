@@ -369,6 +369,45 @@ test "each branch is asked once about children who are apart only for want of a 
   })
 }
 
+// Whether the two people have a birth parent and a day of birth in common, but names that disagree.
+fn are_born_alike(all: [Entry], labels: [Size], first: Size, second: Size) -> Bool {
+  pairs = entry_pairs(labels, first, second).map(((x, y)) => (copy all[x], copy all[y]))
+  pairs.any(((a, b)) => names_disagree(a.name, b.name))
+    and pairs.any(((a, b)) => a.born?.day is not none and a.born == b.born)
+    and pairs.any(
+      ((a, b)) => birth_parent(a) is some(x)
+        and birth_parent(b) is some(y)
+        and labels[x] == labels[y]
+    )
+}
+
+fn birth_parent(entry: Entry) -> Size? {
+  entry.parents.first_where(link => link.kind == :birth)?.parent
+}
+
+test "each branch is asked once about people born alike under different names, unless they're twins" (
+  seed: u32,
+) {
+  with_random_editions(seed, (_, edition) => {
+    all = edition.register.entries()
+    person_of = edition.register.person_of
+    asked = queries.find(edition)
+    for at, ours in edition.register.people {
+      for theirs in edition.register.people[..at] {
+        (x, y) = (ours.entries[0], theirs.entries[0])
+        branches = branches_listing(all, person_of, x, y)
+        if are_born_alike(all, person_of, x, y) {
+          are_twins = Set.of(branches).size < branches.size
+          expect asked_if_one(edition, asked, x, y) == if are_twins { [] } else { branches }
+        } else if not entry_pairs(person_of, x, y)
+            .any(((a, b)) => names_agree(all[a].name, all[b].name)) {
+          expect asked_if_one(edition, asked, x, y) == []
+        }
+      }
+    }
+  })
+}
+
 test "a contradiction or a loop that's given as a reason is really there" (seed: u32) {
   with_random_editions(seed, (_, edition) => {
     register = edition.register
