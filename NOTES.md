@@ -4,7 +4,6 @@
 SPEC.md is a short brief. These were decided without the association, which may want otherwise.
 - **Should an unlikely date within one submission be asked about?** It isn't. An entry may die before its own birth, or be born before its parent.
 - **Should a word such as 미상 (unknown) contradict a real name?** It does, as any other spelling would. So a man who is 미상 in one branch and 종수 in another is two people, and so are his children.
-- **Should variant hanja, such as 鍾 and 鐘, be asked about?** Without hangul they're different names, so the person is listed twice with no query, even with one father and one birthday. Asking would take a table of variants, or a query about all twins.
 - **May a branch list the founder's own ancestors?** They're kept without generations, and the earliest is asked about as a line that doesn't reach the founder.
 
 ## Rules that must always hold

@@ -54,6 +54,8 @@ The words 女, 여, 未詳, 미상, 失傳 and 실전, as a whole spelling, stan
 
 Even with evidence they stay apart, and the editors are asked, if their names, sexes, dates or parents' names disagree, if one died before the other was born, if their lines of ancestors diverge, if either also fits someone who can't be the other, or if someone would become their own ancestor.
 
+Two people who have a birth parent and a day of birth in common, but names that disagree, such as 鍾泰 and 鐘泰, stay apart too. Each branch that lists either is asked once whether they're one person, unless one branch lists both, as twins.
+
 Calendars aren't converted, but compared by month. A lunar month, leap or not, may fall in the solar month of the same number or either of the next two, running into the next year. A date without a month may be any month of its year. A lunar and a solar date disagree when no month fits both, and the same months decide whether one is surely earlier. They're never the same day.
 
 ## What's proved

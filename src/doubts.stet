@@ -1,6 +1,6 @@
-// Explains the near misses: entries that have a name and something more in common, but that
-// weren't merged.
+// Explains the near misses: entries that have much in common, but that weren't merged.
 import ./conflicts { Conflict }
+import ./dates { Day }
 import ./evidence { Match }
 import ./groups { Groups }
 import ./leads { Leads }
@@ -13,11 +13,13 @@ pub type Reason =
   | unnamed       // the same parent, but only a word that stands in for a name
   | own_ancestor
   | rival
+  | born_alike  // the same birth parent and day of birth, but names that disagree
 
 // `first` and `second` are entries.
 pub data Doubt { first: Size, second: Size, reason: Reason }
 
-// Returns at most one doubt for each pair of people. The search for matches has to have finished.
+// Returns at most one doubt for each pair of people who have a name and something more in common.
+// The search for matches has to have finished.
 pub fn find(groups: Groups, leads: Leads) -> List<Doubt> {
   var doubts = List<Doubt>()
   for leader in 0..groups.entries.size {
@@ -80,4 +82,49 @@ fn explain(groups: Groups, lead: Match) -> Doubt? {
   }
 
   Doubt { first: lead.first, second: lead.second, reason }
+}
+
+// The people who have a birth parent and a day of birth in common, but names that disagree, as
+// variant forms of a hanja do. A pair may come up more than once, here and in `find`.
+pub fn find_born_alike(groups: Groups) -> List<Doubt> {
+  var doubts = List<Doubt>()
+  for _, people in people_by_birth(groups) {
+    for at, later in people {
+      doubts.extend(people[..at].filter_map(earlier => doubt_about_names(groups, earlier, later)))
+    }
+  }
+
+  doubts
+}
+
+// Leaders, by their birth parent's leader and their day of birth, which different entries may give.
+fn people_by_birth(groups: Groups) -> Map<(Size, Day), List<Size>> {
+  var people = Map<(Size, Day), List<Size>>()
+  for leader, members in groups.members {
+    days = Set.of(members.filter_map(at => groups.entries[at].born?.exact_day()))
+    parents =
+      Set.of(members.filter_map(at => groups.leaders[try groups.entries[at].birth_parent()]))
+    for parent in parents {
+      for day in days { people.get_or_insert((parent, day), []).push(leader) }
+    }
+  }
+
+  people
+}
+
+// Returns none if one branch lists both people, since then they're twins.
+fn doubt_about_names(groups: Groups, our_leader: Size, their_leader: Size) -> Doubt? {
+  var doubt: Doubt? = none
+  for first in groups.members[our_leader] {
+    for second in groups.members[their_leader] {
+      ours = groups.entries[first]
+      theirs = groups.entries[second]
+      if ours.branch == theirs.branch { return none }
+      if doubt is none and ours.name.differs_from(theirs.name) {
+        doubt = Doubt { first, second, reason: :born_alike }
+      }
+    }
+  }
+
+  doubt
 }

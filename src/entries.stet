@@ -30,6 +30,10 @@ pub const founder_entry: Size = 0
 // The years of birth and death, if both are known.
 pub fn Entry.years(self) -> (i32, i32)? { ((try @born).year, (try @died).year) }
 
+pub fn Entry.birth_parent(self) -> Size? {
+  @parents.first_where(link => link.kind == :birth)?.parent
+}
+
 pub type Submission {
   pub readonly branch: Text,
   pub readonly editor: Text?,

@@ -66,6 +66,8 @@ fn Writer.same_person(self, ours: Size, theirs: Size, reason: Reason) -> Text {
     :listed_twice => "you list them separately, and we found nothing that tells them apart"
     :kind_of_link => "one record shows a birth where the other shows an adoption"
     :unnamed => "a parent in common is not enough to go on, where a word stands in for the name"
+    :born_alike =>
+      "the records disagree on the name, though they give the same birth parent and day of birth"
     :own_ancestor => "the links, taken together, would then make that person their own ancestor"
     :rival =>
       "another entry of that name fits too, and more dates or the hanja would help us to choose"

@@ -2,6 +2,7 @@
 import ./doubts { Reason }
 import ./edition { Edition }
 import ./entries { Entry, Kind, Link }
+import ./groups { Groups }
 import ./register { Person, Register }
 
 // Every Size here is an entry.
@@ -31,23 +32,28 @@ pub fn find(edition: Edition) -> List<Query> {
   all.sorted_by(query => query.entry)
 }
 
+// No entry is asked about twice with the same person.
 fn about_doubts(edition: Edition) -> List<Query> {
   groups = edition.register.groups
-  var queries = List<Query>()
-  for doubt in edition.doubts {
+  var queries = List<Query>(), asked = Set<(Size, Size)>()
+  for doubt in edition.doubts + doubts.find_born_alike(groups) {
     for (ours, theirs) in [(doubt.first, doubt.second), (doubt.second, doubt.first)] {
-      // The other reasons are about two entries, but any branch may know who an unnamed child was.
-      asked: List<Size> = if doubt.reason == :unnamed { groups.with_entry(ours) } else { [ours] }
-      queries.extend(asked.map(entry => Query {
-        entry,
-        question: :same_person(theirs, doubt.reason),
-      }))
+      for entry in entries_to_ask(groups, ours, doubt.reason) {
+        if asked.add((entry, groups.leaders[theirs])) {
+          queries.push(Query { entry, question: :same_person(theirs, doubt.reason) })
+        }
+      }
 
       if groups.entries[ours].branch == groups.entries[theirs].branch { break }
     }
   }
 
   queries
+}
+
+// Most doubts are about two entries, but any branch that lists a person may know their name.
+fn entries_to_ask(groups: Groups, entry: Size, reason: Reason) -> List<Size> {
+  if reason is :unnamed | :born_alike { copy groups.with_entry(entry) } else { [entry] }
 }
 
 // Two children of one parent may be one person without sharing a name, if one branch gives only

@@ -111,3 +111,36 @@ test "a child who may be listed twice is asked about, however the names fail to 
     "{uncles}; c /永浩 adoptive-parent=b",
   ]) == ["Bc other_script([12])", "Cc other_script([8])"]
 }
+
+test "each branch is asked once about two names for one birth, wherever its facts come from" {
+  facts = "born=1815-03-02 birth-parent=f"
+  expect asked(["a 종태 {facts}", "a 종대 {facts}", "a 종태 birth-parent=f"]) == [
+    "Aa same_person(4, born_alike)",
+    "Ba same_person(2, born_alike)",
+    "Ca same_person(4, born_alike)",
+  ]
+
+  // These share a spelling, so they're a doubt already.
+  expect asked(["a 종태/鍾泰 {facts}", "a 종태/鍾太 {facts}"])
+    == ["Aa same_person(4, conflict(names))", "Ba same_person(2, conflict(names))"]
+
+  // A gives his father, and B his birthday.
+  expect asked([
+    "a 종태 died=1880-01-02 birth-parent=f",
+    "a 종태 born=1815-03-02 died=1880-01-02",
+    "a 종대 {facts}",
+  ])
+    == [
+      "Aa same_person(6, born_alike)",
+      "Ba same_person(6, born_alike)",
+      "Ca same_person(2, born_alike)",
+    ]
+}
+
+test "twins aren't asked about, nor brothers without one day of birth and one birth parent" {
+  facts = "born=1815-03-02 birth-parent=f"
+  expect asked(["a 종태 {facts}; b 종대 {facts}", "a 종태 {facts}", "b 종대 {facts}"]) == []
+  expect asked(["a 종태 born=1815-03 birth-parent=f", "a 종대 born=1815-03 birth-parent=f"]) == []
+  other = each("born=lunar_1815-03-02 birth-parent=f", "born=1815-03-02 adoptive-parent=f")
+  expect asked(["a 종태 {facts}", "a 종대 {other}"]) == []
+}
