@@ -112,3 +112,13 @@ test "a son whose name each branch writes with another form of a hanja is asked 
   expect says("a /鍾泰 {facts}", "a /鐘泰 {facts}", "This may be the same person as 鐘泰 [B a]")
   expect says("a /鐘泰 {facts}", "a /鍾泰 {facts}", "This may be the same person as 鍾泰 [B a]")
 }
+
+test "a query about dates that can't both be right quotes them" {
+  letter =
+    first_letter(["a 종수 born=1790 birth-parent=f; b 영호 born=1715 died=1700 birth-parent=a"])
+  expect letter.contains("your advice on 2 points")
+  expect letter.contains("the date of death as 1700, which is before the date of birth, 1715.")
+  expect letter.contains(
+    "the date of birth as 1715, which is before that of the birth parent, 종수 [your a], for whom the register has 1790."
+  )
+}
