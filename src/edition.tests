@@ -471,6 +471,36 @@ test "nobody is their own ancestor, and a missing generation is always asked abo
   })
 }
 
+// The birth that the register shows for an entry's person: the first of the fullest.
+fn shown_birth(all: [Entry], labels: [Size], entry: Size) -> Date? {
+  births = with_label(all, labels, entry).filter_map(own => copy own.born)
+  births.sorted_by(date => -date.written.count("-")).first()
+}
+
+test "a branch is asked once about each impossible order of dates, and about no other" (seed: u32) {
+  with_random_editions(seed, (_, edition) => {
+    all = edition.register.entries()
+    person_of = edition.register.person_of
+    asked = queries.find(edition)
+    for at, entry in all {
+      own = asked.filter(query => query.entry == at).map(query => "{query.question}")
+      expect own.count(question => question == "died_before_birth")
+        == if is_earlier(entry.died, entry.born) { 1 } else { 0 }
+
+      sources: List<Entry> = if birth_parent(entry) is none {
+        with_label(all, person_of, at)
+      } else {
+        [entry]
+      }
+
+      is_too_old = sources.filter_map(birth_parent)
+        .any(parent => is_earlier(entry.born, shown_birth(all, person_of, parent)))
+      expect own.count(question => question.starts_with("born_before_parent"))
+        == if is_too_old { 1 } else { 0 }
+    }
+  })
+}
+
 fn everything_written(edition: Edition) -> List<Text> {
   [register_xml.write(edition)]
     + letters.write(edition, Map(), queries.find(edition)).map(letter => letter.text)
