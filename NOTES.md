@@ -2,7 +2,6 @@
 
 ## Open questions
 SPEC.md is a short brief. These were decided without the association, which may want otherwise.
-- **Should an unlikely date within one submission be asked about?** It isn't. An entry may die before its own birth, or be born before its parent.
 - **Should a word such as 미상 (unknown) contradict a real name?** It does, as any other spelling would. So a man who is 미상 in one branch and 종수 in another is two people, and so are his children.
 - **May a branch list the founder's own ancestors?** They're kept without generations, and the earliest is asked about as a line that doesn't reach the founder.
 
@@ -12,7 +11,7 @@ SPEC.md is a short brief. These were decided without the association, which may 
 3. Nobody becomes their own ancestor.
 4. Nobody is left out, and every birth link and adoptive link that was submitted is in the register, as that kind of link.
 5. Generations are counted from the founder along the declared line, and never guessed.
-6. A name is never altered, even if it departs from the table.
+6. Every name and date stays as its branch wrote it, even if the name departs from the table or the date is impossible.
 7. A word that stands in for a name never merges two people on a common parent alone.
 
 ## Other rules that a user would notice
@@ -39,6 +38,7 @@ The rest:
 - Lines of ancestors diverge where two ancestors in the same place have names that disagree, and agree in neither script. An ancestor's disputed date doesn't keep descendants apart, but they then need evidence of their own.
 - A branch's own generation number never decides a merge, except that a 1 matches the association's founder. Other namesakes who are numbered 1 need other evidence, and are asked about if their records disagree.
 - A merged person shows the fullest date, and each spelling from the first branch, in order of their names, that gives it. For the founder, the association's spelling comes first.
+- An entry that gives no birth parent has its birth compared with any that the person's other entries give. The association is asked about the founder's dates as a branch would be.
 - A name isn't compared with the table if its generation is unknown, or if the table lacks that generation or that script. If one script has a word that stands in for a name, the other is still compared.
 - The table is for everyone, unless the association's file says `table-for="sons"`. Then a person whom any entry gives as female isn't compared with it, but one whose sex nobody gives still is. A blank `table-for` counts as missing, and any other value but `everyone` is refused.
 - Namesakes with nothing else in common raise no query. They're only mentioned to a branch whose line doesn't reach the founder.

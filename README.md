@@ -58,6 +58,9 @@ Two people who have a birth parent and a day of birth in common, but names that 
 
 Calendars aren't converted, but compared by month. A lunar month, leap or not, may fall in the solar month of the same number or either of the next two, running into the next year. A date without a month may be any month of its year. A lunar and a solar date disagree when no month fits both, and the same months decide whether one is surely earlier. They're never the same day.
 
+## Impossible dates
+A branch is asked if an entry's death is surely before its own birth, and if its birth is surely before its birth parent's, as the register shows that parent's date. Adoptive parents aren't compared. These queries change no merge, date or generation.
+
 ## What's proved
 These hold from the entries that were read to the register that's about to be written.
 - **A shared name alone never merges two people.** Two entries are one person exactly when the recorded matches join them. Each match has a shared name and one of the kinds of evidence above, which rests only on earlier matches. However many names two families share, nobody in one is merged unless one of them is the association's founder, or has a match in which each side gives a day or both years.

@@ -49,6 +49,8 @@ fn Writer.paragraph(self, query: Query) -> Text {
     :line_undeclared => "The records give both a birth parent and an adoptive parent, and we have kept both. Could you tell us along which line the generations should be counted?{@if_unnumbered(query.entry)}"
     :line_disputed(other) => "Your entry counts the generations along the {line_of(entry)} line, and {@who(other)} along the {line_of(@entry(other))} line. Would you kindly confer with that branch, and tell us which to follow?{@if_unnumbered(query.entry)}"
     :parent_missing(line) => "Your entry counts the generations along the {line.name} line, but we could not find the {line.name} parent in the records. Could you tell us who that was?{@if_unnumbered(query.entry)}"
+    :died_before_birth => "Your entry gives the date of death as {given(entry.died?.written)}, which is before the date of birth, {given(entry.born?.written)}. Both stand as you wrote them. Would you kindly check them?"
+    :born_before_parent(parent) => @born_before_parent(entry, parent)
     :unconnected(namesakes) => "We could not trace this line back to the founder, so we have not yet been able to count its generations. Could you give us this person's parent, or fuller dates?{@if_numbered_first(entry)}{@namesakes(namesakes)}"
     :generation_differs(counted, descendants) => @generation_differs(entry, counted, descendants)
     :departs_from_table(generation) => @departs_from_table(entry, generation)
@@ -87,6 +89,12 @@ fn Writer.difference(self, ours: Entry, theirs: Entry, conflict: Conflict) -> Te
   }
 
   "the {subject} is {first} in your records and {second} in theirs"
+}
+
+fn Writer.born_before_parent(self, entry: Entry, parent: Size) -> Text {
+  register = @edition.register
+  theirs = register.born(register.people[register.person_of[parent]])
+  "Your entry gives the date of birth as {given(entry.born?.written)}, which is before that of the birth parent, {@who(parent)}, for whom the register has {given(theirs?.written)}. We have changed nothing. Would you kindly check both dates, and the link?"
 }
 
 fn Writer.generation_differs(self, entry: Entry, counted: Int, descendants: [Size]) -> Text {

@@ -14,6 +14,8 @@ pub type Question =
   | line_undeclared
   | line_disputed(other: Size)
   | parent_missing(Kind)
+  | died_before_birth
+  | born_before_parent(parent: Size)
   | unconnected(namesakes: List<Size>)
   | generation_differs(counted: Int, descendants: List<Size>)
   | departs_from_table(generation: Int)
@@ -26,6 +28,7 @@ pub fn find(edition: Edition) -> List<Query> {
   all = about_doubts(edition)
     + about_scripts(edition.register)
     + about_links(edition.register)
+    + about_dates(edition.register)
     + about_unconnected(edition)
     + about_generations(edition)
     + about_names(edition)
@@ -143,6 +146,34 @@ fn line_questions(register: Register, person: Person, entry: Size) -> List<Quest
   if opposed is some(other) { questions.push(:line_disputed(other)) }
 
   questions
+}
+
+fn about_dates(register: Register) -> List<Query> {
+  births = register.people.map(person => register.born(person))
+  var queries = List<Query>()
+  for at, entry in register.entries() {
+    born = entry.born else continue
+    if entry.died is some(died) and died.is_surely_before(born) {
+      queries.push(Query { entry: at, question: :died_before_birth })
+    }
+
+    younger = birth_parents(register, at).first_where(
+      parent => births[register.person_of[parent]] is some(theirs) and born.is_surely_before(theirs)
+    )
+    if younger is some(parent) {
+      queries.push(Query { entry: at, question: :born_before_parent(parent) })
+    }
+  }
+
+  queries
+}
+
+// The birth parent that an entry gives, or else those that the person's other entries give.
+fn birth_parents(register: Register, entry: Size) -> List<Size> {
+  all = register.entries()
+  if all[entry].birth_parent() is some(parent) { return [parent] }
+
+  register.groups.with_entry(entry).filter_map(other => all[other].birth_parent())
 }
 
 // Asks only about the top of a line that doesn't reach the founder, since one answer places

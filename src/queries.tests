@@ -144,3 +144,26 @@ test "twins aren't asked about, nor brothers without one day of birth and one bi
   other = each("born=lunar_1815-03-02 birth-parent=f", "born=1815-03-02 adoptive-parent=f")
   expect asked(["a 종태 {facts}", "a 종대 {other}"]) == []
 }
+
+test "a birth is compared with the date that the register shows for the birth parent" {
+  father = "a 종수 birth-parent=f"
+  expect asked(["{father}; c 영호 born=1819 birth-parent=a", "{father} born=1820"])
+    == ["Ac born_before_parent(2)"]
+  expect asked(["{father} born=1820; c 영호 born=1820-03 birth-parent=a", "{father} born=1820-04"])
+    == ["Ac born_before_parent(2)"]
+  expect asked(["{father} born=1820; c 영호 born=1820-03 birth-parent=a"]) == []
+  expect asked(["{father} born=1820; c 영호 born=1819 adoptive-parent=a"]) == []
+
+  // A gives the son's birth, and only B gives his father.
+  expect asked([
+    "c 영호 born=1819 died=1880-01-02",
+    "{father} born=1820; c 영호 died=1880-01-02 birth-parent=a",
+  ]) == ["Ac born_before_parent(4)"]
+}
+
+test "a death is asked about only if it's surely before the birth" {
+  expect asked(["a 종수 born=1820-04-01 died=lunar_1820-01-25 birth-parent=f"])
+    == ["Aa died_before_birth"]
+  died = each("lunar_1820-01-25", "1820-03-02", "1820-03", "1820")
+  expect asked(["a 종수 born=1820-03-02 died={died} birth-parent=f"]) == []
+}

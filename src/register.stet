@@ -1,5 +1,6 @@
 // The merged family tree. Each person keeps their entries as submitted, and all of their links.
 import graph
+import ./dates { Date }
 import ./entries { Entry, Kind, Link }
 import ./groups { Groups }
 
@@ -165,3 +166,14 @@ pub fn Register.entries(self) -> [Entry] { @groups.entries }
 pub fn Register.declares(self, person: Person, line: Kind) -> Bool {
   person.entries.any(at => @entries()[at].declared_line == line)
 }
+
+// The dates that the register shows for a person.
+pub fn Register.born(self, person: Person) -> Date? {
+  fullest(person.entries.filter_map(at => @entries()[at].born))
+}
+
+pub fn Register.died(self, person: Person) -> Date? {
+  fullest(person.entries.filter_map(at => @entries()[at].died))
+}
+
+fn fullest(dates: [Date]) -> Date? { dates.min_by(date => (date.day is none, date.month is none)) }

@@ -1,6 +1,5 @@
 // Writes the merged register. README.md describes the format.
 import codec
-import ./dates { Date }
 import ./edition { Edition }
 import ./entries { Entry, Kind }
 import ./evidence { Match }
@@ -66,8 +65,8 @@ fn person_attributes(edition: Edition, at: Int) -> Attributes {
     ("hangul", name.hangul?.written),
     ("hanja", name.hanja?.written),
     ("sex", own.filter_map(entry => entry.sex).first()?.name),
-    ("born", fullest(own.filter_map(entry => entry.born))),
-    ("died", fullest(own.filter_map(entry => entry.died))),
+    ("born", register.born(person)?.written),
+    ("died", register.died(person)?.written),
     ("generation", edition.generations[at].map(number => "{number}")),
     ("line", if lines.size > 1 { "disputed" } else { lines.first()?.name }),
     ("table", [Verdict.departs, :follows].first_where(verdict => verdicts.has(verdict))?.name),
@@ -92,10 +91,6 @@ fn shown_name(own: [Entry]) -> Name {
     hangul: own.filter_map(entry => entry.name.hangul).first(),
     hanja: own.filter_map(entry => entry.name.hanja).first(),
   }
-}
-
-fn fullest(dates: [Date]) -> Text? {
-  dates.min_by(date => (date.day is none, date.month is none))?.written
 }
 
 // The entry as its branch submitted it.
