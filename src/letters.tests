@@ -122,3 +122,16 @@ test "a query about dates that can't both be right quotes them" {
     "the date of birth as 1715, which is before that of the birth parent, 종수 [your a], for whom the register has 1790."
   )
 }
+
+test "the founder's father isn't asked to trace his line back to the founder" {
+  edition = Edition.of(
+    families.lineage(),
+    families.branches(["p 만석; f 재문 generation=1 birth-parent=p"]),
+  )
+  [letter] = write(edition, Map(), queries.find(edition)) else panic("only A is asked")
+  expect not letter.text.contains("trace this line")
+  expect letter.text.contains("advice on 1 point.")
+  expect letter.text.contains(
+    "1. 만석 [your p]\nThe records give this person as an ancestor of the founder, 재문(在文) [association founder]. Generations are counted from the founder, so his ancestors are listed without a number. Would you kindly confirm the link?"
+  )
+}
