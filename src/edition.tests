@@ -471,6 +471,24 @@ test "nobody is their own ancestor, and a missing generation is always asked abo
   })
 }
 
+test "the top of each line is asked once, in words that fit where it stands" (seed: u32) {
+  with_random_editions(seed, (_, edition) => {
+    all = edition.register.entries()
+    person_of = edition.register.person_of
+    above_founder = ancestors(all, person_of, person_of[0])
+    asked = queries.find(edition)
+    for at, person in person_of {
+      kinds = asked.filter(query => query.entry == at).map(query => "{query.question}")
+      is_top = person != person_of[0] and ancestors(all, person_of, person).is_empty()
+      expect kinds.count(kind => kind == "above_founder")
+        == if is_top and above_founder.has(person) { 1 } else { 0 }
+      expect kinds.count(kind => kind.starts_with("unconnected"))
+        == if is_top and not above_founder.has(person) { 1 } else { 0 }
+      expect not above_founder.has(person) or edition.generations[person] is none
+    }
+  })
+}
+
 // The birth that the register shows for an entry's person: the first of the fullest.
 fn shown_birth(all: [Entry], labels: [Size], entry: Size) -> Date? {
   births = with_label(all, labels, entry).filter_map(own => copy own.born)
