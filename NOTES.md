@@ -3,7 +3,6 @@
 ## Open questions
 SPEC.md is a short brief. These were decided without the association, which may want otherwise.
 - **Should a word such as 미상 (unknown) contradict a real name?** It does, as any other spelling would. So a man who is 미상 in one branch and 종수 in another is two people, and so are his children.
-- **May a branch list the founder's own ancestors?** They're kept without generations, and the earliest is asked about as a line that doesn't reach the founder.
 
 ## Rules that must always hold
 1. A shared name alone never merges two people.
@@ -43,4 +42,5 @@ The rest:
 - The table is for everyone, unless the association's file says `table-for="sons"`. Then a person whom any entry gives as female isn't compared with it, but one whose sex nobody gives still is. A blank `table-for` counts as missing, and any other value but `everyone` is refused.
 - Namesakes with nothing else in common raise no query. They're only mentioned to a branch whose line doesn't reach the founder.
 - Only the top of such a line is asked about, and descendants who inherit a wrong generation number share their ancestor's query.
+- The founder's own ancestors, by birth or adoption, are listed without generations. The query about the top of their line explains that, and asks the branch to confirm the link.
 - Every branch gets a letter, even with no queries. The association gets one only if there's a query about its founder.

@@ -456,6 +456,7 @@ test "nobody is their own ancestor, and a missing generation is always asked abo
     asked = queries.find(edition)
       .filter(
         query => query.question is :unconnected(_)
+          | :above_founder
           | :parent_missing(_)
           | :line_undeclared
           | :line_disputed(_)

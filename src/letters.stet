@@ -52,6 +52,7 @@ fn Writer.paragraph(self, query: Query) -> Text {
     :died_before_birth => "Your entry gives the date of death as {given(entry.died?.written)}, which is before the date of birth, {given(entry.born?.written)}. Both stand as you wrote them. Would you kindly check them?"
     :born_before_parent(parent) => @born_before_parent(entry, parent)
     :unconnected(namesakes) => "We could not trace this line back to the founder, so we have not yet been able to count its generations. Could you give us this person's parent, or fuller dates?{@if_numbered_first(entry)}{@namesakes(namesakes)}"
+    :above_founder => "The records give this person as an ancestor of the founder, {@who(founder_entry)}. Generations are counted from the founder, so his ancestors are listed without a number. Would you kindly confirm the link?"
     :generation_differs(counted, descendants) => @generation_differs(entry, counted, descendants)
     :departs_from_table(generation) => @departs_from_table(entry, generation)
   }

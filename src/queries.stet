@@ -1,7 +1,8 @@
 // Decides what to ask the editors. letters.stet has the wording.
+import graph
 import ./doubts { Reason }
 import ./edition { Edition }
-import ./entries { Entry, Kind, Link }
+import ./entries { Entry, Kind, Link, founder_entry }
 import ./groups { Groups }
 import ./register { Person, Register }
 
@@ -17,6 +18,7 @@ pub type Question =
   | died_before_birth
   | born_before_parent(parent: Size)
   | unconnected(namesakes: List<Size>)
+  | above_founder
   | generation_differs(counted: Int, descendants: List<Size>)
   | departs_from_table(generation: Int)
 
@@ -177,13 +179,22 @@ fn birth_parents(register: Register, entry: Size) -> List<Size> {
 }
 
 // Asks only about the top of a line that doesn't reach the founder, since one answer places
-// everyone below.
+// everyone below. If the founder is among those, no answer would, so the question is another.
 fn about_unconnected(edition: Edition) -> List<Query> {
   register = edition.register
   numbered = numbered_by_name(edition)
+  founders_line = graph.reachable(
+    [register.person_of[founder_entry]],
+    at => register.people[at].parents.map(link => link.parent),
+  )
   var queries = List<Query>()
   for at, person in register.people {
     if edition.generations[at] is not none or not person.parents.is_empty() { continue }
+
+    if founders_line.has(at) {
+      queries.extend(person.entries.map(entry => Query { entry, question: :above_founder }))
+      continue
+    }
 
     for entry in person.entries {
       var namesakes = List<Size>()

@@ -167,3 +167,18 @@ test "a death is asked about only if it's surely before the birth" {
   died = each("lunar_1820-01-25", "1820-03-02", "1820-03", "1820")
   expect asked(["a 종수 born=1820-03-02 died={died} birth-parent=f"]) == []
 }
+
+test "of the founder's ancestors and their other children, only the earliest is asked about" {
+  top = "g 만수 died=1750-01-02"
+  edition = Edition.of(
+    families.lineage(),
+    families.branches([
+      "{top}; p 만석 birth-parent=g; f 재문 generation=1 {each("birth", "adoptive")}-parent=p",
+      "{top}; u 만일 birth-parent=g; x 만덕",
+    ]),
+  )
+
+  expect find(edition).map(query => "{query.entry} {query.question}")
+    == ["1 above_founder", "4 above_founder", "6 unconnected([])"]
+  expect edition.generations.filter_map(generation => generation) == [1]
+}
