@@ -21,6 +21,8 @@ The association's file names the founder, who is generation 1. A generation may 
 </lineage>
 ```
 
+`<lineage>` may say `table-for="sons"` or `table-for="everyone"`, which is the default. With `sons`, a person whom any entry gives as female gets no `table` attribute in the register, and no query about the table.
+
 Each branch sends one submission. Files may be in UTF-8, UTF-16, EUC-KR or CP949.
 
 ```xml
@@ -70,6 +72,7 @@ These hold from the entries that were read to the register that's about to be wr
 - **Birth and adoptive links are all kept,** each as its own kind. No link or entry is invented, and every entry belongs to exactly one person.
 - **Generations follow the declared line.** The founder is 1. Anyone else is numbered exactly when they have a parent, every declared line has one, and the parents on those lines (all parents, if none is declared) have one generation. The number is then the next.
 - **No entry's name is altered,** whatever the table says.
+- **A table that's for sons is never compared with a daughter's name,** if any of her entries gives her as female. That everyone else is compared, and how the result is printed and queried, is only tested.
 
 Two parts of writing register.xml are proved as well: the order of printing has each person once, and the spellings that are chosen from a person's entries are unaltered.
 

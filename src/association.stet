@@ -8,11 +8,19 @@ import ./syllables { Position, Syllable }
 // The founder's entry is matched like any other, as if it came from a branch of this name.
 pub const branch = "association"
 
-pub data Association { lineage: Text, founder: Entry, syllables: List<Syllable> }
+// Whose names are compared with the table.
+pub type TableFor = sons | everyone
+
+pub data Association {
+  lineage: Text,
+  founder: Entry,
+  syllables: List<Syllable>,
+  table_for: TableFor,
+}
 
 pub fn read(document: [u8]) -> Association {
   all = elements.parse(document, "lineage")
-  elements.allow_only(all[0], ["name"])
+  elements.allow_only(all[0], ["name", "table-for"])
   var founder: Entry? = none, table = List<Syllable>()
   for element in all[1..] {
     match (element.depth, element.tag[..]) {
@@ -26,6 +34,12 @@ pub fn read(document: [u8]) -> Association {
     lineage: elements.required(all[0], "name"),
     founder: founder else fail Invalid { reason: "<founder> is missing" },
     syllables: table,
+    table_for: elements.converted(
+      all[0],
+      "table-for",
+      "sons or everyone",
+      text => TableFor.from_name(text),
+    ) else :everyone,
   }
 }
 

@@ -26,3 +26,21 @@ test refusal {
   `<syllable hangul="가"/>`                => `<syllable hangul="가">: generation is missing`
   `<syllable generation="2" hangul="가"/>` => `<syllable generation="2">: position is missing`
 }
+
+// Whom the table is for, or else why the file is refused.
+fn table_for(attribute: Str) -> Text {
+  association = read("<lineage name='한' {attribute}><founder hangul='가'/></lineage>") catch e {
+    return e.reason
+  }
+
+  association.table_for.name
+}
+
+test table_for {
+  ""                     => "everyone"
+  "table-for=''"         => "everyone"
+  "table-for='everyone'" => "everyone"
+  "table-for='sons'"     => "sons"
+  "table-for='men'"      => `<lineage name="한">: table-for="men" should be sons or everyone`
+  "table-for='Sons'"     => `<lineage name="한">: table-for="Sons" should be sons or everyone`
+}

@@ -57,6 +57,20 @@ pub fn Edition.of(take association: Association, take branches: List<Submission>
 pub fn Edition.generation_of(self, entry: Size) -> Int? { @generations[@register.person_of[entry]] }
 
 pub fn Edition.table_verdict(self, entry: Size) -> Verdict {
+  // If the table is for sons, no entry of a daughter is compared, even one that leaves out her sex.
+  claim every other, theirs in @register.entries() {
+    if @association.table_for == :sons
+        and theirs.sex == :female
+        and @register.groups.are_one(entry, other) {
+      result == :not_compared
+    }
+  }
+
+  if @association.table_for == :sons
+      and @register.groups.with_entry(entry).any(at => @register.entries()[at].sex == :female) {
+    return :not_compared
+  }
+
   generation = @generation_of(entry) else return :not_compared
   syllables.compare(@association.syllables, generation, @register.entries()[entry].name)
 }

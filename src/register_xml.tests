@@ -1,7 +1,9 @@
+import ./association { Association, TableFor }
 import ./element_tree { ElementTree }
 import ./elements
 import ./entries { Submission }
 import ./families
+import ./queries
 import ./submissions
 
 fn register_of(branches: [Submission]) -> Text { write(Edition.of(families.lineage(), branches)) }
@@ -100,4 +102,21 @@ test "names and notes read back exactly as they were submitted" (
   }
 
   expect note.text == written
+}
+
+test "a table that's for sons leaves out anyone whom an entry gives as female" {
+  table_for = each(TableFor.all)
+  (name, verdict) = each(("순이", "departs"), ("종희", "follows"))
+  (sex, shown) = each(("sex=female", ` sex="female"`), ("sex=male", ` sex="male"`), ("", ""))
+  child = "a 재문 generation=1; b {name} birth-parent=a"
+  edition = Edition.of(Association { ..families.lineage(), table_for }, families.branches([
+    child,
+    "{child} {sex}",
+  ]))
+
+  is_compared = table_for == :everyone or sex != "sex=female"
+  mark = if is_compared { " table=\"{verdict}\"" } else { "" }
+  expect write(edition)
+    .contains("<person id=\"A/b\" hangul=\"{name}\"{shown} generation=\"2\"{mark}>")
+  expect queries.find(edition).size == if is_compared and verdict == "departs" { 2 } else { 0 }
 }
