@@ -87,4 +87,4 @@ The merged people are sorted, parents first, by Stet's graph library. That such 
 - **Finding the matches that should be found.** A search that merged nobody would pass the proofs. One test splits up and rejoins an invented lineage of 50,000 people.
 - **The comparison with the table, the queries, and saving the folder** whole or not at all.
 
-The random submissions have sexes, both calendars, leap months and variant spellings. A test checks that they reach every kind of evidence, and every reason for keeping entries apart.
+The random submissions have sexes, both calendars, leap months, variant spellings and words that stand in for a name. Tests check that they reach every kind of evidence, every reason for keeping entries apart, and every kind of query.

@@ -450,6 +450,29 @@ test "the random submissions have every kind of evidence, and every reason for d
   ]
 }
 
+test "the random submissions raise every kind of query" {
+  var seen = Set<Text>()
+  for seed in 0..60 {
+    with_random_editions(u32(seed), (_, edition) => {
+      for query in queries.find(edition) {
+        seen.add(
+          if query.question is :same_person(_, :born_alike) {
+            "born_alike"
+          } else {
+            "{query.question}".cut('(').0
+          }
+        )
+      }
+    })
+  }
+
+  expect seen.keys().sorted() == [
+    "above_founder", "birth_and_adoption", "born_alike", "born_before_parent", "departs_from_table",
+    "died_before_birth", "generation_differs", "line_disputed", "line_undeclared", "other_script",
+    "parent_missing", "same_person", "several_parents", "unconnected",
+  ]
+}
+
 test "nobody is their own ancestor, and a missing generation is always asked about" (seed: u32) {
   with_random_editions(seed, (_, edition) => {
     register = edition.register

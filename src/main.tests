@@ -102,3 +102,96 @@ test "the examples give the files in examples/draft, in either order" with scena
     for (name, contents) in examples { expect scenarios.read_file(name) == contents.utf8() }
   })
 }
+
+// Merges branches that each begin with the founder, f. `attributes` are those of <lineage>.
+fn expect_run(attributes: Str, branches: [Str], expected: CommandResult) {
+  table = """
+    <lineage name="해솔 한씨" {attributes}>
+      <founder hangul="재문" hanja="在文" born="1790"/>
+      <syllable generation="2" position="first" hangul="종" hanja="鍾"/>
+      <syllable generation="3" position="last" hangul="수" hanja="洙"/>
+    </lineage>
+    """
+
+  scenarios.run(main, autostart: false, () => {
+    write_file("table.xml", table)
+    var command = "--table table.xml --out draft"
+    for at, people in branches {
+      branch = families.branch_name(at)
+      write_file(
+        "{branch}.xml",
+        families.submission_xml(branch, "f 재문/在文 generation=1; {people}"),
+      )
+      command += " {branch}.xml"
+    }
+
+    expect run_command(command) == expected
+  })
+}
+
+fn counts(entries: Int, people: Int, asked: Int) -> CommandResult {
+  CommandResult {
+    stdout: "entries: {entries}\npeople: {people}\nwithout a generation: 0\nqueries: {asked}\n",
+  }
+}
+
+test "unnamed children are asked about, unless a child of their own joins them" with scenarios {
+  daughter = "a /女 birth-parent=f"
+  father = "a 미상 birth-parent=f; b 민수 birth-parent=a born=1843-05-06"
+  (family, expected) = each((daughter, counts(5, 3, 2)), (father, counts(7, 3, 0)))
+  expect_run("", [family, family], expected)
+}
+
+// The founder's four sons, with these dates of birth.
+fn sons(births: [Str]) -> Text {
+  names: List<Str> = ["종수", "종태", "종민", "종원"]
+  List.filled_by(names.size, at => "s{at} {names[at]} birth-parent=f born={births[at]}").join(";")
+}
+
+test "sons are asked about if no month fits both calendars" with scenarios {
+  lunar = sons(["lunar_1820-01-02", "lunar_1823-03", "lunar_1825-03", "lunar_1827"])
+  solar = sons(["1821-12-20", "1823-06-01", "1825-02-28", "1828-03"])
+  expect_run("", [lunar, solar], counts(11, 9, 8))
+}
+
+test "sons are merged if a month fits both calendars" with scenarios {
+  lunar = sons(["lunar_1820-12-29", "lunar_1822-03L-10", "lunar_1825-03-02", "lunar_1827"])
+  solar = sons(["1821-02-01", "1822-05-01", "1825-03-02", "1828-02"])
+  expect_run("", [lunar, solar], counts(11, 5, 0))
+}
+
+test "variant hanja are asked about, and twins aren't" with scenarios {
+  elder = "birth-parent=f born=1815-03-02"
+  twin = "birth-parent=f born=1819-07-08"
+  expect_run(
+    "",
+    ["a /鍾泰 {elder}; b 종민 {twin}; c 종원 {twin}", "a /鐘泰 {elder}; b 종민 {twin}"],
+    counts(8, 5, 3),
+  )
+}
+
+test "impossible dates are asked about, and unlikely ones aren't" with scenarios {
+  family = """
+    a 종수 birth-parent=f born=1715 died=1700
+    b 종태 birth-parent=f born=1820-03-02 died=lunar_1820-01-25
+    c 민수 adoptive-parent=b line=adoptive born=1818
+    """
+
+  expect_run("", [family], counts(5, 4, 2))
+}
+
+test "a table that's for sons raises no query about a daughter" with scenarios {
+  expect_run(
+    "table-for='sons'",
+    ["a 순이 sex=female birth-parent=f; b 영호 birth-parent=f", "a 순이 birth-parent=f"],
+    counts(6, 3, 1),
+  )
+}
+
+test "a table that's for anyone but sons or everyone is refused" with scenarios {
+  expect_run(
+    "table-for='men'",
+    ["a 종수"],
+    refused(1, `table.xml: <lineage name="해솔 한씨">: table-for="men" should be sons or everyone`),
+  )
+}
