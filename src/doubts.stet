@@ -71,7 +71,9 @@ fn explain(groups: Groups, lead: Match) -> Doubt? {
   // Two namesakes who are numbered 1, but aren't known to be the founder, share only their name.
   if lead.evidence == :founder and not groups.is_supported(lead) { return none }
 
-  reason: Reason = if groups.would_loop(lead.first, lead.second) {
+  // The records agree, so only a loop is left to stop a merge. `could_merge` rules that out for
+  // siblings without following their lines.
+  reason: Reason = if not groups.could_merge(lead.first, lead.second) {
     :own_ancestor
   } else if groups.is_supported(lead) {
     :rival
