@@ -3,6 +3,7 @@
 ## Open questions
 SPEC.md is a short brief. These were decided without the association, which may want otherwise.
 - **Should a word such as 미상 (unknown) contradict a real name?** It does, as any other spelling would. So a man who is 미상 in one branch and 종수 in another is two people, and so are his children.
+- **Should one query cover all of a parent's unnamed children?** There's one for each pair, so a daughter 女 whom 20 branches list without dates puts 19 queries in each of their letters.
 
 ## Rules that must always hold
 1. A shared name alone never merges two people.

@@ -9,7 +9,7 @@ Building needs Python 3.11 or later, whose `xml.etree.ElementTree` reads the fil
 
 This writes `register.xml`, and a letter for each branch in `queries/`. [examples/draft](examples/draft) has that output, for an invented family. When the editors have answered, correct the submissions and run it again with another `--out`, since a folder that has anything in it is never replaced.
 
-It exits with 0 when the folder is written, even if there are queries, 1 for an invalid file, 2 for a wrong option or an unreadable file, and 3 if the folder can't be created. A lineage of 50,000 people in 280,000 entries takes about 10 seconds, and one five times as large takes about a minute and 1.5 GB. Time grows with about the cube of the number of branches that list one disputed ancestor: 100 branches that dispute 100 ancestors also take about 10 seconds.
+It exits with 0 when the folder is written, even if there are queries, 1 for an invalid file, 2 for a wrong option or an unreadable file, and 3 if the folder can't be created. A lineage of 50,000 people in 280,000 entries takes about 10 seconds, and one five times as large takes about a minute and 1.5 GB. Time grows with about the cube of the number of branches that list one disputed ancestor: 100 branches that dispute 100 ancestors also take about 10 seconds. Unnamed children of one parent are asked about in pairs, so those queries grow with the square of the branches that list them.
 
 ## The files
 The association's file names the founder, who is generation 1. A generation may have several syllables, each `first` or `last` in the given name.
@@ -71,7 +71,7 @@ These hold from the entries that were read to the register that's about to be wr
 - **Nobody becomes their own ancestor.** Each submission is checked for loops, and none with a loop passes. From there no merge makes one, through any mix of branches, births and adoptions. The test that holds such a merge back says yes only if one of the two does descend from the other.
 - **Birth and adoptive links are all kept,** each as its own kind. No link or entry is invented, and every entry belongs to exactly one person.
 - **Generations follow the declared line.** The founder is 1. Anyone else is numbered exactly when they have a parent, every declared line has one, and the parents on those lines (all parents, if none is declared) have one generation. The number is then the next.
-- **No entry's name is altered,** whatever the table says.
+- **No entry's name or date is altered,** whatever the table says.
 - **A table that's for sons is never compared with a daughter's name,** if any of her entries gives her as female. That everyone else is compared, and how the result is printed and queried, is only tested.
 
 Two parts of writing register.xml are proved as well: the order of printing has each person once, and the spellings that are chosen from a person's entries are unaltered.
