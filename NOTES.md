@@ -11,7 +11,7 @@ SPEC.md is a short brief. These were decided without the association, which may 
 3. Nobody becomes their own ancestor.
 4. Nobody is left out, and every birth link and adoptive link that was submitted is in the register, as that kind of link.
 5. Generations are counted from the founder along the declared line, and never guessed.
-6. Every name and date stays as its branch wrote it, even if the name departs from the table or the date is impossible.
+6. Every name and date stays as its branch wrote it, even if the name departs from the table or the dates are in an impossible order.
 7. A word that stands in for a name never merges two people on a common parent alone.
 
 ## Other rules that a user would notice
@@ -28,7 +28,7 @@ The association has decided that these stay as built:
 
 The rest:
 - The order of the files on the command line changes nothing.
-- A submission is refused, and nothing is written, if it has an unknown element or attribute, a DOCTYPE, an impossible date, a repeated or unknown id, or a loop within itself. A blank attribute counts as missing.
+- A submission is refused, and nothing is written, if it has an unknown element or attribute, a DOCTYPE, a date that doesn't exist, a repeated or unknown id, or a loop within itself. A blank attribute counts as missing.
 - Two submissions can't have the same branch name, even with different capitals. The name can't have a slash or a control character, have more than 251 bytes (83 syllables), or be `association`, which stands for the association's own entry for the founder.
 - Names are compared without spaces or invisible characters, and in Unicode's NFC.
 - Spellings that differ only by the initial sound rule, such as 렬 and 열, don't contradict each other, and either follows the table. They aren't a shared name unless the hanja agree.

@@ -60,7 +60,7 @@ Two people who have a birth parent and a day of birth in common, but names that 
 
 Calendars aren't converted, but compared by month. A lunar month, leap or not, may fall in the solar month of the same number or either of the next two, running into the next year. A date without a month may be any month of its year. A lunar and a solar date disagree when no month fits both, and the same months decide whether one is surely earlier. They're never the same day.
 
-## Impossible dates
+## Dates in an impossible order
 A branch is asked if an entry's death is surely before its own birth, and if its birth is surely before its birth parent's, as the register shows that parent's date. Adoptive parents aren't compared. These queries change no merge, date or generation.
 
 ## What's proved

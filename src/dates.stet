@@ -54,7 +54,7 @@ pub fn Date.is_same_day(self, other: Date) -> Bool {
   @exact_day() is some(day) and other.exact_day() == day
 }
 
-// NOTES.md's rule for dates that contradict each other. A leap month differs from the month whose
+// README.md's rule for dates that contradict each other. A leap month differs from the month whose
 // number it has.
 pub spec fn differ(first: Date, second: Date) -> Bool {
   if first.calendar == second.calendar {
