@@ -2,29 +2,31 @@
 
 ## Open questions
 SPEC.md is a short brief. These were decided without the association, which may want otherwise.
-- **Should a word such as 미상 (unknown) contradict a real name?** It does, as any other spelling would. So a man who is 미상 in one branch and 종수 in another is two people, and so are his children.
-- **Should one query cover all of a parent's unnamed children?** There's one for each pair, so a daughter 女 whom 20 branches list without dates puts 19 queries in each of their letters.
+- **Should an answer be able to settle a query about a link?** None does, since links can't be set aside. A child with two parents of one kind, or with one parent by both birth and adoption, is asked about until a branch resubmits, even after a `line` answer.
 
 ## Rules that must always hold
 1. A shared name alone never merges two people.
-2. Entries that contradict each other are never merged, even through a third. That includes months across calendars.
-3. Nobody becomes their own ancestor.
+2. Entries that contradict each other, in facts that weren't set aside, are never merged, even through a third or by an answer. That includes months across calendars.
+3. Nobody becomes their own ancestor, even by an answer.
 4. Nobody is left out, and every birth link and adoptive link that was submitted is in the register, as that kind of link.
 5. Generations are counted from the founder along the declared line, and never guessed.
-6. Every name and date stays as its branch wrote it, even if the name departs from the table or the dates are in an impossible order.
+6. Every entry stays as its branch wrote it, even if the name departs from the table, the dates are in an impossible order or a fact was set aside. Each name or date that's shown for a person comes from one of their entries, and wasn't set aside.
 7. A word that stands in for a name never merges two people on a common parent alone.
+8. No answer is silently overruled. In every register that's written, `same` entries are one person, `different` entries are two, and a chosen line is the one counted.
+9. Only `same` answers join two entries of one branch.
 
 ## Other rules that a user would notice
 The association has decided that these stay as built:
 - A submission has the format that README.md defines.
-- Besides the name, two entries need the same parent, the same child, the same day of birth or death, the same years of both birth and death, or both to be the association's founder. A year of birth isn't enough, since cousins share a syllable and often a year.
+- Without a `same` answer, two entries need a shared name, and also the same parent, the same child, the same day of birth or death, the same years of both birth and death, or both to be the association's founder. A year of birth isn't enough, since cousins share a syllable and often a year.
 - A merge is never undone, whether a later one makes its lines of ancestors diverge or brings a rival to light. Which came first can depend on the branches' names and the order of their entries. Where lines diverge, the person keeps both parents, and the branches are asked about them.
 - A disputed founder leaves branches unnumbered. If the association gives no date for him and two branches give different ones, neither is matched with him, and all three are asked. A date in the association's file settles it.
 - Variant forms of a hanja, such as 鍾 and 鐘, are different characters.
 - An undeclared or disputed line is never chosen. The person is numbered only if both lines give the same number, and the branches are asked.
 - Spouses go in notes, which are kept but not used for matching. An entry links only to the parent who belongs to the lineage.
 - Letters are in English, with names as the branches wrote them.
-- For now, an answer is recorded only by correcting the submissions. A query whose answer is "that's as we intended" appears again in the next draft.
+- A word such as 미상 (unknown) contradicts a real name until it's set aside.
+- Unnamed children of one parent are asked about in pairs.
 
 The rest:
 - The order of the files on the command line changes nothing.
@@ -45,3 +47,15 @@ The rest:
 - Only the top of such a line is asked about, and descendants who inherit a wrong generation number share their ancestor's query.
 - The founder's own ancestors, by birth or adoption, are listed without generations. The query about the top of their line explains that, and asks the branch to confirm the link.
 - Every branch gets a letter, even with no queries. The association gets one only if there's a query about its founder.
+
+Answers:
+- An answer names an entry by its branch and id exactly as they were submitted.
+- A quoted name is compared as any name is, and a quoted date by its value. So `1825-3` quotes `1825-03`, but `1825` doesn't.
+- If several answers are at fault, one is reported.
+- An answer that's repeated word for word is in the register once. One that differs, if only in `by`, is there too.
+- A letter leaves out a spelling that was set aside. It calls an entry that has none left by its person's name.
+- A branch that lists one person twice is still asked only once whether they're someone else. Other queries go to each entry.
+- `different` parents don't keep their children apart. The query about a child of both asks only which parent is right.
+- `line` answers are checked after all the merges, so two that clash are refused even if it was the matching that made their entries one person.
+- A `line` answer also stops the query about a parent who's missing from the line that an entry declares. The founder is generation 1 on either line.
+- A `confirm` belongs to the person whom the query is about. One for a parent doesn't stop the query about a child born before them, and one for a descendant doesn't change the query that they share with an ancestor.
