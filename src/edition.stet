@@ -1,4 +1,6 @@
-// The new edition: everything that's worked out from the association's file and the submissions.
+// The new edition: everything that's worked out from the association's file, the submissions and
+// the editors' answers.
+import ./answers { Answer, Answers }
 import ./association { Association }
 import ./doubts { Doubt }
 import ./entries { Submission, founder_entry }
@@ -10,43 +12,63 @@ import ./syllables { Verdict }
 
 pub data Edition {
   association: Association,
+  answers: Answers,
   register: Register,
   generations: List<Int?>,  // for each person
   doubts: List<Doubt>,
 }
 
-pub fn Edition.of(take association: Association, take branches: List<Submission>) -> Edition {
+pub fn Edition.of(
+  take association: Association,
+  take branches: List<Submission>,
+  given: [Answer] = [],
+) -> Edition {
+  // Only an answer can be refused.
+  claim succeeds or not given.is_empty()
+
   // Every entry reaches the register as it was read, with its name and its links.
-  claim every submission in old branches {
-    any start: Size {
-      entries.has_at(result.register.groups.entries, submission, start)
+  claim if succeeds {
+    every submission in old branches {
+      any start: Size {
+        entries.has_at(result.register.groups.entries, submission, start)
+      }
     }
   }
 
   // There are no others, apart from the association's founder.
-  claim result.register.groups.entries.size
-    == 1 + (old branches).sum(submission => submission.entries.size)
-  claim result.register.entries()[founder_entry].name == (old association).founder.name
-    and result.generation_of(founder_entry) == 1
-  claim every at, person in result.register.people {
-    at == result.register.person_of[founder_entry]
-      or generations.is_counted_rightly(
-        result.register,
-        person,
-        result.generations,
-        result.generations[at],
-      )
+  claim if succeeds {
+    result.register.groups.entries.size
+      == 1 + (old branches).sum(submission => submission.entries.size)
+  }
+
+  claim if succeeds {
+    result.register.entries()[founder_entry].name == (old association).founder.name
+      and result.generation_of(founder_entry) == 1
+  }
+
+  claim if succeeds {
+    every at, person in result.register.people {
+      at == result.register.person_of[founder_entry]
+        or generations.is_counted_rightly(
+          result.register,
+          person,
+          result.generations,
+          result.generations[at],
+        )
+    }
   }
 
   // The founder's entry comes first. The branches are sorted so that the files' order can't matter.
   branches.sort_by(submission => submission.branch[..])
   branches.insert(0, Submission.of_founder(association.founder))
   all = entries.pool(branches)
+  answers = Answers.of(all, given)
 
   leads = Leads.new(all)
   register = Register.of(matching.group(all, leads))
   Edition {
     association,
+    answers,
     generations: generations.count(register, register.person_of[founder_entry]),
     doubts: doubts.find(register.groups, leads),
     register,

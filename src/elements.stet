@@ -54,10 +54,16 @@ pub fn allow_only(element: Element, names: [Str]) {
 
 pub fn unexpected(element: Element) -> Invalid { invalid(element, "it isn't expected here") }
 
-// ElementTree doesn't keep line numbers, so an element is shown by its first attribute, or its id.
+// ElementTree doesn't keep line numbers, so an element is shown by its id, or the entries that it
+// names, or else its first attribute.
 pub fn invalid(element: Element, problem: Str) -> Invalid {
-  known_by =
-    element.attributes.first_where(each => each.name == "id") else element.attributes.first()
-  detail = if known_by is some(shown) { " {shown.name}=\"{shown.value}\"" } else { "" }
+  var known_by = element.attributes.filter(each => each.name == "id")
+  if known_by.is_empty() {
+    known_by = element.attributes.filter(each => each.name == "entry")
+  }
+
+  if known_by.is_empty() { known_by = copy element.attributes.first_items(1) }
+
+  detail = known_by.map(shown => " {shown.name}=\"{shown.value}\"").join("")
   Invalid { reason: "<{element.tag}{detail}>: {problem}" }
 }

@@ -27,6 +27,9 @@ pub data Entry {
 // Among the pooled entries, the association's own entry for the founder comes first.
 pub const founder_entry: Size = 0
 
+// How the register and the answers name an entry. A branch's name has no slash, so it's unique.
+pub fn Entry.full_id(self) -> Text { "{@branch}/{@id}" }
+
 // The years of birth and death, if both are known.
 pub fn Entry.years(self) -> (i32, i32)? { ((try @born).year, (try @died).year) }
 

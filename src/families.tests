@@ -1,5 +1,7 @@
 // Invented families for the other tests, in a short form.
+import ./answers
 import ./association { Association }
+import ./edition { Edition }
 import ./entries { Entry, Submission }
 import ./submissions
 
@@ -11,11 +13,27 @@ pub fn submission_xml(branch: Str, people: Str) -> Text {
     words = person.words().list()
     (hangul, hanja) = words[1].cut('/')
     xml += "<person id='{words[0]}' hangul='{hangul}' hanja='{hanja else ""}'"
-    for word in words[2..] { xml += " {word.replace("=", "='").replace("_", " ")}'" }
-    xml += "/>"
+    xml += "{attributes(words[2..])}/>"
   }
 
   xml + "</submission>"
+}
+
+fn attributes(words: [Str]) -> Text {
+  words.map(word => " {word.replace("=", "='").replace("_", " ")}'").join("")
+}
+
+// Spells out answers such as "confirm A/a about=name", in the same way.
+pub fn answers_xml(given: Str) -> Text {
+  var xml = "<answers>"
+  for answer in given.replace("\n", ";").split(';') {
+    words = answer.words().list()
+    if words.is_empty() { continue }
+
+    xml += "<{words[0]} entry='{words[1]}'{attributes(words[2..])} by='한미경'/>"
+  }
+
+  xml + "</answers>"
 }
 
 pub fn branch_name(at: Int) -> Text { "ABCDE"[at..at + 1] }
@@ -37,3 +55,9 @@ pub const lineage_xml = """
   """
 
 pub fn lineage() -> Association { association.read(lineage_xml) }
+
+// The edition for branches that each begin with the founder, f.
+pub fn answered(people: [Str], given: Str) -> Edition {
+  whole = people.map(rest => "f 재문 generation=1; {rest}")
+  Edition.of(lineage(), branches(whole.map(each => each[..])), answers.read(answers_xml(given)))
+}

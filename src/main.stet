@@ -1,4 +1,4 @@
-// lineage-merge --table FILE --out FOLDER SUBMISSION...
+// lineage-merge --table FILE [--answers FILE] --out FOLDER SUBMISSION...
 //
 // Reads the files, and saves the results in a new folder. The other modules don't touch files.
 import cli
@@ -6,6 +6,7 @@ import file_trees
 import io
 import system
 import unicode
+import ./answers { Answer }
 import ./association
 import ./edition { Edition }
 import ./elements { Invalid }
@@ -17,15 +18,19 @@ import ./submissions
 
 // Merges branches' submissions into one lineage register, and writes queries for their editors.
 data Options {
-  table: cli.File,  // the association's founder and table of generation syllables
-  out: cli.File,    // the folder to create for the results
+  table: cli.File,     // the association's founder and table of generation syllables
+  answers: cli.File?,  // the editors' answers to earlier queries
+  out: cli.File,       // the folder to create for the results
   submissions: Files,
 }
 
 type Files = List<cli.File> where it.size > 0
 
 Options is cli.Cli {
-  table as "--table FILE", out as "--out FOLDER", submissions as "SUBMISSION"
+  table as "--table FILE",
+  answers as "--answers FILE",
+  out as "--out FOLDER",
+  submissions as "SUBMISSION"
 }
 
 data Failure { exit_code: u8, message: Text }
@@ -79,7 +84,16 @@ fn run(options: Options) {
   lineage = read_file(options.table, document => association.read(document))
   branches = read_submissions(options.submissions)
   editors = Map.of(branches, submission => (submission.branch, submission.editor))
-  edition = Edition.of(lineage, branches)
+  given = if options.answers is some(file) {
+    read_file(file, document => answers.read(document))
+  } else {
+    List<Answer>()
+  }
+
+  edition = Edition.of(lineage, branches, given) catch e {
+    fail Failure { exit_code: invalid_input, message: e.reason }
+  }
+
   asked = queries.find(edition)
 
   var files: List<(Text, Text)> = [("register.xml", register_xml.write(edition))]

@@ -103,8 +103,9 @@ test "the examples give the files in examples/draft, in either order" with scena
   })
 }
 
-// Merges branches that each begin with the founder, f. `attributes` are those of <lineage>.
-fn expect_run(attributes: Str, branches: [Str], expected: CommandResult) {
+// Merges branches that each begin with the founder, f, who's added if he's left out. `attributes`
+// are those of <lineage>.
+fn expect_run(attributes: Str, branches: [Str], expected: CommandResult, answers: Str? = none) {
   table = """
     <lineage name="해솔 한씨" {attributes}>
       <founder hangul="재문" hanja="在文" born="1790"/>
@@ -118,20 +119,29 @@ fn expect_run(attributes: Str, branches: [Str], expected: CommandResult) {
     var command = "--table table.xml --out draft"
     for at, people in branches {
       branch = families.branch_name(at)
-      write_file(
-        "{branch}.xml",
-        families.submission_xml(branch, "f 재문/在文 generation=1; {people}"),
-      )
+      whole = if people.starts_with("f ") {
+        "{people}"
+      } else {
+        "f 재문/在文 generation=1; {people}"
+      }
+
+      write_file("{branch}.xml", families.submission_xml(branch, whole))
       command += " {branch}.xml"
     }
 
+    if answers is some(given) {
+      write_file("answers.xml", families.answers_xml(given))
+      command += " --answers answers.xml"
+    }
+
     expect run_command(command) == expected
+    expect (scenarios.read_file("draft/register.xml") is none) == (expected.exit_code != 0)
   })
 }
 
-fn counts(entries: Int, people: Int, asked: Int) -> CommandResult {
+fn counts(entries: Int, people: Int, asked: Int, unnumbered: Int = 0) -> CommandResult {
   CommandResult {
-    stdout: "entries: {entries}\npeople: {people}\nwithout a generation: 0\nqueries: {asked}\n",
+    stdout: "entries: {entries}\npeople: {people}\nwithout a generation: {unnumbered}\nqueries: {asked}\n",
   }
 }
 
@@ -194,4 +204,32 @@ test "a table that's for anyone but sons or everyone is refused" with scenarios 
     ["a 종수"],
     refused(1, `table.xml: <lineage name="해솔 한씨">: table-for="men" should be sons or everyone`),
   )
+}
+
+test "a file of answers is read like the others" with scenarios {
+  with_tool(() => {
+    write_file("unknown.xml", families.answers_xml("confirm 남파/b about=name"))
+    expect run_command("{merge} --answers none.xml")
+      == refused(2, "none.xml: no such file or folder")
+    expect run_command("{merge} --answers table.xml")
+      == refused(1, "table.xml: expected <answers>, but found <lineage>")
+    expect run_command("{merge} --answers unknown.xml")
+      == refused(1, "an answer names 남파/b, but there's no such entry")
+    expect scenarios.read_file("draft/register.xml") is none
+  })
+}
+
+test "what's confirmed isn't asked again" with scenarios {
+  family = """
+    f 재문/在文 generation=1 birth-parent=0; 0 영길 born=1760; 2 영호 birth-parent=f
+    3 종수 birth-parent=f born=1720 died=1710; 4 종태 birth-parent=f generation=3
+    5 민수 birth-parent=4 generation=4; 6 철민 birth-parent=f
+    """
+
+  answers = """
+    confirm A/0 about=ancestor; confirm A/2 about=name; confirm A/3 about=dates
+    confirm A/4 about=generation; confirm A/6 about=dates
+    """
+
+  expect_run("", [family, "2 영호 birth-parent=f"], counts(10, 7, 1, unnumbered: 1), answers)
 }

@@ -1,5 +1,6 @@
 // Decides what to ask the editors. letters.stet has the wording.
 import graph
+import ./answers { Topic }
 import ./doubts { Reason }
 import ./edition { Edition }
 import ./entries { Entry, Kind, Link, founder_entry }
@@ -34,7 +35,27 @@ pub fn find(edition: Edition) -> List<Query> {
     + about_unconnected(edition)
     + about_generations(edition)
     + about_names(edition)
-  all.sorted_by(query => query.entry)
+  without_confirmed(edition, all).sorted_by(query => query.entry)
+}
+
+// An answer about one entry goes for all of that person's.
+fn without_confirmed(edition: Edition, take queries: List<Query>) -> List<Query> {
+  person_of = edition.register.person_of
+  confirmed = Set.of(edition.answers.confirmed.map(((entry, topic)) => (person_of[entry], topic)))
+  queries.retain(query => {
+    topic = topic_of(query.question) else return true
+    not confirmed.has((person_of[query.entry], topic))
+  })
+
+  queries
+}
+
+table topic_of(question: Question) -> Topic? {
+  :departs_from_table(_)                       => :name
+  :died_before_birth or :born_before_parent(_) => :dates
+  :generation_differs(_, _)                    => :generation
+  :above_founder                               => :ancestor
+  else                                         => none
 }
 
 // No entry is asked about twice with the same person.

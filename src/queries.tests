@@ -1,9 +1,8 @@
 import ./families
 
 // The queries for branches that each begin with the founder, f. The association's own entry is 0.
-fn asked(branches: [Str]) -> List<Text> {
-  people = branches.map(rest => "f 재문 generation=1; {rest}")
-  edition = Edition.of(families.lineage(), families.branches(people.map(each => each[..])))
+fn asked(branches: [Str], answers: Str = "") -> List<Text> {
+  edition = families.answered(branches, answers)
   all = edition.register.entries()
   find(edition).map(query => "{all[query.entry].branch}{all[query.entry].id} {query.question}")
 }
@@ -181,4 +180,30 @@ test "of the founder's ancestors and their other children, only the earliest is 
   expect find(edition).map(query => "{query.entry} {query.question}")
     == ["1 above_founder", "4 above_founder", "6 unconnected([])"]
   expect edition.generations.filter_map(generation => generation) == [1]
+}
+
+test "a confirmation stops one kind of query, for all of one person's entries" {
+  family = "a 영수 generation=3 born=1820 died=1810 birth-parent=f; b 민수 birth-parent=f"
+  (topic, stopped) = each(
+    ("name", "departs_from_table(2)"),
+    ("dates", "died_before_birth"),
+    ("generation", "generation_differs(2, [])"),
+  )
+
+  before = asked([family, "a 영수 generation=3 birth-parent=f"])
+  expect before.has("Aa {stopped}")
+  expect asked([family, "a 영수 generation=3 birth-parent=f"], "confirm B/a about={topic}")
+    == before.filter(query => query != "Aa {stopped}" and query != "Ba {stopped}")
+}
+
+test "a confirmation belongs to the person whom the query is about" {
+  family =
+    "a 종수 generation=3 born=1820 birth-parent=f; b 영호 generation=4 born=1810 birth-parent=a"
+  expect asked([family], "confirm A/a about=dates; confirm A/b about=generation")
+    == ["Aa generation_differs(2, [3])", "Ab born_before_parent(2)"]
+  expect asked([family], "confirm A/b about=dates; confirm A/a about=generation") == []
+}
+
+test "confirming an ancestor doesn't excuse a line that never reaches the founder" {
+  expect asked(["x 만덕"], "confirm A/x about=ancestor") == ["Ax unconnected([])"]
 }

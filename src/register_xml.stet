@@ -1,5 +1,6 @@
 // Writes the merged register. README.md describes the format.
 import codec
+import ./answers { Answer }
 import ./edition { Edition }
 import ./entries { Entry, Kind }
 import ./evidence { Match }
@@ -29,6 +30,10 @@ pub fn write(edition: Edition) -> Text {
     }
 
     for merge in merges.get(at) else [] { xml += match_element(register.entries(), merge) }
+    for entry in person.entries {
+      for answer in edition.answers.by_entry.get(entry) else [] { xml += answer_element(answer) }
+    }
+
     xml += "  </person>\n"
   }
 
@@ -45,11 +50,8 @@ fn printing_order(edition: Edition) -> List<Int> {
   })
 }
 
-// A branch's name has no slash, so these are unique.
-fn entry_id(entry: Entry) -> Text { "{entry.branch}/{entry.id}" }
-
 fn person_id(register: Register, person: Person) -> Text {
-  entry_id(register.entries()[person.entries[0]])
+  register.entries()[person.entries[0]].full_id()
 }
 
 // The entries don't contradict each other, so each fact can come from whichever gives it.
@@ -127,9 +129,21 @@ fn match_element(all: [Entry], merge: Match) -> Text {
     :child(_, _) => "child"
   }
 
-  first = entry_id(all[min(merge.first, merge.second)])
-  second = entry_id(all[max(merge.first, merge.second)])
+  first = all[min(merge.first, merge.second)].full_id()
+  second = all[max(merge.first, merge.second)].full_id()
   "    <{tag("match", [("entry", first), ("with", second), ("evidence", evidence)])}/>\n"
+}
+
+// The answer as it's written in the file of answers.
+fn answer_element(answer: Answer) -> Text {
+  (name, details): (Str, Attributes) = match answer.decision {
+    :confirm(topic) => ("confirm", [("about", topic.name)])
+  }
+
+  var attributes: Attributes = [("entry", answer.entry)]
+  attributes.append(details)
+  attributes.push(("by", answer.by))
+  "    <{tag(name, attributes)}/>\n"
 }
 
 // What goes between a tag's angle brackets.

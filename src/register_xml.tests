@@ -120,3 +120,16 @@ test "a table that's for sons leaves out anyone whom an entry gives as female" {
     .contains("<person id=\"A/b\" hangul=\"{name}\"{shown} generation=\"2\"{mark}>")
   expect queries.find(edition).size == if is_compared and verdict == "departs" { 2 } else { 0 }
 }
+
+test "an answer is repeated inside its entry's person, and a confirmed name still departs" {
+  child = "b 민수 birth-parent=f"
+  expect write(families.answered([child, child], "confirm B/b about=name")).contains("""
+      <person id="A/b" hangul="민수" generation="2" table="departs">
+        <parent kind="birth" ref="association/founder"/>
+        <entry branch="A" id="b" hangul="민수" birth-parent="f"/>
+        <entry branch="B" id="b" hangul="민수" birth-parent="f"/>
+        <match entry="A/b" with="B/b" evidence="parent"/>
+        <confirm entry="B/b" about="name" by="한미경"/>
+      </person>
+    """)
+}

@@ -1,0 +1,70 @@
+// Reads the editors' answers, and finds the entries that they name. README.md describes the format.
+import ./element_tree { Element }
+import ./elements { Invalid, converted, invalid, required }
+import ./entries { Entry }
+
+// The kinds of query that can be answered with "that's as we intended".
+pub type Topic = name | dates | generation | ancestor
+
+pub type Decision = confirm(Topic)
+
+// Here entries are named as branch/id.
+pub data Answer { entry: Text, decision: Decision, by: Text }
+
+// Returns each answer once, in an order that doesn't depend on the file's.
+pub fn read(document: [u8]) -> List<Answer> {
+  all = elements.parse(document, "answers")
+  elements.allow_only(all[0], [])
+  var found = all[1..].sorted_by(sort_key).map(read_answer)
+  found.dedup()
+  found
+}
+
+fn sort_key(element: Element) -> (Text, List<(Text, Text)>) {
+  given = element.attributes.filter(each => not each.value.is_blank())
+  (element.tag, given.map(each => (each.name, each.value)).sorted())
+}
+
+fn read_answer(element: Element) -> Answer {
+  decision: Decision = match (element.depth, element.tag[..]) {
+    (1, "confirm") => :confirm(read_topic(element))
+    else => fail elements.unexpected(element)
+  }
+
+  Answer { entry: required(element, "entry"), decision, by: required(element, "by") }
+}
+
+fn read_topic(element: Element) -> Topic {
+  elements.allow_only(element, ["entry", "about", "by"])
+  converted(element, "about", "name, dates, generation or ancestor", text => Topic.from_name(text))
+    else fail invalid(element, "about is missing")
+}
+
+// The answers by kind. Here an entry is a position among the pooled entries.
+pub data Answers {
+  by_entry: Map<Size, List<Answer>> = Map(),  // all of them, for the register to repeat
+  confirmed: List<(Size, Topic)> = [],
+}
+
+// Fails if an answer names an entry that nobody submitted.
+pub fn Answers.of(all: [Entry], given: [Answer]) -> Answers {
+  var answers = Answers {}
+  if given.is_empty() { return answers }
+
+  var positions = Map<Text, Size>()
+  for at, entry in all { positions[entry.full_id()] = at }
+
+  for answer in given {
+    entry = position_of(positions, answer.entry)
+    answers.by_entry.get_or_insert(entry, []).push(answer)
+    match answer.decision {
+      :confirm(topic) => answers.confirmed.push((entry, topic))
+    }
+  }
+
+  answers
+}
+
+fn position_of(positions: Map<Text, Size>, id: Str) -> Size {
+  positions.get(id) else fail Invalid { reason: "an answer names {id}, but there's no such entry" }
+}

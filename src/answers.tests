@@ -1,0 +1,36 @@
+import ./families
+
+// Why the answers are refused, where one branch has the entries a and b/1.
+fn refusal(contents: Str) -> Text {
+  all = families.pooled(["a 종수; b/1 종태"])
+  _ = Answers.of(all, read("<answers>{contents}</answers>")) catch e { return e.reason }
+  "accepted"
+}
+
+test refusal {
+  ""                                         => "accepted"
+  `<confirm entry="A/b/1" about="name" by="한미경, 전화"/>` => "accepted"
+  `<confirm entry="A/b" about="name" by="A"/>` => "an answer names A/b, but there's no such entry"
+  `<confirm entry="a" about="name" by="A"/>` => "an answer names a, but there's no such entry"
+  `<confirm about="name" by="A"/>`           => `<confirm about="name">: entry is missing`
+  `<confirm about="name" entry="A/a" by=" "/>` => `<confirm entry="A/a">: by is missing`
+  `<confirm entry="A/a" by="A"/>`            => `<confirm entry="A/a">: about is missing`
+  `<confirm entry="A/a" about="sex" by="A"/>` => `<confirm entry="A/a">: about="sex" should be name, dates, generation or ancestor`
+  `<confirm entry="A/a" about="name" by="A" on="1"/>` => `<confirm entry="A/a">: on isn't a known attribute`
+  `<confirm entry="A/a" about="name" by="A">예</confirm>` => `<confirm entry="A/a">: the text "예" isn't expected here`
+  `<agree entry="A/a" by="A"/>`              => `<agree entry="A/a">: it isn't expected here`
+}
+
+test "an answer inside another is refused" {
+  answer = `confirm entry="A/a" about="name" by="A"`
+  expect refusal("<{answer}><{answer}/></confirm>")
+    == `<confirm entry="A/a">: it isn't expected here`
+}
+
+test "an answer is kept once for each editor who gave it, whatever the order" {
+  first = `<confirm entry="A/a" about="name" by="A"/>`
+  second = `<confirm entry="A/a" about="name" by="B"/>`
+  again = `<confirm by="A" about="name" entry="A/a"/>`
+  contents = each("{first}{second}", "{second}{first}", "{first}{second}{again}")
+  expect read("<answers>{contents}</answers>").map(answer => answer.by) == ["A", "B"]
+}
