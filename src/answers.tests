@@ -18,6 +18,9 @@ test refusal {
   `<confirm entry="A/a" about="sex" by="A"/>` => `<confirm entry="A/a">: about="sex" should be name, dates, generation or ancestor`
   `<confirm entry="A/a" about="name" by="A" on="1"/>` => `<confirm entry="A/a">: on isn't a known attribute`
   `<confirm entry="A/a" about="name" by="A">예</confirm>` => `<confirm entry="A/a">: the text "예" isn't expected here`
+  `<line entry="A/a" along="birth" by="A"/>` => "accepted"
+  `<line entry="A/a" by="A"/>`               => `<line entry="A/a">: along is missing`
+  `<line entry="A/a" along="both" by="A"/>`  => `<line entry="A/a">: along="both" should be birth or adoptive`
   `<agree entry="A/a" by="A"/>`              => `<agree entry="A/a">: it isn't expected here`
 }
 

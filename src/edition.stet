@@ -65,7 +65,8 @@ pub fn Edition.of(
   answers = Answers.of(all, given)
 
   leads = Leads.new(all)
-  register = Register.of(matching.group(all, leads))
+  var register = Register.of(matching.group(all, leads))
+  register.choose_lines(answers.lines)
   Edition {
     association,
     answers,

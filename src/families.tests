@@ -56,6 +56,12 @@ pub const lineage_xml = """
 
 pub fn lineage() -> Association { association.read(lineage_xml) }
 
+// Why the answers are refused.
+pub fn refusal(people: [Str], given: Str) -> Text {
+  _ = answered(people, given) catch e { return e.reason }
+  "accepted"
+}
+
 // The edition for branches that each begin with the founder, f.
 pub fn answered(people: [Str], given: Str) -> Edition {
   whole = people.map(rest => "f 재문 generation=1; {rest}")

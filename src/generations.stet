@@ -13,7 +13,7 @@ pub fn count(register: Register, founder: Size) -> List<Int?> {
     }
   }
 
-  // Nobody's number is at odds with their parent on a line that their branch declared.
+  // Nobody's number is at odds with their parent on a line that was declared or chosen.
   claim every at, person in register.people {
     every link in person.parents {
       if at != founder
@@ -33,6 +33,8 @@ pub fn count(register: Register, founder: Size) -> List<Int?> {
 }
 
 spec fn is_declared(register: Register, person: Person, line: Kind) -> Bool {
+  if person.chosen_line is not none { return person.chosen_line == line }
+
   any at in person.entries {
     at < register.groups.entries.size and register.groups.entries[at].declared_line == line
   }

@@ -31,3 +31,17 @@ test son_of {
   "birth-parent=b line=birth", "line=adoptive"        => none
   "generation=3", ""                                  => none
 }
+
+test "a chosen line is the one counted, whatever the entries declare" {
+  trunk = "b 종수 birth-parent=f; d 영수 birth-parent=b; x 영호 born=1850-03-02"
+  (line, generation) = each(("birth", 3), ("adoptive", 4))
+  edition = families.answered(
+    [
+      "{trunk} birth-parent=b {each("", "line=birth", "line=adoptive")}",
+      "{trunk} adoptive-parent=d {each("", "line=birth", "line=adoptive")}; y 상민 birth-parent=x",
+    ],
+    "line A/x along={line}",
+  )
+
+  expect edition.generation_of(edition.register.entries().size - 1) == generation + 1
+}

@@ -156,6 +156,8 @@ fn parent_questions(register: Register, person: Person, entry: Size) -> List<Que
 }
 
 fn line_questions(register: Register, person: Person, entry: Size) -> List<Question> {
+  if person.chosen_line is not none { return [] }
+
   all = register.entries()
   if Kind.all.all(kind => person.has_parent(kind) and not register.declares(person, kind)) {
     return if all[entry].parents.is_empty() { [] } else { [:line_undeclared] }

@@ -207,3 +207,15 @@ test "a confirmation belongs to the person whom the query is about" {
 test "confirming an ancestor doesn't excuse a line that never reaches the founder" {
   expect asked(["x 만덕"], "confirm A/x about=ancestor") == ["Ax unconnected([])"]
 }
+
+test "a chosen line stops the queries about which to follow, but not those about a link" {
+  chosen = "line A/c along=birth"
+  (ours, theirs) = each(("", ""), ("line=birth", "line=adoptive"))
+  expect asked(
+    ["{uncles}; {son} birth-parent=a {ours}", "{uncles}; {son} adoptive-parent=b {theirs}"],
+    chosen,
+  ) == []
+  expect asked(["{uncles}; {son} birth-parent=a line=adoptive"], chosen) == []
+  expect asked(["{uncles}; {son} birth-parent=a adoptive-parent=a"], chosen)
+    == ["Ac birth_and_adoption(2)"]
+}

@@ -1,11 +1,15 @@
 // The merged family tree. Each person keeps their entries as submitted, and all of their links.
 import graph
 import ./dates { Date }
+import ./elements { Invalid }
 import ./entries { Entry, Kind, Link }
 import ./groups { Groups }
 
-// Here a link's parent is a position among the people.
-pub data Person { entries: List<Size> = [], parents: List<Link> = [] }
+pub data Person {
+  entries: List<Size> = [],
+  parents: List<Link> = [],   // Here a link's parent is a position among the people.
+  chosen_line: Kind? = none,  // from an editor's answer
+}
 
 pub fn Person.has_parent(self, kind: Kind) -> Bool { @parents.any(link => link.kind == kind) }
 
@@ -162,8 +166,45 @@ fn parents_first(groups: Groups) -> List<Size> {
 
 pub fn Register.entries(self) -> [Entry] { @groups.entries }
 
-// Whether any of the person's branches says that their generation is counted along this line.
+// Gives each of these entries' people that line. Fails if someone is given both, or one on which
+// they have no parent.
+pub fn Register.choose_lines(edit self, lines: [(Size, Kind)]) {
+  claim identical(@groups, old @groups) and @person_of == old @person_of
+  claim succeeds or not lines.is_empty()
+  claim if succeeds {
+    every (entry, line) in lines {
+      entry < @person_of.size
+        and @people[@person_of[entry]].chosen_line == line
+        and @people[@person_of[entry]].has_parent(line)
+    }
+  }
+
+  for (entry, line) in lines {
+    person = @person_of[entry]
+    id = @entries()[entry].full_id()
+    if (@people[person].chosen_line else line) != line {
+      (other, theirs) = lines.first_where(((at, _)) => @person_of[at] == person)
+        else panic("an earlier answer chose the other line")
+      fail Invalid {
+        reason: "the answers give one person both lines: {theirs.name} for {@entries()[other].full_id()}, and {line.name} for {id}",
+      }
+    }
+
+    if not @people[person].has_parent(line) {
+      fail Invalid {
+        reason: "an answer gives {id} the {line.name} line, but that person has no {line.name} parent",
+      }
+    }
+
+    @people[person].chosen_line = line
+  }
+}
+
+// Whether the person's generation is counted along this line, by an answer or else by what any of
+// their branches says.
 pub fn Register.declares(self, person: Person, line: Kind) -> Bool {
+  if person.chosen_line is some(chosen) { return line == chosen }
+
   person.entries.any(at => @entries()[at].declared_line == line)
 }
 

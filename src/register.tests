@@ -19,3 +19,15 @@ test "an adopted son keeps both fathers, who come before him" {
     },
   ]
 }
+
+test "a line is refused if the person has no parent on it, or is given the other too" {
+  son = "c 영호 born=1850-03-02"
+  branches: List<Text> = ["{son} birth-parent=f", "b 종태; {son} adoptive-parent=b"]
+  expect families.refusal([branches[0], branches[1]], "line A/c along=adoptive") == "accepted"
+  expect families.refusal([branches[0]], "line A/c along=adoptive")
+    == "an answer gives A/c the adoptive line, but that person has no adoptive parent"
+  expect families.refusal(
+    [branches[0], branches[1]],
+    "line A/c along=birth; line B/c along=adoptive",
+  ) == "the answers give one person both lines: adoptive for B/c, and birth for A/c"
+}

@@ -133,3 +133,14 @@ test "an answer is repeated inside its entry's person, and a confirmed name stil
       </person>
     """)
 }
+
+test "a person shows the chosen line, and their entry the one that it declared" {
+  xml = write(families.answered(["b 종수 birth-parent=f line=adoptive"], "line A/b along=birth"))
+  expect xml.contains("""
+      <person id="A/b" hangul="종수" generation="2" line="birth" table="follows">
+        <parent kind="birth" ref="association/founder"/>
+        <entry branch="A" id="b" hangul="종수" line="adoptive" birth-parent="f"/>
+        <line entry="A/b" along="birth" by="한미경"/>
+      </person>
+    """)
+}
