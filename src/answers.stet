@@ -1,12 +1,12 @@
 // Reads the editors' answers, and finds the entries that they name. README.md describes the format.
 import ./element_tree { Element }
 import ./elements { Invalid, converted, invalid, required }
-import ./entries { Entry, Kind }
+import ./entries { Entry, Kind, Pair }
 
 // The kinds of query that can be answered with "that's as we intended".
 pub type Topic = name | dates | generation | ancestor
 
-pub type Decision = line(Kind) | confirm(Topic)
+pub type Decision = different(Text) | line(Kind) | confirm(Topic)
 
 // Here entries are named as branch/id.
 pub data Answer { entry: Text, decision: Decision, by: Text }
@@ -27,12 +27,23 @@ fn sort_key(element: Element) -> (Text, List<(Text, Text)>) {
 
 fn read_answer(element: Element) -> Answer {
   decision: Decision = match (element.depth, element.tag[..]) {
+    (1, "different") => :different(read_other(element))
     (1, "line") => :line(read_line(element))
     (1, "confirm") => :confirm(read_topic(element))
     else => fail elements.unexpected(element)
   }
 
   Answer { entry: required(element, "entry"), decision, by: required(element, "by") }
+}
+
+fn read_other(element: Element) -> Text {
+  elements.allow_only(element, ["entry", "with", "by"])
+  other = required(element, "with")
+  if other == required(element, "entry") {
+    fail invalid(element, "an entry can't be paired with itself")
+  }
+
+  other
 }
 
 fn read_line(element: Element) -> Kind {
@@ -50,6 +61,7 @@ fn read_topic(element: Element) -> Topic {
 // The answers by kind. Here an entry is a position among the pooled entries.
 pub data Answers {
   by_entry: Map<Size, List<Answer>> = Map(),  // all of them, for the register to repeat
+  different: Set<Pair> = Set(),
   lines: List<(Size, Kind)> = [],
   confirmed: List<(Size, Topic)> = [],
 }
@@ -66,6 +78,7 @@ pub fn Answers.of(all: [Entry], given: [Answer]) -> Answers {
     entry = position_of(positions, answer.entry)
     answers.by_entry.get_or_insert(entry, []).push(answer)
     match answer.decision {
+      :different(other) => answers.different.add((entry, position_of(positions, other)))
       :line(kind) => answers.lines.push((entry, kind))
       :confirm(topic) => answers.confirmed.push((entry, topic))
     }

@@ -21,6 +21,10 @@ test refusal {
   `<line entry="A/a" along="birth" by="A"/>` => "accepted"
   `<line entry="A/a" by="A"/>`               => `<line entry="A/a">: along is missing`
   `<line entry="A/a" along="both" by="A"/>`  => `<line entry="A/a">: along="both" should be birth or adoptive`
+  `<different entry="A/a" with="A/b/1" by="A"/>` => "accepted"
+  `<different entry="A/a" with="A/c" by="A"/>` => "an answer names A/c, but there's no such entry"
+  `<different entry="A/a" by="A"/>`          => `<different entry="A/a">: with is missing`
+  `<different entry="A/a" with="A/a" by="A"/>` => `<different entry="A/a" with="A/a">: an entry can't be paired with itself`
   `<agree entry="A/a" by="A"/>`              => `<agree entry="A/a">: it isn't expected here`
 }
 

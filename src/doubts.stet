@@ -18,8 +18,8 @@ pub type Reason =
 // `first` and `second` are entries.
 pub data Doubt { first: Size, second: Size, reason: Reason }
 
-// Returns at most one doubt for each pair of people who have a name and something more in common.
-// The search for matches has to have finished.
+// Returns at most one doubt for each pair of people who have a name and something more in common,
+// unless an editor has said that they're different. The search for matches has to have finished.
 pub fn find(groups: Groups, leads: Leads) -> List<Doubt> {
   var doubts = List<Doubt>()
   for leader in 0..groups.entries.size {
@@ -42,6 +42,8 @@ fn is_by_same_parent(groups: Groups, lead: Match) -> Bool {
 }
 
 fn explain(groups: Groups, lead: Match) -> Doubt? {
+  if groups.answered_different(lead.first, lead.second) is not none { return none }
+
   var conflict: Doubt? = none, listed_twice: Doubt? = none
   for first in groups.with_entry(lead.first) {
     for second in groups.with_entry(lead.second) {
@@ -114,8 +116,11 @@ fn people_by_birth(groups: Groups) -> Map<(Size, Day), List<Size>> {
   people
 }
 
-// Returns none if one branch lists both people, since then they're twins.
+// Returns none if one branch lists both people, since then they're twins, or if an editor has said
+// that they're different.
 fn doubt_about_names(groups: Groups, our_leader: Size, their_leader: Size) -> Doubt? {
+  if groups.answered_different(our_leader, their_leader) is not none { return none }
+
   var doubt: Doubt? = none
   for first in groups.members[our_leader] {
     for second in groups.members[their_leader] {

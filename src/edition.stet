@@ -65,7 +65,7 @@ pub fn Edition.of(
   answers = Answers.of(all, given)
 
   leads = Leads.new(all)
-  var register = Register.of(matching.group(all, leads))
+  var register = Register.of(matching.group(all, leads, answers))
   register.choose_lines(answers.lines)
   Edition {
     association,

@@ -59,7 +59,7 @@ pub fn unexpected(element: Element) -> Invalid { invalid(element, "it isn't expe
 pub fn invalid(element: Element, problem: Str) -> Invalid {
   var known_by = element.attributes.filter(each => each.name == "id")
   if known_by.is_empty() {
-    known_by = element.attributes.filter(each => each.name == "entry")
+    known_by = element.attributes.filter(each => each.name is "entry" | "with")
   }
 
   if known_by.is_empty() { known_by = copy element.attributes.first_items(1) }

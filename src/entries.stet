@@ -11,6 +11,9 @@ pub type Generation = Int where it >= 1
 // `parent` is a position in the list that holds the child.
 pub data Link { kind: Kind, parent: Size }
 
+// The positions of two entries.
+pub type Pair = (Size, Size)
+
 pub data Entry {
   branch: Text,
   id: Text,

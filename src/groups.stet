@@ -4,7 +4,7 @@ import graph
 import ./anchors
 import ./conflicts
 import ./dates
-import ./entries { Entry, Link, founder_entry }
+import ./entries { Entry, Link, Pair, founder_entry }
 import ./evidence { Match }
 import ./loops
 
@@ -14,6 +14,7 @@ pub type Groups {
   pub readonly leaders: List<Size>,        // for each entry
   pub readonly members: List<List<Size>>,  // for each leader, and empty for other entries
   pub readonly merges: List<Match> = [],   // in the order that they were made
+  pub readonly different: Set<Pair>,       // the entries that an editor says are two people
 }
   claim @leaders.size == @entries.size and @members.size == @entries.size
   claim every at, leader in @leaders { leader < @members.size and @members[leader].has(at) }
@@ -55,6 +56,11 @@ pub type Groups {
     }
   }
 
+  // Nor are two that an editor says are different.
+  claim every (first, second) in @different {
+    first < @leaders.size and second < @leaders.size and @leaders[first] != @leaders[second]
+  }
+
   // No merge makes someone die before they were born.
   claim every first, ours in @entries {
     every second, theirs in @entries {
@@ -71,16 +77,18 @@ spec fn plainly_differ(all: [Entry], first: Entry, second: Entry) -> Bool {
   first.branch == second.branch or conflicts.contradict(all, first, second)
 }
 
-pub fn Groups.new(take all: List<Entry>) -> Groups {
+pub fn Groups.new(take all: List<Entry>, different: Set<Pair> = Set()) -> Groups {
   proved require loops.is_loop_free(all)
+  require every (first, second) in different { first != second and max(first, second) < all.size }
 
-  claim result.entries == old all
+  claim result.entries == old all and result.different == different
   claim every at, leader in result.leaders { leader == at }
 
   Groups {
     leaders: List.filled_by(all.size, at => at),
     members: List.filled_by(all.size, at => [at]),
     entries: all,
+    different,
   }
 }
 
@@ -93,7 +101,7 @@ pub fn Groups.with_entry(self, entry: Size) -> [Size] { @members[@leaders[entry]
 
 // Merges the two entries' groups if the rules allow it, and returns whether it did.
 pub fn Groups.merge(edit self, proposal: Match) -> Bool {
-  claim @entries == old @entries
+  claim @entries == old @entries and @different == old @different
 
   // A merge needs a name, and something more that was already known.
   claim if result { evidence.is_justified(@entries, old @merges, proposal) }
@@ -201,9 +209,25 @@ fn Groups.were_merged(self, first: Size, second: Size) -> Bool {
   first != second and @are_one(first, second)
 }
 
-// Whether nothing about the two people or their ancestors says that they're different.
+// An answer that keeps these two entries' people apart, with an entry of each.
+pub fn Groups.answered_different(self, first: Size, second: Size) -> Pair? {
+  if @different.is_empty() { return none }
+
+  for ours in @with_entry(first) {
+    for theirs in @with_entry(second) {
+      if @different.has((ours, theirs)) or @different.has((theirs, ours)) { return (ours, theirs) }
+    }
+  }
+
+  none
+}
+
+// Whether no answer, and nothing about the two people or their ancestors, says that they're
+// different.
 fn Groups.records_agree(self, first: Size, second: Size) -> Bool {
-  @are_compatible(first, second) and @diverging_ancestors(first, second) is none
+  @are_compatible(first, second)
+    and @answered_different(first, second) is none
+    and @diverging_ancestors(first, second) is none
 }
 
 // Whether the records agree, and neither descends from the other.

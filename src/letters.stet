@@ -44,14 +44,14 @@ fn Writer.paragraph(self, query: Query) -> Text {
   match query.question {
     :same_person(other, reason) => @same_person(query.entry, other, reason)
     :other_script(siblings) => "The same parent's children include {@list(siblings)}. We could not tell whether the names are the same, since they are written in different ways. Could you give us this name in both hangul and hanja, so that we list nobody twice?"
-    :several_parents(kind, parents) => "The branches give more than one {kind.name} parent: {@list(parents)}. We have kept each link. Could you tell us whether they are one person, or else which is right?"
+    :several_parents(kind, parents) => @several_parents(kind, parents)
     :birth_and_adoption(parent) => "Your entry gives {@who(parent)} as the birth parent, and the records also give that person as the adoptive parent. We have kept both links. Could you tell us whether this was a birth or an adoption?"
     :line_undeclared => "The records give both a birth parent and an adoptive parent, and we have kept both. Could you tell us along which line the generations should be counted?{@if_unnumbered(query.entry)}"
     :line_disputed(other) => "Your entry counts the generations along the {line_of(entry)} line, and {@who(other)} along the {line_of(@entry(other))} line. Would you kindly confer with that branch, and tell us which to follow?{@if_unnumbered(query.entry)}"
     :parent_missing(line) => "Your entry counts the generations along the {line.name} line, but we could not find the {line.name} parent in the records. Could you tell us who that was?{@if_unnumbered(query.entry)}"
     :died_before_birth => "Your entry gives the date of death as {given(entry.died?.written)}, which is before the date of birth, {given(entry.born?.written)}. Both stand as you wrote them. Would you kindly check them?"
     :born_before_parent(parent) => @born_before_parent(entry, parent)
-    :unconnected(namesakes) => "We could not trace this line back to the founder, so we have not yet been able to count its generations. Could you give us this person's parent, or fuller dates?{@if_numbered_first(entry)}{@namesakes(namesakes)}"
+    :unconnected(namesakes) => "We could not trace this line back to the founder, so we have not yet been able to count its generations. Could you give us this person's parent, or fuller dates?{@if_numbered_first(query.entry)}{@namesakes(namesakes)}"
     :above_founder => "The records give this person as an ancestor of the founder, {@who(founder_entry)}. Generations are counted from the founder, so his ancestors are listed without a number. Would you kindly confirm the link?"
     :generation_differs(counted, descendants) => @generation_differs(entry, counted, descendants)
     :departs_from_table(generation) => @departs_from_table(entry, generation)
@@ -90,6 +90,21 @@ fn Writer.difference(self, ours: Entry, theirs: Entry, conflict: Conflict) -> Te
   }
 
   "the {subject} is {first} in your records and {second} in theirs"
+}
+
+fn Writer.several_parents(self, kind: Kind, parents: [Size]) -> Text {
+  question = if parents.any(first => parents.any(second => @are_different(first, second))) {
+    "which is right"
+  } else {
+    "whether they are one person, or else which is right"
+  }
+
+  "The branches give more than one {kind.name} parent: {@list(parents)}. We have kept each link. Could you tell us {question}?"
+}
+
+// Whether an editor has said that these entries' people are two.
+fn Writer.are_different(self, first: Size, second: Size) -> Bool {
+  @edition.register.groups.answered_different(first, second) is not none
 }
 
 fn Writer.born_before_parent(self, entry: Entry, parent: Size) -> Text {
@@ -135,8 +150,8 @@ fn Writer.namesakes(self, namesakes: [Size]) -> Text {
   " The name is shared by {@list(namesakes)}, but we never join two people on a name alone."
 }
 
-fn Writer.if_numbered_first(self, entry: Entry) -> Text {
-  if entry.stated_generation != 1 { return "" }
+fn Writer.if_numbered_first(self, entry: Size) -> Text {
+  if @entry(entry).stated_generation != 1 or @are_different(entry, founder_entry) { return "" }
 
   " Your entry gives generation 1, but we could not match it with {@who(founder_entry)}."
 }

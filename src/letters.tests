@@ -1,9 +1,8 @@
 import ./families
 
 // The letter to the first of some branches, which each begin with the founder, f.
-fn first_letter(branches: [Str]) -> Text {
-  people = branches.map(rest => "f 재문 generation=1; {rest}")
-  edition = Edition.of(families.lineage(), families.branches(people.map(each => each[..])))
+fn first_letter(branches: [Str], answers: Str = "") -> Text {
+  edition = families.answered(branches, answers)
   editors = Map<Text, Text?>.of_pairs([("A", "한영수"), ("B", none)])
   letters = write(edition, editors, queries.find(edition))
   letters.first_where(letter => letter.branch == "A")?.text else panic("every branch has a letter")
@@ -134,4 +133,19 @@ test "the founder's father isn't asked to trace his line back to the founder" {
   expect letter.text.contains(
     "1. 만석 [your p]\nThe records give this person as an ancestor of the founder, 재문(在文) [association founder]. Generations are counted from the founder, so his ancestors are listed without a number. Would you kindly confirm the link?"
   )
+}
+
+test "a child of two people who are different is asked about, but not whether they're one" {
+  family = "a 종수 birth-parent=f; c 영호 born=1850-03-02 birth-parent=a"
+  letter = first_letter([family, family], "different A/a with=B/a")
+  expect letter.contains(
+    "parent: 종수 [your a] and 종수 [B a]. We have kept each link. Could you tell us which is right?"
+  )
+  expect not letter.contains("one person")
+}
+
+test "the founder isn't suggested again for someone who's different" {
+  letter = first_letter(["a 종수 birth-parent=f"], "different A/f with=association/founder")
+  expect letter.contains("could not trace this line")
+    and not letter.contains("[association founder]")
 }

@@ -233,3 +233,13 @@ test "what's confirmed isn't asked again" with scenarios {
 
   expect_run("", [family, "2 영호 birth-parent=f"], counts(10, 7, 1, unnumbered: 1), answers)
 }
+
+test "an entry that fits two different people is asked about with each" with scenarios {
+  son = "2 종수 birth-parent=f"
+  expect_run(
+    "",
+    ["{son}; 3 종원 birth-parent=f born=1823", "{son}; 3 종원 birth-parent=f born=1825", son],
+    counts(9, 6, 4),
+    "different A/2 with=B/2; different B/3 with=A/3",
+  )
+}

@@ -1,19 +1,20 @@
 // Searches for entries to merge. Each merge is evidence about that person's parents and children,
 // so matches spread up and down the tree in rounds.
+import ./answers { Answers }
 import ./entries { Entry, founder_entry }
 import ./evidence { Match }
 import ./groups { Groups }
 import ./leads { Leads }
 import ./loops
 
-pub fn group(take all: List<Entry>, leads: Leads) -> Groups {
+pub fn group(take all: List<Entry>, leads: Leads, answers: Answers = Answers {}) -> Groups {
   proved require loops.is_loop_free(all)
 
-  claim result.entries == old all
+  claim result.entries == old all and result.different == answers.different
 
   everyone = List.filled_by(all.size, at => Size(at))
   founders = everyone.filter(at => all[at].stated_generation == 1)
-  var groups = Groups.new(all)
+  var groups = Groups.new(all, answers.different)
 
   // Working down from the founder is quickest, since two lines then meet at the parent.
   _ = spread(edit groups, leads, founders)

@@ -1,9 +1,10 @@
+import ./answers
 import ./families
 
 // The people that have several entries, as in "Aa=Bb".
-fn merged(branches: [Str]) -> Text {
+fn merged(branches: [Str], given: Str = "") -> Text {
   all = families.pooled(branches)
-  groups = group(all, Leads.new(all))
+  groups = group(all, Leads.new(all), Answers.of(all, answers.read(families.answers_xml(given))))
   groups.members
     .filter(members => members.size > 1)
     .map(members => members.sorted().map(at => all[at].branch + all[at].id).join("="))
@@ -174,4 +175,17 @@ test "brothers born nearly two years apart aren't merged, though their calendars
 test "a third entry can't join two whose months differ across the calendars" {
   son = "a 재문 generation=1; b 종수 birth-parent=a"
   expect merged(["{son} born=lunar_1820-01", "{son} born=1820", "{son} born=1820-06"]) == "Aa=Ba=Ca"
+}
+
+test "different entries stay apart, even through a third" {
+  son = "a 재문 generation=1; b 종수 birth-parent=a"
+  answer = each("different A/b with=B/b", "different B/b with=A/b")
+  expect merged([son, son], answer) == "Aa=Ba"
+  expect merged([son, son, son], answer) == "Aa=Ba=Ca"
+}
+
+test "an answer can rule out a rival" {
+  vague = "a 재문 generation=1; b 종수 birth-parent=a"
+  expect merged(["{vague}; c 종수 birth-parent=a", vague], "different A/b with=B/b")
+    == "Aa=Ba Ac=Bb"
 }

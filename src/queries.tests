@@ -219,3 +219,24 @@ test "a chosen line stops the queries about which to follow, but not those about
   expect asked(["{uncles}; {son} birth-parent=a adoptive-parent=a"], chosen)
     == ["Ac birth_and_adoption(2)"]
 }
+
+test "people who are different aren't asked about again, whatever the doubt was" {
+  birth = "born=1815-03-02 birth-parent=f"
+  (ours, theirs) = each(
+    ("종수 born=1820 birth-parent=f", "종수 born=1821 birth-parent=f"),
+    ("종수 birth-parent=f", "종수 adoptive-parent=f"),
+    ("종수 birth-parent=f", "/鍾洙 birth-parent=f"),
+    ("/女 birth-parent=f", "/女 birth-parent=f"),
+    ("종태 {birth}", "종대 {birth}"),
+  )
+
+  expect asked(["a {ours}", "a {theirs}"]).size == 2
+  expect asked(["a {ours}", "a {theirs}"], "different B/a with=A/a") == []
+}
+
+test "an answer about two entries goes for their people" {
+  father = "a 종수 born=1820 birth-parent=f"
+  expect asked([father, father, "a 종수 born=1821 birth-parent=f"], "different B/a with=C/a") == []
+  expect asked(["{father}; b 종수 birth-parent=f"], "different A/a with=A/b") == []
+  expect asked([father, "x 종수"], "different A/a with=B/x") == ["Bx unconnected([])"]
+}

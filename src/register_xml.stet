@@ -137,6 +137,7 @@ fn match_element(all: [Entry], merge: Match) -> Text {
 // The answer as it's written in the file of answers.
 fn answer_element(answer: Answer) -> Text {
   (name, details): (Str, Attributes) = match answer.decision {
+    :different(other) => ("different", [("with", other)])
     :line(kind) => ("line", [("along", kind.name)])
     :confirm(topic) => ("confirm", [("about", topic.name)])
   }
