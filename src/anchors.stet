@@ -1,10 +1,10 @@
 // States "a shared name alone never merges two people" without the rules for evidence, so that a
 // loophole in those, such as relatives who vouch for each other, would fail its proof.
-import ./entries { Entry, founder_entry }
+import ./entries { Entry, Pair, founder_entry }
 import ./evidence { Match, are_joined }
 
-// Nobody in a family is merged unless one of them is the association's founder, or one of its
-// anchors has been merged with another anchor.
+// Nobody in a family is merged unless one of them is the association's founder, or was merged by an
+// answer, or is an anchor that has been merged with another.
 pub spec fn names_merge_nobody(all: [Entry], merges: [Match]) -> Bool {
   opaque
 
@@ -40,8 +40,7 @@ spec fn is_anchored(all: [Entry], merges: [Match], family: [Size]) -> Bool {
     (family.has(merge.first) or family.has(merge.second))
       and all.get(merge.first) is some(first)
       and all.get(merge.second) is some(second)
-      and is_anchor(first)
-      and is_anchor(second)
+      and (merge.evidence == :answer or (is_anchor(first) and is_anchor(second)))
   }
 }
 
@@ -55,8 +54,8 @@ spec fn are_alone(merges: [Match], family: [Size]) -> Bool {
   }
 }
 
-pub proof fn evidence_needs_an_anchor(all: [Entry], merges: [Match], next: Match) {
-  require names_merge_nobody(all, merges), evidence.is_justified(all, merges, next)
+pub proof fn evidence_needs_an_anchor(all: [Entry], same: Set<Pair>, merges: [Match], next: Match) {
+  require names_merge_nobody(all, merges), evidence.is_justified(all, same, merges, next)
 
   claim names_merge_nobody(all, merges + [next])
 
@@ -78,8 +77,17 @@ pub spec fn is_anonymous(all: [Entry], at: Size) -> Bool {
     }
 }
 
-pub proof fn evidence_is_never_anonymous(all: [Entry], merges: [Match], next: Match) {
-  require evidence.is_justified(all, merges, next)
+pub proof fn evidence_is_never_anonymous(
+  all: [Entry],
+  same: Set<Pair>,
+  merges: [Match],
+  next: Match,
+) {
+  require evidence.is_justified(all, same, merges, next)
 
-  claim not is_anonymous(all, next.first) and not is_anonymous(all, next.second)
+  claim if next.evidence == :answer {
+    same.has((next.first, next.second))
+  } else {
+    not is_anonymous(all, next.first) and not is_anonymous(all, next.second)
+  }
 }

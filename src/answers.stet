@@ -6,7 +6,7 @@ import ./entries { Entry, Kind, Pair }
 // The kinds of query that can be answered with "that's as we intended".
 pub type Topic = name | dates | generation | ancestor
 
-pub type Decision = different(Text) | line(Kind) | confirm(Topic)
+pub type Decision = same(Text) | different(Text) | line(Kind) | confirm(Topic)
 
 // Here entries are named as branch/id.
 pub data Answer { entry: Text, decision: Decision, by: Text }
@@ -27,6 +27,7 @@ fn sort_key(element: Element) -> (Text, List<(Text, Text)>) {
 
 fn read_answer(element: Element) -> Answer {
   decision: Decision = match (element.depth, element.tag[..]) {
+    (1, "same") => :same(read_other(element))
     (1, "different") => :different(read_other(element))
     (1, "line") => :line(read_line(element))
     (1, "confirm") => :confirm(read_topic(element))
@@ -61,6 +62,7 @@ fn read_topic(element: Element) -> Topic {
 // The answers by kind. Here an entry is a position among the pooled entries.
 pub data Answers {
   by_entry: Map<Size, List<Answer>> = Map(),  // all of them, for the register to repeat
+  same: Set<Pair> = Set(),
   different: Set<Pair> = Set(),
   lines: List<(Size, Kind)> = [],
   confirmed: List<(Size, Topic)> = [],
@@ -78,7 +80,8 @@ pub fn Answers.of(all: [Entry], given: [Answer]) -> Answers {
     entry = position_of(positions, answer.entry)
     answers.by_entry.get_or_insert(entry, []).push(answer)
     match answer.decision {
-      :different(other) => answers.different.add((entry, position_of(positions, other)))
+      :same(other) => answers.same.add(in_order(entry, position_of(positions, other)))
+      :different(other) => answers.different.add(in_order(entry, position_of(positions, other)))
       :line(kind) => answers.lines.push((entry, kind))
       :confirm(topic) => answers.confirmed.push((entry, topic))
     }
@@ -86,6 +89,9 @@ pub fn Answers.of(all: [Entry], given: [Answer]) -> Answers {
 
   answers
 }
+
+// It doesn't matter which way round an answer names two entries.
+fn in_order(first: Size, second: Size) -> Pair { (min(first, second), max(first, second)) }
 
 fn position_of(positions: Map<Text, Size>, id: Str) -> Size {
   positions.get(id) else fail Invalid { reason: "an answer names {id}, but there's no such entry" }

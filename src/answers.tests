@@ -25,6 +25,9 @@ test refusal {
   `<different entry="A/a" with="A/c" by="A"/>` => "an answer names A/c, but there's no such entry"
   `<different entry="A/a" by="A"/>`          => `<different entry="A/a">: with is missing`
   `<different entry="A/a" with="A/a" by="A"/>` => `<different entry="A/a" with="A/a">: an entry can't be paired with itself`
+  `<same entry="A/a" with="A/b/1" by="A"/>`  => "accepted"
+  `<same entry="A/a" with="A/b/1"/>`         => `<same entry="A/a" with="A/b/1">: by is missing`
+  `<same entry="A/a" with="A/a" by="A"/>`    => `<same entry="A/a" with="A/a">: an entry can't be paired with itself`
   `<agree entry="A/a" by="A"/>`              => `<agree entry="A/a">: it isn't expected here`
 }
 

@@ -1,9 +1,10 @@
 // What it takes for two entries to be one person. groups.stet is proved against these definitions.
 import ./dates { Date }
-import ./entries { Entry, Link, founder_entry }
+import ./entries { Entry, Link, Pair, founder_entry }
 
 // What two entries have in common, apart from a name.
 pub type Evidence =
+  | answer  // An editor says that they're one person, and then they need no name in common.
   | founder
   | birth_date
   | death_date
@@ -51,6 +52,11 @@ pub spec fn are_joined(merges: [Match], first: Int, second: Int) -> Bool {
     or (are_joined(earlier, first, last.second) and are_joined(earlier, second, last.first))
 }
 
+// The merges that the editors asked for.
+pub spec fn answered(merges: [Match]) -> [Match] {
+  merges.filter(merge => merge.evidence == :answer)
+}
+
 pub proof fn joins_go_both_ways(merges: [Match]) {
   claim every entry: Size { are_joined(merges, entry, entry) }
   claim every first: Size {
@@ -66,22 +72,25 @@ spec fn are_merged(merges: [Match], first: Size, second: Size) -> Bool {
   first != second and are_joined(merges, first, second)
 }
 
-// Whether the two entries share a name, and the evidence is true once the `earlier` merges are
-// made.
-pub spec fn is_justified(all: [Entry], earlier: [Match], proposal: Match) -> Bool {
+// Whether the two entries share a name or an answer, and the evidence is true once the `earlier`
+// merges are made. `same` has the pairs that the editors say are one person.
+pub spec fn is_justified(all: [Entry], same: Set<Pair>, earlier: [Match], proposal: Match) -> Bool {
   opaque
 
   proposal.first < all.size
     and proposal.second < all.size
-    and share_a_name(all[proposal.first], all[proposal.second])
-    and is_true_of(all, earlier, proposal)
+    and (proposal.evidence == :answer or share_a_name(all[proposal.first], all[proposal.second]))
+    and is_true_of(all, same, earlier, proposal)
 }
 
 // What README.md says that two entries need besides a name.
-spec fn is_true_of(all: [Entry], earlier: [Match], proposal: Match) -> Bool {
+spec fn is_true_of(all: [Entry], same: Set<Pair>, earlier: [Match], proposal: Match) -> Bool {
   first = all[proposal.first]
   second = all[proposal.second]
   match proposal.evidence {
+    // These merges come first.
+    :answer => same.has((proposal.first, proposal.second))
+      and (earlier.is_empty() or earlier[earlier.size - 1].evidence == :answer)
     // The number alone isn't enough, since a branch may count from its own first ancestor.
     :founder => first.stated_generation == 1
       and second.stated_generation == 1

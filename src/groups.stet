@@ -2,7 +2,7 @@
 // change that, so the rules for merging hold whatever the search proposes.
 import graph
 import ./anchors
-import ./conflicts
+import ./conflicts { Conflict }
 import ./dates
 import ./entries { Entry, Link, Pair, founder_entry }
 import ./evidence { Match }
@@ -14,7 +14,8 @@ pub type Groups {
   pub readonly leaders: List<Size>,        // for each entry
   pub readonly members: List<List<Size>>,  // for each leader, and empty for other entries
   pub readonly merges: List<Match> = [],   // in the order that they were made
-  pub readonly different: Set<Pair>,       // the entries that an editor says are two people
+  pub readonly same: Set<Pair>,            // the entries that an editor says are one person
+  pub readonly different: Set<Pair>,       // and those that an editor says are two
 }
   claim @leaders.size == @entries.size and @members.size == @entries.size
   claim every at, leader in @leaders { leader < @members.size and @members[leader].has(at) }
@@ -30,28 +31,38 @@ pub type Groups {
     }
   }
   claim every at, merge in @merges {
-    evidence.is_justified(@entries, @merges[..at], merge)
+    evidence.is_justified(@entries, @same, @merges[..at], merge)
       and not evidence.are_joined(@merges[..at], merge.first, merge.second)
+  }
+
+  // The editors' merges come first.
+  claim every at, merge in @merges {
+    every earlier in 0..at {
+      merge.evidence != :answer or @merges[earlier].evidence == :answer
+    }
   }
 
   // Names merge nobody, however many relatives share them, and whatever dates other families have.
   claim anchors.names_merge_nobody(@entries, @merges)
 
-  // An unnamed child is never taken for another, whoever their parents are.
+  // An unnamed child is never taken for another, whoever their parents are, unless an answer
+  // names them.
   claim every first, ours in @leaders {
     every second, theirs in @leaders {
-      if first != second and ours == theirs { not anchors.is_anonymous(@entries, first) }
+      if first != second and ours == theirs and anchors.is_anonymous(@entries, first) {
+        any pair in @same { pair.0 == first or pair.1 == first }
+      }
     }
   }
 
   // Nobody is their own ancestor, through any mix of branches and kinds of link.
   claim loops.is_loop_free_when_merged(@entries, @leaders)
 
-  // Two entries that are plainly different people are never one, even by way of a third.
+  // Two entries that contradict each other are never one, even by way of a third.
   claim every first, ours in @entries {
     every second, theirs in @entries {
       if first != second and @leaders[first] == @leaders[second] {
-        not plainly_differ(@entries, ours, theirs)
+        not conflicts.contradict(@entries, ours, theirs)
       }
     }
   }
@@ -59,6 +70,15 @@ pub type Groups {
   // Nor are two that an editor says are different.
   claim every (first, second) in @different {
     first < @leaders.size and second < @leaders.size and @leaders[first] != @leaders[second]
+  }
+
+  // Two entries of one branch are one person only if the answers alone make them so.
+  claim every first, ours in @entries {
+    every second, theirs in @entries {
+      if first != second and ours.branch == theirs.branch and @leaders[first] == @leaders[second] {
+        evidence.are_joined(evidence.answered(@merges), first, second)
+      }
+    }
   }
 
   // No merge makes someone die before they were born.
@@ -77,17 +97,22 @@ spec fn plainly_differ(all: [Entry], first: Entry, second: Entry) -> Bool {
   first.branch == second.branch or conflicts.contradict(all, first, second)
 }
 
-pub fn Groups.new(take all: List<Entry>, different: Set<Pair> = Set()) -> Groups {
+pub fn Groups.new(
+  take all: List<Entry>,
+  same: Set<Pair> = Set(),
+  different: Set<Pair> = Set(),
+) -> Groups {
   proved require loops.is_loop_free(all)
   require every (first, second) in different { first != second and max(first, second) < all.size }
 
-  claim result.entries == old all and result.different == different
+  claim result.entries == old all and result.same == same and result.different == different
   claim every at, leader in result.leaders { leader == at }
 
   Groups {
     leaders: List.filled_by(all.size, at => at),
     members: List.filled_by(all.size, at => [at]),
     entries: all,
+    same,
     different,
   }
 }
@@ -96,21 +121,31 @@ pub fn Groups.are_one(self, first: Size, second: Size) -> Bool {
   @leaders[first] == @leaders[second]
 }
 
+// Whether each pair that an editor says is one person has been merged.
+pub spec fn Groups.has_merged_same(self) -> Bool {
+  every (first, second) in @same {
+    first < @leaders.size and second < @leaders.size and @leaders[first] == @leaders[second]
+  }
+}
+
 // The entries for the same person as this one, including itself.
 pub fn Groups.with_entry(self, entry: Size) -> [Size] { @members[@leaders[entry]] }
 
 // Merges the two entries' groups if the rules allow it, and returns whether it did.
 pub fn Groups.merge(edit self, proposal: Match) -> Bool {
-  claim @entries == old @entries and @different == old @different
+  claim @entries == old @entries and @same == old @same and @different == old @different
 
-  // A merge needs a name, and something more that was already known.
-  claim if result { evidence.is_justified(@entries, old @merges, proposal) }
+  // A merge needs an answer, or a name and something more that was already known.
+  claim if result {
+    evidence.is_justified(@entries, @same, old @merges, proposal)
+  }
+
   claim @merges == if result { old @merges + [proposal] } else { old @merges }
 
   // Nothing but these stops a match that has its evidence.
-  claim if not result and evidence.is_justified(@entries, @merges, proposal) {
+  claim if not result and evidence.is_justified(@entries, @same, @merges, proposal) {
     @are_one(proposal.first, proposal.second)
-      or not @records_agree(proposal.first, proposal.second)
+      or not @records_allow(proposal)
       or @would_loop(proposal.first, proposal.second)
   }
 
@@ -128,20 +163,21 @@ pub fn Groups.merge(edit self, proposal: Match) -> Bool {
 
   Match { first, second, .. } = proposal
   if @are_one(first, second) or not @is_supported(proposal) { return false }
-  if not @records_agree(first, second) or @would_loop(first, second) { return false }
+  if not @records_allow(proposal) or @would_loop(first, second) { return false }
 
   prove every ours, our_leader in @leaders {
     every theirs, their_leader in @leaders {
       if our_leader == @leaders[first] and their_leader == @leaders[second] {
-        not plainly_differ(@entries, @entries[ours], @entries[theirs])
-          and not plainly_differ(@entries, @entries[theirs], @entries[ours])
+        not conflicts.contradict(@entries, @entries[ours], @entries[theirs])
+          and not conflicts.contradict(@entries, @entries[theirs], @entries[ours])
+          and (proposal.evidence == :answer or @entries[ours].branch != @entries[theirs].branch)
       }
     }
   }
 
   proof conflicts.death_before_birth_contradicts(@entries)
-  proof anchors.evidence_needs_an_anchor(@entries, @merges, proposal)
-  proof anchors.evidence_is_never_anonymous(@entries, @merges, proposal)
+  proof anchors.evidence_needs_an_anchor(@entries, @same, @merges, proposal)
+  proof anchors.evidence_is_never_anonymous(@entries, @same, @merges, proposal)
 
   kept = min(@leaders[first], @leaders[second])
   dropped = max(@leaders[first], @leaders[second])
@@ -167,33 +203,37 @@ spec fn is_in(leaders: [Size], proposal: Match, entry: Int) -> Bool {
   leaders[entry] == leaders[proposal.first] or leaders[entry] == leaders[proposal.second]
 }
 
-// Whether the entries share a name, and the evidence is true of them. A relative only counts once
-// they've been merged, so a father and a son can't vouch for each other with nothing but names.
+// Whether the entries share a name or an answer, and the evidence is true of them. A relative only
+// counts once they've been merged, so a father and a son can't vouch for each other with nothing
+// but names.
 pub fn Groups.is_supported(self, proposal: Match) -> Bool {
-  claim result == evidence.is_justified(@entries, @merges, proposal)
+  claim result == evidence.is_justified(@entries, @same, @merges, proposal)
 
   first = @entries[proposal.first]
   second = @entries[proposal.second]
-  first.name.is_shared_with(second.name) and match proposal.evidence {
-    :founder => first.stated_generation == 1
-      and second.stated_generation == 1
-      and (@are_one(proposal.first, founder_entry) or @are_one(proposal.second, founder_entry))
-    :birth_date =>
-      first.born is some(ours) and second.born is some(theirs) and ours.is_same_day(theirs)
-    :death_date =>
-      first.died is some(ours) and second.died is some(theirs) and ours.is_same_day(theirs)
-    :years => first.years() is some(years) and second.years() == years
-    :parent => @have_same_parent(proposal.first, proposal.second)
-      and first.name.shares_real_name_with(second.name)
-    :child(our_child, their_child) => @were_merged(our_child, their_child)
-      and @entries[our_child].parents.any(
-        ours => @entries[their_child].parents.any(
-          theirs => ours.kind == theirs.kind
-            and ours.parent == proposal.first
-            and theirs.parent == proposal.second
+  (proposal.evidence == :answer or first.name.is_shared_with(second.name))
+    and match proposal.evidence {
+      :answer => @same.has((proposal.first, proposal.second))
+        and (@merges.is_empty() or @merges[@merges.size - 1].evidence == :answer)
+      :founder => first.stated_generation == 1
+        and second.stated_generation == 1
+        and (@are_one(proposal.first, founder_entry) or @are_one(proposal.second, founder_entry))
+      :birth_date =>
+        first.born is some(ours) and second.born is some(theirs) and ours.is_same_day(theirs)
+      :death_date =>
+        first.died is some(ours) and second.died is some(theirs) and ours.is_same_day(theirs)
+      :years => first.years() is some(years) and second.years() == years
+      :parent => @have_same_parent(proposal.first, proposal.second)
+        and first.name.shares_real_name_with(second.name)
+      :child(our_child, their_child) => @were_merged(our_child, their_child)
+        and @entries[our_child].parents.any(
+          ours => @entries[their_child].parents.any(
+            theirs => ours.kind == theirs.kind
+              and ours.parent == proposal.first
+              and theirs.parent == proposal.second
+          )
         )
-      )
-  }
+    }
 }
 
 // Whether the two entries give parents who have been merged, by the same kind of link.
@@ -220,6 +260,27 @@ pub fn Groups.answered_different(self, first: Size, second: Size) -> Pair? {
   }
 
   none
+}
+
+// An entry of each of the two people, and how those contradict each other.
+pub fn Groups.contradiction(self, first: Size, second: Size) -> (Size, Size, Conflict)? {
+  for ours in @with_entry(first) {
+    for theirs in @with_entry(second) {
+      if conflicts.between(@entries, @entries[ours], @entries[theirs]) is some(conflict) {
+        return (ours, theirs, conflict)
+      }
+    }
+  }
+
+  none
+}
+
+// An answer may join one branch's entries, or lines that diverge.
+fn Groups.records_allow(self, proposal: Match) -> Bool {
+  Match { first, second, .. } = proposal
+  if proposal.evidence != :answer { return @records_agree(first, second) }
+
+  @contradiction(first, second) is none and @answered_different(first, second) is none
 }
 
 // Whether no answer, and nothing about the two people or their ancestors, says that they're
@@ -345,6 +406,23 @@ pub fn Groups.would_loop(self, first: Size, second: Size) -> Bool {
       or loops.descends_from(@entries, @leaders, @leaders[second], @leaders[first]))
 
   @with_ancestors(first).has(@leaders[second]) or @with_ancestors(second).has(@leaders[first])
+}
+
+// The leaders of those who descend from one of the two people, and are an ancestor of the other.
+pub fn Groups.people_between(self, first: Size, second: Size) -> List<Size> {
+  (upper, lower) = if @with_ancestors(first).has(@leaders[second]) {
+    (second, first)
+  } else {
+    (first, second)
+  }
+
+  @with_ancestors(lower)
+    .keys()
+    .filter(
+      person => not @are_one(person, upper)
+        and not @are_one(person, lower)
+        and @with_ancestors(person).has(@leaders[upper])
+    )
 }
 
 // graph.reachable would do, but a proof can't use its claims, since `parents_of` may panic.

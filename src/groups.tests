@@ -20,7 +20,8 @@ test merges {
 }
 
 test "a shared name isn't enough, whatever evidence is claimed" {
-  evidence = each(Evidence.founder, :birth_date, :death_date, :years, :parent, :child(0, 1))
+  evidence =
+    each(Evidence.answer, :founder, :birth_date, :death_date, :years, :parent, :child(0, 1))
   expect not merges("a 영호/永浩", "b 영호/永浩", evidence)
 }
 

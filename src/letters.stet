@@ -47,7 +47,7 @@ fn Writer.paragraph(self, query: Query) -> Text {
     :several_parents(kind, parents) => @several_parents(kind, parents)
     :birth_and_adoption(parent) => "Your entry gives {@who(parent)} as the birth parent, and the records also give that person as the adoptive parent. We have kept both links. Could you tell us whether this was a birth or an adoption?"
     :line_undeclared => "The records give both a birth parent and an adoptive parent, and we have kept both. Could you tell us along which line the generations should be counted?{@if_unnumbered(query.entry)}"
-    :line_disputed(other) => "Your entry counts the generations along the {line_of(entry)} line, and {@who(other)} along the {line_of(@entry(other))} line. Would you kindly confer with that branch, and tell us which to follow?{@if_unnumbered(query.entry)}"
+    :line_disputed(other) => "Your entry counts the generations along the {line_of(entry)} line, and {@who(other)} along the {line_of(@entry(other))} line. Would you kindly {@if_other_branch(other)}tell us which to follow?{@if_unnumbered(query.entry)}"
     :parent_missing(line) => "Your entry counts the generations along the {line.name} line, but we could not find the {line.name} parent in the records. Could you tell us who that was?{@if_unnumbered(query.entry)}"
     :died_before_birth => "Your entry gives the date of death as {given(entry.died?.written)}, which is before the date of birth, {given(entry.born?.written)}. Both stand as you wrote them. Would you kindly check them?"
     :born_before_parent(parent) => @born_before_parent(entry, parent)
@@ -154,6 +154,10 @@ fn Writer.if_numbered_first(self, entry: Size) -> Text {
   if @entry(entry).stated_generation != 1 or @are_different(entry, founder_entry) { return "" }
 
   " Your entry gives generation 1, but we could not match it with {@who(founder_entry)}."
+}
+
+fn Writer.if_other_branch(self, entry: Size) -> Str {
+  if @entry(entry).branch == @branch { "" } else { "confer with that branch, and " }
 }
 
 fn Writer.if_unnumbered(self, entry: Size) -> Str {

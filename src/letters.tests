@@ -149,3 +149,9 @@ test "the founder isn't suggested again for someone who's different" {
   expect letter.contains("could not trace this line")
     and not letter.contains("[association founder]")
 }
+
+test "a branch whose own entries dispute a line isn't asked to confer with itself" {
+  twice = "a 종수 birth-parent=f; b 영호 birth-parent=f line=birth; c 영호 adoptive-parent=a line=adoptive"
+  expect first_letter([twice], "same A/b with=A/c")
+    .contains("along the adoptive line. Would you kindly tell us which to follow?")
+}

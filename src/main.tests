@@ -243,3 +243,37 @@ test "an entry that fits two different people is asked about with each" with sce
     "different A/2 with=B/2; different B/3 with=A/3",
   )
 }
+
+test "an adopted son who's listed under both fathers is one person" with scenarios {
+  family = """
+    2 종태 birth-parent=f; 3 민수 birth-parent=2; 4 종민 birth-parent=f
+    5 경수 birth-parent=3 line=birth; 6 경수 adoptive-parent=4; 7 상호 birth-parent=6 generation=4
+    """
+
+  expect_run("", [family], counts(8, 6, 0), "same A/5 with=A/6; line A/5 along=adoptive")
+}
+
+test "a chain of answers that joins two years of birth is refused" with scenarios {
+  son = "2 종원 birth-parent=f"
+  expect_run(
+    "",
+    ["{son} born=1823", son, "{son} born=1825"],
+    refused(
+      1,
+      "the answers would make one person of A/2, B/2 and C/2, but A/2 and C/2 disagree on the date of birth",
+    ),
+    "same A/2 with=B/2; same B/2 with=C/2",
+  )
+}
+
+test "answers that make a man his own grandfather are refused" with scenarios {
+  expect_run(
+    "",
+    ["2 종수; 3 민수 birth-parent=2", "2 민수; 3 종수 birth-parent=2"],
+    refused(
+      1,
+      "the answers would make one person of A/3 and B/2, but that person would be their own ancestor, with A/2 and B/3 as one person",
+    ),
+    "same A/2 with=B/3; same A/3 with=B/2",
+  )
+}

@@ -4,17 +4,26 @@ import ./answers { Answers }
 import ./entries { Entry, founder_entry }
 import ./evidence { Match }
 import ./groups { Groups }
+import ./joins
 import ./leads { Leads }
 import ./loops
 
+// Fails if the `same` answers can't all be followed.
 pub fn group(take all: List<Entry>, leads: Leads, answers: Answers = Answers {}) -> Groups {
   proved require loops.is_loop_free(all)
 
-  claim result.entries == old all and result.different == answers.different
+  claim succeeds or not answers.same.is_empty()
+  claim if succeeds {
+    result.entries == old all
+      and result.same == answers.same
+      and result.different == answers.different
+      and result.has_merged_same()
+  }
 
   everyone = List.filled_by(all.size, at => Size(at))
   founders = everyone.filter(at => all[at].stated_generation == 1)
-  var groups = Groups.new(all, answers.different)
+  var groups = Groups.new(all, answers.same, answers.different)
+  joins.merge_same(edit groups)
 
   // Working down from the founder is quickest, since two lines then meet at the parent.
   _ = spread(edit groups, leads, founders)

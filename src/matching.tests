@@ -189,3 +189,27 @@ test "an answer can rule out a rival" {
   expect merged(["{vague}; c 종수 birth-parent=a", vague], "different A/b with=B/b")
     == "Aa=Ba Ac=Bb"
 }
+
+test "an answer needs no shared name, and is evidence for parents and children" {
+  expect merged(
+    [
+      "a 재문; b 종수 birth-parent=a; c 영호 birth-parent=b",
+      "a 재문; b /鍾洙 birth-parent=a; c 영호 birth-parent=b",
+    ],
+    "same A/b with=B/b",
+  ) == "Aa=Ba Ab=Bb Ac=Bc"
+}
+
+test "neither a rival nor lines that diverge stop an answer" {
+  vague = "a 재문 generation=1; b 종수 birth-parent=a"
+  expect merged(["{vague}; c 종수 birth-parent=a", vague], "same A/c with=B/b") == "Aa=Ba Ac=Bb"
+
+  below = "b 종수 birth-parent=a; c 영호 birth-parent=b"
+  expect merged(["a 재문; {below}", "a 재덕; {below}"], "same A/c with=B/c") == "Ac=Bc"
+}
+
+test "an answer joins one branch's entries, but not their children" {
+  family = "a 재문 generation=1; b 종수 birth-parent=a; d 영호 birth-parent=b"
+  expect merged(["{family}; c 종수; e 영호 birth-parent=c", family], "same A/b with=A/c")
+    == "Aa=Ba Ab=Ac=Bb"
+}

@@ -58,14 +58,14 @@ table topic_of(question: Question) -> Topic? {
   else                                         => none
 }
 
-// No entry is asked about twice with the same person.
+// No branch is asked twice about the same two people, even if it lists one of them twice.
 fn about_doubts(edition: Edition) -> List<Query> {
   groups = edition.register.groups
-  var queries = List<Query>(), asked = Set<(Size, Size)>()
+  var queries = List<Query>(), asked = Set<(Text, Size, Size)>()
   for doubt in edition.doubts + doubts.find_born_alike(groups) {
     for (ours, theirs) in [(doubt.first, doubt.second), (doubt.second, doubt.first)] {
       for entry in entries_to_ask(groups, ours, doubt.reason) {
-        if asked.add((entry, groups.leaders[theirs])) {
+        if asked.put((groups.entries[entry].branch, groups.leaders[ours], groups.leaders[theirs])) {
           queries.push(Query { entry, question: :same_person(theirs, doubt.reason) })
         }
       }

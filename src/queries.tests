@@ -240,3 +240,9 @@ test "an answer about two entries goes for their people" {
   expect asked(["{father}; b 종수 birth-parent=f"], "different A/a with=A/b") == []
   expect asked([father, "x 종수"], "different A/a with=B/x") == ["Bx unconnected([])"]
 }
+
+test "a branch that lists someone twice is asked only once whether they're someone else" {
+  daughter = "a /女 birth-parent=f"
+  expect asked(["{daughter}; b /女 birth-parent=f", daughter], "same A/a with=A/b")
+    == ["Aa same_person(5, unnamed)", "Ba same_person(2, unnamed)"]
+}

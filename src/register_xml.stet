@@ -121,6 +121,7 @@ fn entry_element(all: [Entry], entry: Entry) -> Text {
 
 fn match_element(all: [Entry], merge: Match) -> Text {
   evidence = match merge.evidence {
+    :answer => "answer"
     :founder => "founder"
     :birth_date => "birth date"
     :death_date => "death date"
@@ -137,6 +138,7 @@ fn match_element(all: [Entry], merge: Match) -> Text {
 // The answer as it's written in the file of answers.
 fn answer_element(answer: Answer) -> Text {
   (name, details): (Str, Attributes) = match answer.decision {
+    :same(other) => ("same", [("with", other)])
     :different(other) => ("different", [("with", other)])
     :line(kind) => ("line", [("along", kind.name)])
     :confirm(topic) => ("confirm", [("about", topic.name)])

@@ -144,3 +144,14 @@ test "a person shows the chosen line, and their entry the one that it declared" 
       </person>
     """)
 }
+
+test "an answer is printed as a match's evidence, and so is the answer itself" {
+  edition =
+    families.answered(["a 종수; b 종수", "a /鍾洙"], "same B/a with=A/a; different A/a with=A/b")
+  expect write(edition).contains("""
+        <match entry="A/a" with="B/a" evidence="answer"/>
+        <different entry="A/a" with="A/b" by="한미경"/>
+        <same entry="B/a" with="A/a" by="한미경"/>
+      </person>
+    """)
+}

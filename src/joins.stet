@@ -1,0 +1,64 @@
+// Makes the merges that the editors' answers ask for, or says why one can't be made.
+import ./conflicts { Conflict }
+import ./elements { Invalid }
+import ./entries { Entry, Kind }
+import ./evidence { Match }
+import ./groups { Groups }
+
+// This has to come before any other merge.
+pub fn merge_same(edit groups: Groups) {
+  claim succeeds or not groups.same.is_empty()
+  claim if succeeds { groups.has_merged_same() }
+
+  for (first, second) in groups.same.keys().sorted() {
+    if groups.are_one(first, second) { continue }
+
+    if not groups.merge(Match { first, second, evidence: :answer }) {
+      joined = listed(groups, groups.with_entry(first) + groups.with_entry(second))
+      fail Invalid {
+        reason: "the answers would make one person of {joined}, but {obstacle(groups, first, second)}",
+      }
+    }
+  }
+}
+
+fn obstacle(groups: Groups, first: Size, second: Size) -> Text {
+  all = groups.entries
+  if groups.answered_different(first, second) is some((ours, theirs)) {
+    return "another says that {listed(groups, [ours, theirs])} are different"
+  }
+
+  if groups.contradiction(first, second) is some((ours, theirs, conflict)) {
+    return "{listed(groups, [ours, theirs])} {disagreement(groups, all[ours], all[theirs], conflict)}"
+  }
+
+  if not groups.would_loop(first, second) { panic("nothing else stops an answer's merge") }
+
+  // The answer that's at fault may be any on the loop.
+  others = groups.people_between(first, second)
+    .map(leader => copy groups.members[leader])
+    .filter(members => members.size > 1)
+    .map(members => ", with {listed(groups, members)} as one person")
+  "that person would be their own ancestor{others.join("")}"
+}
+
+fn disagreement(groups: Groups, ours: Entry, theirs: Entry, conflict: Conflict) -> Text {
+  match conflict {
+    :names => "disagree on the name"
+    :sex => "disagree on the sex"
+    :birth_dates => "disagree on the date of birth"
+    :death_dates => "disagree on the date of death"
+    :death_before_birth => "give a death before the birth"
+    :parents(kind) => "have {kind.name} parents whose names disagree, {listed(groups, parents(ours, kind) + parents(theirs, kind))}"
+  }
+}
+
+fn parents(entry: Entry, kind: Kind) -> List<Size> {
+  entry.parents.filter(link => link.kind == kind).map(link => link.parent)
+}
+
+// Names two or more entries.
+fn listed(groups: Groups, entries: [Size]) -> Text {
+  ids = entries.sorted().map(at => groups.entries[at].full_id())
+  "{ids[..ids.size - 1].join(", ")} and {ids[ids.size - 1]}"
+}
