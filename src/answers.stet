@@ -1,12 +1,15 @@
 // Reads the editors' answers, and finds the entries that they name. README.md describes the format.
 import ./element_tree { Element }
-import ./elements { Invalid, converted, invalid, required }
+import ./elements { Invalid, attribute, converted, invalid, required }
 import ./entries { Entry, Kind, Pair }
+import ./names { Name, Spelling }
+import ./set_aside { Facts, SetAside }
+import ./submissions { date_in, sex_in }
 
 // The kinds of query that can be answered with "that's as we intended".
 pub type Topic = name | dates | generation | ancestor
 
-pub type Decision = same(Text) | different(Text) | line(Kind) | confirm(Topic)
+pub type Decision = set_aside(Facts) | same(Text) | different(Text) | line(Kind) | confirm(Topic)
 
 // Here entries are named as branch/id.
 pub data Answer { entry: Text, decision: Decision, by: Text }
@@ -27,6 +30,7 @@ fn sort_key(element: Element) -> (Text, List<(Text, Text)>) {
 
 fn read_answer(element: Element) -> Answer {
   decision: Decision = match (element.depth, element.tag[..]) {
+    (1, "set-aside") => :set_aside(read_facts(element))
     (1, "same") => :same(read_other(element))
     (1, "different") => :different(read_other(element))
     (1, "line") => :line(read_line(element))
@@ -35,6 +39,25 @@ fn read_answer(element: Element) -> Answer {
   }
 
   Answer { entry: required(element, "entry"), decision, by: required(element, "by") }
+}
+
+fn read_facts(element: Element) -> Facts {
+  elements.allow_only(element, ["entry", "hangul", "hanja", "sex", "born", "died", "by"])
+  facts = Facts {
+    name: Name {
+      hangul: Spelling.of(attribute(element, "hangul") else ""),
+      hanja: Spelling.of(attribute(element, "hanja") else ""),
+    },
+    sex: sex_in(element),
+    born: date_in(element, "born"),
+    died: date_in(element, "died"),
+  }
+
+  if facts.name.is_blank() and facts.sex is none and facts.born is none and facts.died is none {
+    fail invalid(element, "hangul, hanja, sex, born or died is needed")
+  }
+
+  facts
 }
 
 fn read_other(element: Element) -> Text {
@@ -62,6 +85,7 @@ fn read_topic(element: Element) -> Topic {
 // The answers by kind. Here an entry is a position among the pooled entries.
 pub data Answers {
   by_entry: Map<Size, List<Answer>> = Map(),  // all of them, for the register to repeat
+  set_aside: List<SetAside> = [],
   same: Set<Pair> = Set(),
   different: Set<Pair> = Set(),
   lines: List<(Size, Kind)> = [],
@@ -80,6 +104,7 @@ pub fn Answers.of(all: [Entry], given: [Answer]) -> Answers {
     entry = position_of(positions, answer.entry)
     answers.by_entry.get_or_insert(entry, []).push(answer)
     match answer.decision {
+      :set_aside(facts) => answers.set_aside.push(SetAside { entry, facts })
       :same(other) => answers.same.add(in_order(entry, position_of(positions, other)))
       :different(other) => answers.different.add(in_order(entry, position_of(positions, other)))
       :line(kind) => answers.lines.push((entry, kind))

@@ -28,6 +28,9 @@ test refusal {
   `<same entry="A/a" with="A/b/1" by="A"/>`  => "accepted"
   `<same entry="A/a" with="A/b/1"/>`         => `<same entry="A/a" with="A/b/1">: by is missing`
   `<same entry="A/a" with="A/a" by="A"/>`    => `<same entry="A/a" with="A/a">: an entry can't be paired with itself`
+  `<set-aside entry="A/a" born="" by="A"/>`  => `<set-aside entry="A/a">: hangul, hanja, sex, born or died is needed`
+  `<set-aside entry="A/a" birth-parent="b/1" by="A"/>` => `<set-aside entry="A/a">: birth-parent isn't a known attribute`
+  `<set-aside entry="A/a" sex="son" by="A"/>` => `<set-aside entry="A/a">: sex="son" should be male or female`
   `<agree entry="A/a" by="A"/>`              => `<agree entry="A/a">: it isn't expected here`
 }
 

@@ -3,18 +3,20 @@
 import ./answers { Answer, Answers }
 import ./association { Association }
 import ./doubts { Doubt }
-import ./entries { Submission, founder_entry }
+import ./entries { Entry, Submission, founder_entry }
 import ./generations
 import ./leads { Leads }
 import ./matching
 import ./register { Register }
+import ./set_aside
 import ./syllables { Verdict }
 
 pub data Edition {
   association: Association,
   answers: Answers,
-  register: Register,
-  generations: List<Int?>,  // for each person
+  register: Register,           // Its entries are without the facts that were set aside.
+  originals: Map<Size, Entry>,  // those entries that had any, as they were submitted
+  generations: List<Int?>,      // for each person
   doubts: List<Doubt>,
 }
 
@@ -29,9 +31,7 @@ pub fn Edition.of(
   // Every entry reaches the register as it was read, with its name and its links.
   claim if succeeds {
     every submission in old branches {
-      any start: Size {
-        entries.has_at(result.register.groups.entries, submission, start)
-      }
+      any start: Size { entries.has_at(result.all_submitted(), submission, start) }
     }
   }
 
@@ -42,7 +42,7 @@ pub fn Edition.of(
   }
 
   claim if succeeds {
-    result.register.entries()[founder_entry].name == (old association).founder.name
+    result.submitted(founder_entry).name == (old association).founder.name
       and result.generation_of(founder_entry) == 1
   }
 
@@ -61,8 +61,9 @@ pub fn Edition.of(
   // The founder's entry comes first. The branches are sorted so that the files' order can't matter.
   branches.sort_by(submission => submission.branch[..])
   branches.insert(0, Submission.of_founder(association.founder))
-  all = entries.pool(branches)
+  var all = entries.pool(branches)
   answers = Answers.of(all, given)
+  originals = set_aside.withdraw(edit all, answers.set_aside)
 
   leads = Leads.new(all)
   var register = Register.of(matching.group(all, leads, answers))
@@ -70,10 +71,21 @@ pub fn Edition.of(
   Edition {
     association,
     answers,
+    originals,
     generations: generations.count(register, register.person_of[founder_entry]),
     doubts: doubts.find(register.groups, leads),
     register,
   }
+}
+
+// The entry as its branch wrote it, with any facts that were set aside.
+pub fn Edition.submitted(self, entry: Size) -> read Entry {
+  @originals.get(entry) else @register.entries()[entry]
+}
+
+spec fn Edition.all_submitted(self) -> [Entry] {
+  range_list(0, @register.groups.entries.size)
+    .map(at => @originals.get(at) else @register.groups.entries[at])
 }
 
 // The generation that was counted for this entry's person, whatever the entry itself states.

@@ -4,6 +4,7 @@ import ./elements { Invalid }
 import ./entries { Entry, Kind }
 import ./evidence { Match }
 import ./groups { Groups }
+import ./set_aside { SetAside }
 
 // This has to come before any other merge.
 pub fn merge_same(edit groups: Groups) {
@@ -17,6 +18,18 @@ pub fn merge_same(edit groups: Groups) {
       joined = listed(groups, groups.with_entry(first) + groups.with_entry(second))
       fail Invalid {
         reason: "the answers would make one person of {joined}, but {obstacle(groups, first, second)}",
+      }
+    }
+  }
+}
+
+// Fails if an entry has no spelling left, and nor does any that it was joined to. Only an answer
+// can merge such an entry.
+pub fn check_named(groups: Groups, answers: [SetAside]) {
+  for answer in answers {
+    if groups.with_entry(answer.entry).all(at => groups.entries[at].name.is_blank()) {
+      fail Invalid {
+        reason: "the answers leave {groups.entries[answer.entry].full_id()} with no spelling, and join it to no entry that has one",
       }
     }
   }

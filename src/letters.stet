@@ -5,6 +5,7 @@ import ./doubts { Reason }
 import ./edition { Edition }
 import ./entries { Entry, Kind, founder_entry }
 import ./queries { Query }
+import ./register { shown_name }
 
 pub data Letter { branch: Text, text: Text }
 
@@ -173,7 +174,14 @@ fn Writer.entry(self, at: Size) -> read Entry { @edition.register.entries()[at] 
 fn Writer.who(self, at: Size) -> Text {
   entry = @entry(at)
   owner = if entry.branch == @branch { "your" } else { entry.branch }
-  "{entry.name.label()} [{owner} {entry.id}]"
+  "{@label(at)} [{owner} {entry.id}]"
+}
+
+// An entry whose spellings were all set aside goes by its person's name.
+fn Writer.label(self, at: Size) -> Text {
+  if not @entry(at).name.is_blank() { return @entry(at).name.label() }
+
+  shown_name(@edition.register.groups.with_entry(at).sorted().map(own => @entry(own))).label()
 }
 
 // A long list is cut short, to keep the letter readable.

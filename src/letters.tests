@@ -155,3 +155,10 @@ test "a branch whose own entries dispute a line isn't asked to confer with itsel
   expect first_letter([twice], "same A/b with=A/c")
     .contains("along the adoptive line. Would you kindly tell us which to follow?")
 }
+
+test "an entry with no spelling left is called by its person's name" {
+  expect first_letter(
+    ["a 미상 generation=3 birth-parent=f", "a 종수/鍾洙 birth-parent=f"],
+    "set-aside A/a hangul=미상; same A/a with=B/a",
+  ).contains("1. 종수(鍾洙) [your a]\nYour entry gives generation 3")
+}

@@ -277,3 +277,35 @@ test "answers that make a man his own grandfather are refused" with scenarios {
     "same A/2 with=B/3; same A/3 with=B/2",
   )
 }
+
+test "a slip that's set aside no longer keeps a man and his sons apart" with scenarios {
+  children = "3 민수/民洙 birth-parent=2 born=1850-03-02; 4 경수/慶洙 birth-parent=2"
+  expect_run(
+    "",
+    [
+      "2 종원/鍾元 birth-parent=f born=1823; {children}",
+      "2 종원/鐘元 birth-parent=f born=1825; {children}",
+    ],
+    counts(9, 4, 0),
+    "set-aside B/2 hanja=鐘元 born=1825",
+  )
+}
+
+test "unnamed people are joined by answers" with scenarios {
+  rest = "2 /女 sex=female birth-parent=f; 4 민수 birth-parent=3"
+  expect_run(
+    "",
+    ["{rest}; 3 미상 birth-parent=f", "{rest}; 3 종수 birth-parent=f"],
+    counts(9, 4, 0),
+    "same A/2 with=B/2; same A/3 with=B/3; set-aside A/3 hangul=미상; same B/2 with=A/2",
+  )
+}
+
+test "an answer about a value that has since been changed is refused" with scenarios {
+  expect_run(
+    "",
+    ["2 종원 birth-parent=f born=1823", "2 종태 birth-parent=f born=1815"],
+    refused(1, `an answer sets aside born="1825" for B/2, but that entry gives "1815"`),
+    "set-aside B/2 born=1825",
+  )
+}

@@ -8,11 +8,11 @@ import ./joins
 import ./leads { Leads }
 import ./loops
 
-// Fails if the `same` answers can't all be followed.
+// Fails if the `same` answers can't all be followed, or leave someone without a name.
 pub fn group(take all: List<Entry>, leads: Leads, answers: Answers = Answers {}) -> Groups {
   proved require loops.is_loop_free(all)
 
-  claim succeeds or not answers.same.is_empty()
+  claim succeeds or not answers.same.is_empty() or not answers.set_aside.is_empty()
   claim if succeeds {
     result.entries == old all
       and result.same == answers.same
@@ -24,6 +24,7 @@ pub fn group(take all: List<Entry>, leads: Leads, answers: Answers = Answers {})
   founders = everyone.filter(at => all[at].stated_generation == 1)
   var groups = Groups.new(all, answers.same, answers.different)
   joins.merge_same(edit groups)
+  joins.check_named(groups, answers.set_aside)
 
   // Working down from the founder is quickest, since two lines then meet at the parent.
   _ = spread(edit groups, leads, founders)

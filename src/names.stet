@@ -36,8 +36,10 @@ pub data Name { hangul: Spelling?, hanja: Spelling? }
 // Returns none if both spellings are blank.
 pub fn Name.of(hangul: Str, hanja: Str) -> Name? {
   name = Name { hangul: Spelling.of(hangul), hanja: Spelling.of(hanja) }
-  if name.hangul is none and name.hanja is none { none } else { name }
+  if name.is_blank() { none } else { name }
 }
+
+pub fn Name.is_blank(self) -> Bool { @hangul is none and @hanja is none }
 
 pub fn Name.spellings(self) -> List<Spelling> { [@hangul, @hanja].filter_map(spelling => spelling) }
 

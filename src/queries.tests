@@ -246,3 +246,10 @@ test "a branch that lists someone twice is asked only once whether they're someo
   expect asked(["{daughter}; b /女 birth-parent=f", daughter], "same A/a with=A/b")
     == ["Aa same_person(5, unnamed)", "Ba same_person(2, unnamed)"]
 }
+
+test "what's set aside raises no query" {
+  expect asked(
+    ["a 종수/宗洙 born=1820 died=1810 birth-parent=f; b 영호 born=1815 birth-parent=a"],
+    "set-aside A/a hanja=宗洙 born=1820",
+  ) == []
+}

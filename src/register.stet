@@ -4,6 +4,7 @@ import ./dates { Date }
 import ./elements { Invalid }
 import ./entries { Entry, Kind, Link }
 import ./groups { Groups }
+import ./names { Name }
 
 pub data Person {
   entries: List<Size> = [],
@@ -206,6 +207,27 @@ pub fn Register.declares(self, person: Person, line: Kind) -> Bool {
   if person.chosen_line is some(chosen) { return line == chosen }
 
   person.entries.any(at => @entries()[at].declared_line == line)
+}
+
+// The name that the register shows for a person who has these entries.
+pub fn shown_name(own: [Entry]) -> Name {
+  // Each spelling is one that a branch wrote, and a script is left out only if no branch gave it.
+  claim if result.hangul is none {
+    every entry in own { entry.name.hangul is none }
+  } else {
+    any entry in own { entry.name.hangul == result.hangul }
+  }
+
+  claim if result.hanja is none {
+    every entry in own { entry.name.hanja is none }
+  } else {
+    any entry in own { entry.name.hanja == result.hanja }
+  }
+
+  Name {
+    hangul: own.filter_map(entry => entry.name.hangul).first(),
+    hanja: own.filter_map(entry => entry.name.hanja).first(),
+  }
 }
 
 // The dates that the register shows for a person.

@@ -4,8 +4,7 @@ import ./answers { Answer }
 import ./edition { Edition }
 import ./entries { Entry, Kind }
 import ./evidence { Match }
-import ./names { Name }
-import ./register { Person, Register }
+import ./register { Person, Register, shown_name }
 import ./syllables { Verdict }
 
 // An attribute with no value is left out.
@@ -26,7 +25,7 @@ pub fn write(edition: Edition) -> Text {
     }
 
     for entry in person.entries {
-      xml += entry_element(register.entries(), register.entries()[entry])
+      xml += entry_element(register.entries(), edition.submitted(entry))
     }
 
     for merge in merges.get(at) else [] { xml += match_element(register.entries(), merge) }
@@ -75,26 +74,6 @@ fn person_attributes(edition: Edition, at: Int) -> Attributes {
   ]
 }
 
-fn shown_name(own: [Entry]) -> Name {
-  // Each spelling is one that a branch wrote, and a script is left out only if no branch gave it.
-  claim if result.hangul is none {
-    every entry in own { entry.name.hangul is none }
-  } else {
-    any entry in own { entry.name.hangul == result.hangul }
-  }
-
-  claim if result.hanja is none {
-    every entry in own { entry.name.hanja is none }
-  } else {
-    any entry in own { entry.name.hanja == result.hanja }
-  }
-
-  Name {
-    hangul: own.filter_map(entry => entry.name.hangul).first(),
-    hanja: own.filter_map(entry => entry.name.hanja).first(),
-  }
-}
-
 // The entry as its branch submitted it.
 fn entry_element(all: [Entry], entry: Entry) -> Text {
   var attributes: Attributes = [
@@ -138,6 +117,16 @@ fn match_element(all: [Entry], merge: Match) -> Text {
 // The answer as it's written in the file of answers.
 fn answer_element(answer: Answer) -> Text {
   (name, details): (Str, Attributes) = match answer.decision {
+    :set_aside(facts) => (
+      "set-aside",
+      [
+        ("hangul", facts.name.hangul?.written),
+        ("hanja", facts.name.hanja?.written),
+        ("sex", facts.sex?.name),
+        ("born", facts.born?.written),
+        ("died", facts.died?.written),
+      ],
+    )
     :same(other) => ("same", [("with", other)])
     :different(other) => ("different", [("with", other)])
     :line(kind) => ("line", [("along", kind.name)])

@@ -155,3 +155,30 @@ test "an answer is printed as a match's evidence, and so is the answer itself" {
       </person>
     """)
 }
+
+test "what's set aside stays in the entry, and is left out of the person" {
+  facts = `hanja="宗洙" sex="male" born="1820" died="1880"`
+  written = "sex=male born=1820 died=1880"
+  edition = families.answered(
+    ["a 종수/宗洙 {written} birth-parent=f"],
+    "set-aside A/a hanja=宗洙 {written}",
+  )
+
+  expect write(edition).contains("""
+      <person id="A/a" hangul="종수" generation="2" table="follows">
+        <parent kind="birth" ref="association/founder"/>
+        <entry branch="A" id="a" hangul="종수" {facts} birth-parent="f"/>
+        <set-aside entry="A/a" {facts} by="한미경"/>
+      </person>
+    """)
+}
+
+test "someone whose sex is set aside is compared with a table that's for sons" {
+  edition = Edition.of(
+    Association { ..families.lineage(), table_for: :sons },
+    families.branches(["a 재문 generation=1; b 종수 sex=female birth-parent=a"]),
+    answers.read(families.answers_xml("set-aside A/b sex=female")),
+  )
+
+  expect edition.table_verdict(2) == :follows
+}

@@ -76,13 +76,17 @@ fn read_person(element: Element, branch: Str, positions: Map<Text, Size>) -> Ent
     branch,
     id: elements.required(element, "id"),
     name: elements.name_in(element),
-    sex: converted(element, "sex", "male or female", text => Sex.from_name(text)),
+    sex: sex_in(element),
     born: date_in(element, "born"),
     died: date_in(element, "died"),
     stated_generation: generation_in(element, "generation"),
     declared_line: converted(element, "line", "birth or adoptive", text => Kind.from_name(text)),
     parents,
   }
+}
+
+pub fn sex_in(element: Element) -> Sex? {
+  converted(element, "sex", "male or female", text => Sex.from_name(text))
 }
 
 pub fn date_in(element: Element, name: Str) -> Date? {
