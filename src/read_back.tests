@@ -1,9 +1,10 @@
-// Reads register.xml back, and compares it with the XML of random conflicting submissions. The
-// checks see only those files' attributes, so they share nothing with the program but the parser.
+// Reads register.xml back, and compares it with the XML of random conflicting submissions and
+// answers. The checks see only those files' attributes, so they share nothing with the program but
+// the parser.
 import random
-import ./edition { Edition }
 import ./element_tree { Element, ElementTree }
 import ./families
+import ./random_answers
 import ./random_families
 import ./register_xml
 
@@ -15,16 +16,23 @@ data Printed {
   parents: List<Facts> = [],
   entries: List<Facts> = [],
   matches: List<Facts> = [],
+  answers: List<Facts> = [],
 }
 
 // `submitted` has the founder and then each branch's people, by ids such as A/p1.
-data Files { submitted: Map<Text, Facts>, people: List<Printed> }
+data Files { submitted: Map<Text, Facts>, answers: List<Facts>, people: List<Printed> }
 
 const founder = "association/founder"
 const kinds: List<Str> = ["birth", "adoptive"]
 
 fn facts_of(element: Element) -> Facts {
   Map.of(element.attributes.filter(each => each.value != ""), each => (each.name, each.value))
+}
+
+fn answer_in(element: Element) -> Facts {
+  var answer = facts_of(element)
+  answer["tag"] = element.tag
+  answer
 }
 
 fn id_of(entry: Facts) -> Text { "{entry["branch"]}/{entry["id"]}" }
@@ -56,6 +64,8 @@ fn read_register(xml: Str) -> List<Printed> {
       (2, "parent") => people[people.size - 1].parents.push(facts)
       (2, "entry") => people[people.size - 1].entries.push(facts)
       (2, "match") => people[people.size - 1].matches.push(facts)
+      (2, "set-aside" | "same" | "different" | "line" | "confirm") =>
+        people[people.size - 1].answers.push(answer_in(element))
       else => panic("the register has an unknown element")
     }
   }
@@ -68,8 +78,15 @@ fn with_random_files(seed: u32, check: fn(Files)) {
   for _ in 0..5 {
     drawn = random_families.draw(edit rng)
     branches = drawn.map(people => people[..])
-    xml = register_xml.write(Edition.of(families.lineage(), families.branches(branches)))
-    check(Files { submitted: read_submitted(branches), people: read_register(xml) })
+    read = families.branches(branches)
+    for given in [List<Text>(), random_answers.draw_accepted(edit rng, read)] {
+      edition = random_answers.edition_with(read, given) else panic("these were accepted")
+      check(Files {
+        submitted: read_submitted(branches),
+        answers: ElementTree.parse(families.answers_xml(given.join(";")))[1..].map(answer_in),
+        people: read_register(register_xml.write(edition)),
+      })
+    }
   }
 }
 
@@ -84,9 +101,27 @@ fn Files.parent(self, entry: Facts, kind: Str) -> Text? {
   @holder("{entry["branch"]}/{try entry.get("{kind}-parent")}").facts["id"]
 }
 
-// The values that the person's entries give for an attribute.
-fn Printed.given(self, name: Str) -> List<Text> {
-  @entries.filter_map(entry => copy entry.get(name))
+// The answers of one kind that are about this entry.
+fn Files.answers_about(self, entry: Str, tag: Str) -> List<Facts> {
+  @answers.filter(answer => answer["tag"] == tag and answer["entry"] == entry)
+}
+
+// The entry without what's been set aside.
+fn Files.remaining(self, id: Str) -> Facts {
+  var entry = copy @submitted[id]
+  entry.retain((name, _) => not @answers_about(id, "set-aside").any(answer => answer.has(name)))
+  entry
+}
+
+// The values that the person's entries give for an attribute, and that weren't set aside.
+fn Files.given(self, person: Printed, name: Str) -> List<Text> {
+  person.entries.filter_map(entry => copy @remaining(id_of(entry)).get(name))
+}
+
+// The lines that answers choose for the person, or else those that their entries declare.
+fn Files.lines(self, person: Printed) -> List<Text> {
+  chosen = person.entries.flat_map(entry => @answers_about(id_of(entry), "line"))
+  if chosen.is_empty() { @given(person, "line") } else { chosen.map(answer => answer["along"]) }
 }
 
 test "every entry is printed once, as it was submitted" (seed: u32) {
@@ -97,19 +132,19 @@ test "every entry is printed once, as it was submitted" (seed: u32) {
   })
 }
 
-test "each person has the first spelling and the fullest date that was submitted" (seed: u32) {
+test "each person has the first spelling and the fullest date that remains" (seed: u32) {
   with_random_files(seed, files => {
     order = files.submitted.keys()
     for person in files.people {
       ids = person.entries.map(id_of)
       expect ids == order.filter(id => ids.has(id)) and person.facts["id"] == ids[0]
       for name in ["hangul", "hanja", "sex"] {
-        expect person.facts.get(name) == person.given(name).first()
+        expect person.facts.get(name) == files.given(person, name).first()
       }
 
       for name in ["born", "died"] {
         expect person.facts.get(name)
-          == person.given(name).sorted_by(date => -date.count("-")).first()
+          == files.given(person, name).sorted_by(date => -date.count("-")).first()
       }
     }
   })
@@ -137,7 +172,7 @@ test "every link is printed once with its kind, and there are no others" (seed: 
 fn Files.generation(self, id: Str, below: [Text]) -> Int? {
   expect not below.has(id)
   person = @holder(id)
-  lines = person.given("line")
+  lines = @lines(person)
   var counted = List<Int?>()
   for link in person.parents {
     above = @generation(link["ref"], below + ["{id}"])
@@ -156,7 +191,7 @@ test "generations are printed in order, as counted along the printed lines" (see
     for at, person in files.people {
       expect person.facts.get("generation") == counted[at].map(number => "{number}")
 
-      lines = Set.of(person.given("line")).keys()
+      lines = Set.of(files.lines(person)).keys()
       expect person.facts.get("line") == if lines.size == 2 { "disputed" } else { lines.first() }
     }
   })
@@ -164,6 +199,10 @@ test "generations are printed in order, as counted along the printed lines" (see
 
 fn Files.have_in_common(self, first: Facts, second: Facts, evidence: Str) -> Bool {
   match evidence {
+    "answer" => [(first, second), (second, first)].any(
+      ((ours, theirs)) => @answers_about(id_of(ours), "same")
+        .any(answer => answer["with"] == id_of(theirs))
+    )
     "founder" => first["generation"] == "1"
       and second["generation"] == "1"
       and @holder(id_of(first)).facts["id"] == founder
@@ -196,8 +235,8 @@ test "the printed matches join all of a person's entries, each with evidence tha
       expect person.matches.size == person.entries.size - 1
       for merge in person.matches {
         expect files.have_in_common(
-          files.submitted[merge["entry"]],
-          files.submitted[merge["with"]],
+          files.remaining(merge["entry"]),
+          files.remaining(merge["with"]),
           merge["evidence"],
         )
       }
@@ -211,6 +250,28 @@ test "the printed matches join all of a person's entries, each with evidence tha
       }
 
       expect joined == Set.of(person.entries.map(id_of))
+    }
+  })
+}
+
+test "every answer is printed once, inside its entry's person, and is followed" (seed: u32) {
+  with_random_files(seed, files => {
+    for answer in files.answers {
+      person = files.holder(answer["entry"])
+      expect person.answers.count(printed => printed == answer) == 1
+      match answer["tag"][..] {
+        "same" => expect files.holder(answer["with"]).facts["id"] == person.facts["id"]
+        "different" => expect files.holder(answer["with"]).facts["id"] != person.facts["id"]
+        "line" => expect person.facts["line"] == answer["along"]
+          and person.parents.any(link => link["kind"] == answer["along"])
+        else => {}
+      }
+    }
+
+    for person in files.people {
+      expect person.answers.all(
+        answer => files.answers.has(answer) and person.entries.map(id_of).has(answer["entry"])
+      )
     }
   })
 }
