@@ -1,24 +1,32 @@
-// Tries the whole merge on random submissions that are full of namesakes and contradictions, and
-// checks the result with slow, plain code.
+// Tries the whole merge on random submissions that are full of namesakes and contradictions,
+// without answers and with them, and checks the result with slow, plain code.
 import random
+import ./answers { Topic }
 import ./conflicts { Conflict }
 import ./dates { Date }
-import ./entries { Entry }
+import ./entries { Pair }
 import ./evidence { Match }
 import ./families
 import ./letters
 import ./names { Name, Spelling }
 import ./queries { Query }
+import ./random_answers { edition_with }
 import ./random_families
 import ./register_xml
 
-fn with_random_editions(seed: u32, check: fn(List<Submission>, Edition)) {
-  var rng = random.new(seed)
+// `check` gets some branches, and answers that they can follow.
+fn with_random_input(seed: u32, check: fn(List<Submission>, List<Text>)) {
+  var rng = random.new(seed), answering = random.new(~seed)
   for _ in 0..10 {
     drawn = random_families.draw(edit rng)
     branches = families.branches(drawn.map(people => people[..]))
-    check(branches, Edition.of(families.lineage(), branches))
+    check(branches, [])
+    check(branches, random_answers.draw_accepted(edit answering, branches))
   }
+}
+
+fn with_random_editions(seed: u32, check: fn(Edition)) {
+  with_random_input(seed, (branches, given) => check(edition_with(branches, given)))
 }
 
 // The people who are above this one, going by the entries' own links.
@@ -146,6 +154,24 @@ fn labels_after(size: Size, merges: [Match]) -> List<Size> {
   labels
 }
 
+// Each entry's label, if only these pairs are one person.
+fn labels_from(size: Size, same: [Pair]) -> List<Size> {
+  labels_after(size, same.map(((first, second)) => Match { first, second, evidence: :answer }))
+}
+
+fn are_answered_different(different: Set<Pair>, labels: [Size], first: Size, second: Size) -> Bool {
+  different.any(
+    ((x, y)) => Set.of([labels[x], labels[y]]) == Set.of([labels[first], labels[second]])
+  )
+}
+
+fn is_confirmed(edition: Edition, entry: Size, topic: Topic) -> Bool {
+  person_of = edition.register.person_of
+  edition.answers.confirmed.any(
+    ((at, about)) => about == topic and person_of[at] == person_of[entry]
+  )
+}
+
 // README.md's rule for evidence, given which pairs of entries are known to be one person.
 fn has_evidence(all: [Entry], first: Size, second: Size, are_one: fn(Size, Size) -> Bool) -> Bool {
   a = all[first]
@@ -188,17 +214,17 @@ fn has_evidence(all: [Entry], first: Size, second: Size, are_one: fn(Size, Size)
 }
 
 test "each merge has evidence that came before it, and there are no other merges" (seed: u32) {
-  with_random_editions(seed, (_, edition) => {
+  with_random_editions(seed, edition => {
     register = edition.register
     all = register.entries()
     var labels = List.filled_by(all.size, at => at)
     for merge in register.groups.merges {
-      expect has_evidence(
-        all,
-        merge.first,
-        merge.second,
-        (x, y) => x != y and labels[x] == labels[y],
-      )
+      expect if merge.evidence == :answer {
+        edition.answers.same.has((merge.first, merge.second))
+      } else {
+        has_evidence(all, merge.first, merge.second, (x, y) => x != y and labels[x] == labels[y])
+      }
+
       labels =
         labels.map(label => if label == labels[merge.second] { labels[merge.first] } else { label })
     }
@@ -211,8 +237,10 @@ test "each merge has evidence that came before it, and there are no other merges
   })
 }
 
-test "entries with evidence are merged or queried, unless a branch lists both people" (seed: u32) {
-  with_random_editions(seed, (_, edition) => {
+test "entries with evidence are merged or queried, unless a branch or an answer has both people" (
+  seed: u32,
+) {
+  with_random_editions(seed, edition => {
     all = edition.register.entries()
     person_of = edition.register.person_of
     branches_of =
@@ -220,6 +248,7 @@ test "entries with evidence are merged or queried, unless a branch lists both pe
     for x in 0..all.size {
       for y in 0..x {
         if branches_of[person_of[x]].has_any(branches_of[person_of[y]]) { continue }
+        if are_answered_different(edition.answers.different, person_of, x, y) { continue }
         if not has_evidence(all, x, y, (a, b) => a != b and person_of[a] == person_of[b]) {
           continue
         }
@@ -234,12 +263,14 @@ test "entries with evidence are merged or queried, unless a branch lists both pe
 }
 
 test "no two entries of one person contradict each other" (seed: u32) {
-  with_random_editions(seed, (_, edition) => {
+  with_random_editions(seed, edition => {
     all = edition.register.entries()
+    answered = labels_from(all.size, edition.answers.same.keys())
     for person in edition.register.people {
       for at, x in person.entries {
         for y in person.entries[..at] {
-          expect all[x].branch != all[y].branch and contradictions(all, x, y) == []
+          expect all[x].branch != all[y].branch or answered[x] == answered[y]
+          expect contradictions(all, x, y) == []
         }
       }
     }
@@ -247,12 +278,13 @@ test "no two entries of one person contradict each other" (seed: u32) {
 }
 
 test "no merge joins lines that diverge, and any that come to diverge are asked about" (seed: u32) {
-  with_random_editions(seed, (_, edition) => {
+  with_random_editions(seed, edition => {
     all = edition.register.entries()
     merges = edition.register.groups.merges
     person_of = edition.register.person_of
     for at, merge in merges {
-      expect not lines_diverge(all, labels_after(all.size, merges[..at]), merge.first, merge.second)
+      expect merge.evidence == :answer
+        or not lines_diverge(all, labels_after(all.size, merges[..at]), merge.first, merge.second)
       expect not lines_diverge(all, labels_after(all.size, merges), merge.first, merge.second)
         or queries.find(edition).any(
           query => query.question is :several_parents(_, _)
@@ -263,9 +295,11 @@ test "no merge joins lines that diverge, and any that come to diverge are asked 
 }
 
 // Whether nothing says that these two entries' people are different.
-fn can_be_one(all: [Entry], labels: [Size], first: Size, second: Size) -> Bool {
+fn can_be_one(edition: Edition, labels: [Size], first: Size, second: Size) -> Bool {
+  all = edition.register.entries()
   entry_pairs(labels, first, second)
       .all(((x, y)) => all[x].branch != all[y].branch and contradictions(all, x, y) == [])
+    and not are_answered_different(edition.answers.different, labels, first, second)
     and not lines_diverge(all, labels, first, second)
     and not ancestors(all, labels, labels[first]).has(labels[second])
     and not ancestors(all, labels, labels[second]).has(labels[first])
@@ -278,34 +312,36 @@ fn entry_pairs(labels: [Size], first: Size, second: Size) -> List<(Size, Size)> 
 }
 
 // README.md's rule for rivals: one of the two also fits someone who can't be the other.
-fn has_rival(all: [Entry], labels: [Size], first: Size, second: Size) -> Bool {
+fn has_rival(edition: Edition, labels: [Size], first: Size, second: Size) -> Bool {
+  all = edition.register.entries()
   [(first, second), (second, first)].any(((one, other)) => Set.of(labels).any(rival => {
     rival != labels[other]
       and entry_pairs(labels, one, rival)
         .any(((x, y)) => has_evidence(all, x, y, (a, b) => a != b and labels[a] == labels[b]))
-      and can_be_one(all, labels, one, rival)
-      and not can_be_one(all, labels, other, rival)
+      and can_be_one(edition, labels, one, rival)
+      and not can_be_one(edition, labels, other, rival)
   }))
 }
 
 test "no merge has a rival when it's made, and a rival that's given as a reason is there" (
   seed: u32,
 ) {
-  with_random_editions(seed, (_, edition) => {
+  with_random_editions(seed, edition => {
     all = edition.register.entries()
     merges = edition.register.groups.merges
     for at, merge in merges {
-      expect not has_rival(all, labels_after(all.size, merges[..at]), merge.first, merge.second)
+      expect merge.evidence == :answer
+        or not has_rival(edition, labels_after(all.size, merges[..at]), merge.first, merge.second)
     }
 
     for doubt in edition.doubts.filter(doubt => doubt.reason == :rival) {
-      expect has_rival(all, labels_after(all.size, merges), doubt.first, doubt.second)
+      expect has_rival(edition, labels_after(all.size, merges), doubt.first, doubt.second)
     }
   })
 }
 
 test "two children of one parent are asked about, unless something tells them apart" (seed: u32) {
-  with_random_editions(seed, (_, edition) => {
+  with_random_editions(seed, edition => {
     all = edition.register.entries()
     person_of = edition.register.person_of
     asked = queries.find(edition).flat_map(query => {
@@ -321,7 +357,7 @@ test "two children of one parent are asked about, unless something tells them ap
     parents = all.map(entry => Set.of(entry.parents.map(link => person_of[link.parent])))
     for x in 0..all.size {
       for y in 0..x {
-        if parents[x].has_any(parents[y]) and can_be_one(all, person_of, x, y) {
+        if parents[x].has_any(parents[y]) and can_be_one(edition, person_of, x, y) {
           expect asked.has(Set.of([person_of[x], person_of[y]]))
         }
       }
@@ -343,13 +379,13 @@ fn asked_if_one(edition: Edition, asked: [Query], first: Size, second: Size) -> 
 }
 
 fn branches_listing(all: [Entry], labels: [Size], first: Size, second: Size) -> List<Text> {
-  (with_label(all, labels, first) + with_label(all, labels, second))
-    .map(entry => copy entry.branch)
+  [first, second]
+    .flat_map(at => Set.of(with_label(all, labels, at).map(entry => copy entry.branch)).keys())
     .sorted()
 }
 
 test "each branch is asked once about children who are apart only for want of a name" (seed: u32) {
-  with_random_editions(seed, (_, edition) => {
+  with_random_editions(seed, edition => {
     all = edition.register.entries()
     person_of = edition.register.person_of
     asked = queries.find(edition)
@@ -358,7 +394,7 @@ test "each branch is asked once about children who are apart only for want of a 
       for y in 0..x {
         if links[x].has_any(links[y])
             and names_agree(all[x].name, all[y].name)
-            and can_be_one(all, person_of, x, y)
+            and can_be_one(edition, person_of, x, y)
             and not entry_pairs(person_of, x, y).any(
               ((a, b)) => has_evidence(all, a, b, (c, d) => c != d and person_of[c] == person_of[d])
             ) {
@@ -388,7 +424,7 @@ fn birth_parent(entry: Entry) -> Size? {
 test "each branch is asked once about people born alike under different names, unless they're twins" (
   seed: u32,
 ) {
-  with_random_editions(seed, (_, edition) => {
+  with_random_editions(seed, edition => {
     all = edition.register.entries()
     person_of = edition.register.person_of
     asked = queries.find(edition)
@@ -398,7 +434,9 @@ test "each branch is asked once about people born alike under different names, u
         branches = branches_listing(all, person_of, x, y)
         if are_born_alike(all, person_of, x, y) {
           are_twins = Set.of(branches).size < branches.size
-          expect asked_if_one(edition, asked, x, y) == if are_twins { [] } else { branches }
+          are_different = are_answered_different(edition.answers.different, person_of, x, y)
+          expect asked_if_one(edition, asked, x, y)
+            == if are_twins or are_different { [] } else { branches }
         } else if not entry_pairs(person_of, x, y)
             .any(((a, b)) => names_agree(all[a].name, all[b].name)) {
           expect asked_if_one(edition, asked, x, y) == []
@@ -409,7 +447,7 @@ test "each branch is asked once about people born alike under different names, u
 }
 
 test "a contradiction or a loop that's given as a reason is really there" (seed: u32) {
-  with_random_editions(seed, (_, edition) => {
+  with_random_editions(seed, edition => {
     register = edition.register
     for doubt in edition.doubts {
       x = register.person_of[doubt.first]
@@ -435,14 +473,14 @@ test "a contradiction or a loop that's given as a reason is really there" (seed:
 test "the random submissions have every kind of evidence, and every reason for doubt" {
   var seen = Set<Text>()
   for seed in 0..60 {
-    with_random_editions(u32(seed), (_, edition) => {
+    with_random_editions(u32(seed), edition => {
       for merge in edition.register.groups.merges { seen.add("{merge.evidence}".cut('(').0) }
       for doubt in edition.doubts { seen.add("{doubt.reason}") }
     })
   }
 
   expect seen.keys().sorted() == [
-    "ancestors_differ", "birth_date", "child", "conflict(birth_dates)",
+    "ancestors_differ", "answer", "birth_date", "child", "conflict(birth_dates)",
     "conflict(death_before_birth)", "conflict(death_dates)", "conflict(names)",
     "conflict(parents(adoptive))", "conflict(parents(birth))", "conflict(sex)", "death_date",
     "founder", "kind_of_link", "listed_twice", "own_ancestor", "parent", "rival", "unnamed",
@@ -453,7 +491,7 @@ test "the random submissions have every kind of evidence, and every reason for d
 test "the random submissions raise every kind of query" {
   var seen = Set<Text>()
   for seed in 0..60 {
-    with_random_editions(u32(seed), (_, edition) => {
+    with_random_editions(u32(seed), edition => {
       for query in queries.find(edition) {
         seen.add(
           if query.question is :same_person(_, :born_alike) {
@@ -474,7 +512,7 @@ test "the random submissions raise every kind of query" {
 }
 
 test "nobody is their own ancestor, and a missing generation is always asked about" (seed: u32) {
-  with_random_editions(seed, (_, edition) => {
+  with_random_editions(seed, edition => {
     register = edition.register
     asked = queries.find(edition)
       .filter(
@@ -487,16 +525,21 @@ test "nobody is their own ancestor, and a missing generation is always asked abo
       )
       .map(query => register.person_of[query.entry])
 
+    above_founder = ancestors(register.entries(), register.person_of, register.person_of[0])
+    confirmed = above_founder.keys()
+      .filter(person => is_confirmed(edition, register.people[person].entries[0], :ancestor))
+
     for person, generation in edition.generations {
       above = ancestors(register.entries(), register.person_of, person)
       expect not above.has(person)
-      expect generation is not none or asked.any(other => other == person or above.has(other))
+      expect generation is not none
+        or (asked + confirmed).any(other => other == person or above.has(other))
     }
   })
 }
 
 test "the top of each line is asked once, in words that fit where it stands" (seed: u32) {
-  with_random_editions(seed, (_, edition) => {
+  with_random_editions(seed, edition => {
     all = edition.register.entries()
     person_of = edition.register.person_of
     above_founder = ancestors(all, person_of, person_of[0])
@@ -505,7 +548,12 @@ test "the top of each line is asked once, in words that fit where it stands" (se
       kinds = asked.filter(query => query.entry == at).map(query => "{query.question}")
       is_top = person != person_of[0] and ancestors(all, person_of, person).is_empty()
       expect kinds.count(kind => kind == "above_founder")
-        == if is_top and above_founder.has(person) { 1 } else { 0 }
+        == if is_top and above_founder.has(person) and not is_confirmed(edition, at, :ancestor) {
+          1
+        } else {
+          0
+        }
+
       expect kinds.count(kind => kind.starts_with("unconnected"))
         == if is_top and not above_founder.has(person) { 1 } else { 0 }
       expect not above_founder.has(person) or edition.generations[person] is none
@@ -520,14 +568,15 @@ fn shown_birth(all: [Entry], labels: [Size], entry: Size) -> Date? {
 }
 
 test "a branch is asked once about each impossible order of dates, and about no other" (seed: u32) {
-  with_random_editions(seed, (_, edition) => {
+  with_random_editions(seed, edition => {
     all = edition.register.entries()
     person_of = edition.register.person_of
     asked = queries.find(edition)
     for at, entry in all {
       own = asked.filter(query => query.entry == at).map(query => "{query.question}")
+      is_open = not is_confirmed(edition, at, :dates)
       expect own.count(question => question == "died_before_birth")
-        == if is_earlier(entry.died, entry.born) { 1 } else { 0 }
+        == if is_open and is_earlier(entry.died, entry.born) { 1 } else { 0 }
 
       sources: List<Entry> = if birth_parent(entry) is none {
         with_label(all, person_of, at)
@@ -538,7 +587,7 @@ test "a branch is asked once about each impossible order of dates, and about no 
       is_too_old = sources.filter_map(birth_parent)
         .any(parent => is_earlier(entry.born, shown_birth(all, person_of, parent)))
       expect own.count(question => question.starts_with("born_before_parent"))
-        == if is_too_old { 1 } else { 0 }
+        == if is_open and is_too_old { 1 } else { 0 }
     }
   })
 }
@@ -549,8 +598,114 @@ fn everything_written(edition: Edition) -> List<Text> {
 }
 
 test "the order of the submissions changes nothing that's written" (seed: u32) {
-  with_random_editions(seed, (branches, edition) => {
-    expect everything_written(Edition.of(families.lineage(), branches.reversed()))
-      == everything_written(edition)
+  with_random_input(seed, (branches, given) => {
+    expect everything_written(edition_with(branches.reversed(), given))
+      == everything_written(edition_with(branches, given))
   })
+}
+
+test "the order of the answers changes nothing that's written, and nor do repeats" (seed: u32) {
+  with_random_input(seed, (branches, given) => {
+    expect everything_written(edition_with(branches, given.reversed() + given))
+      == everything_written(edition_with(branches, given))
+  })
+}
+
+test "no query suggests that people who are different are one" (seed: u32) {
+  with_random_editions(seed, edition => {
+    for query in queries.find(edition) {
+      others: List<Size> = match query.question {
+        :same_person(other, _) => [other]
+        :other_script(suggested) | :unconnected(suggested) => suggested
+        else => []
+      }
+
+      expect not others.any(
+        other => are_answered_different(
+          edition.answers.different, edition.register.person_of, query.entry, other,
+        )
+      )
+    }
+  })
+}
+
+test "a confirmation changes nothing but its own queries" (seed: u32) {
+  with_random_input(seed, (branches, given) => {
+    edition = edition_with(branches, given)
+    before = edition_with(branches, given.filter(answer => not answer.starts_with("confirm")))
+    expect edition.register.people == before.register.people
+    expect queries.find(edition) == queries.find(before).filter(query => match query.question {
+      :departs_from_table(_) => not is_confirmed(edition, query.entry, :name)
+      :died_before_birth | :born_before_parent(_) => not is_confirmed(edition, query.entry, :dates)
+      :generation_differs(_, _) => not is_confirmed(edition, query.entry, :generation)
+      :above_founder => not is_confirmed(edition, query.entry, :ancestor)
+      else => true
+    })
+  })
+}
+
+// README.md's reasons to refuse answers that are well formed, and quote what their entries give.
+fn faults(lineage: Association, branches: [Submission], given: [Answer]) -> Set<Text> {
+  var all = copy Edition.of(lineage, branches).register.entries()
+  asked = Answers.of(all, given)
+  _ = set_aside.withdraw(edit all, asked.set_aside)
+  labels = labels_from(all.size, asked.same.keys())
+  var found = Set<Text>()
+  if asked.different.any(((x, y)) => labels[x] == labels[y]) { found.add("different") }
+  for x, label in labels {
+    if entry_pairs(labels, x, x).any(((a, b)) => a != b and contradictions(all, a, b) != []) {
+      found.add("contradiction")
+    }
+
+    if ancestors(all, labels, label).has(label) { found.add("loop") }
+    if with_label(all, labels, x).all(entry => entry.name.label() == "") { found.add("no name") }
+  }
+
+  if not found.is_empty() { return found }
+
+  person_of = Edition.of(
+    lineage,
+    branches,
+    given.filter(answer => answer.decision is not :line(_)),
+  ).register.person_of
+  for (entry, line) in asked.lines {
+    if asked.lines.any(((at, other)) => person_of[at] == person_of[entry] and other != line) {
+      found.add("both lines")
+    }
+
+    links = with_label(all, person_of, entry).flat_map(own => own.parents)
+    if links.all(link => link.kind != line) { found.add("no parent") }
+  }
+
+  found
+}
+
+// Answers are added one at a time, so that most faults stand alone.
+fn with_random_faults(seed: u32, check: fn(Set<Text>, Bool)) {
+  var rng = random.new(seed)
+  lineage = families.lineage()
+  for _ in 0..10 {
+    drawn = random_families.draw(edit rng)
+    branches = families.branches(drawn.map(people => people[..]))
+    _ = random_answers.try_each(edit rng, branches, (given, is_refused) => {
+      check(faults(lineage, branches, given), is_refused)
+    })
+  }
+}
+
+test "answers are refused just when they have one of the faults" (seed: u32) {
+  with_random_faults(seed, (found, is_refused) => { expect is_refused == not found.is_empty() })
+}
+
+test "the random answers have each fault by itself" {
+  set_time_limit(120s)
+  var seen = Set<Text>()
+  for seed in 0..40 {
+    with_random_faults(u32(seed), (found, _) => {
+      if found.size == 1 { seen.add_all(found) }
+    })
+  }
+
+  expect seen.keys().sorted()
+    == ["both lines", "contradiction", "different", "loop", "no name", "no parent"]
 }

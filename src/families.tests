@@ -30,7 +30,8 @@ pub fn answers_xml(given: Str) -> Text {
     words = answer.words().list()
     if words.is_empty() { continue }
 
-    xml += "<{words[0]} entry='{words[1]}'{attributes(words[2..])} by='한미경'/>"
+    editor = if answer.contains(" by=") { "" } else { " by='한미경'" }
+    xml += "<{words[0]} entry='{words[1]}'{attributes(words[2..])}{editor}/>"
   }
 
   xml + "</answers>"

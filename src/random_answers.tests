@@ -1,16 +1,11 @@
 // Random answers about random submissions, in families.tests' short form.
 import random
-import ./answers
+import ./answers { Answer }
 import ./edition { Edition }
 import ./entries { Entry, Submission }
 import ./families
 
-// Each of these is well formed and quotes its entry, but many can't be followed.
-pub fn draw(edit rng: random.Rng, branches: [Submission]) -> List<Text> {
-  all = [families.lineage().founder] + branches.flat_map(submission => submission.entries)
-  List.filled_by(1 + rng.below(12), _ => draw_one(edit rng, all))
-}
-
+// An answer that's well formed and quotes its entry, but often can't be followed.
 fn draw_one(edit rng: random.Rng, all: [Entry]) -> Text {
   at = rng.below(all.size)
   id = all[at].full_id()
@@ -41,18 +36,52 @@ fn draw_quotes(edit rng: random.Rng, entry: Entry) -> Text {
   quotes[..1 + rng.below(quotes.size)].join(" ")
 }
 
-// Returns none if the answers are refused.
-pub fn edition_with(branches: [Submission], given: [Text]) -> Edition? {
-  read = answers.read(families.answers_xml(given.join(";")))
-  Edition.of(families.lineage(), branches, read) catch _ { none }
+// Tries each new answer with those that have been accepted so far, and returns the accepted ones.
+// `check` gets each list that's tried, and whether it was refused.
+pub fn try_each(
+  edit rng: random.Rng,
+  branches: [Submission],
+  check: fn([Answer], Bool),
+) -> List<Text> {
+  lineage = families.lineage()
+  all = [lineage.founder] + branches.flat_map(submission => submission.entries)
+
+  // Parsing is slow, so they're all read at once, and `by` says which is which.
+  drawn = List.filled_by(1 + rng.below(12), at => "{draw_one(edit rng, all)} by={at}")
+  read = Map.of(parsed(drawn), answer => (answer.by, answer))
+  var kept = List<Answer>(), written = List<Text>()
+  for at, text in drawn {
+    tried = kept + [read["{at}"]]
+    is_refused = {
+      _ = Edition.of(lineage, branches, tried)
+      false
+    } catch _ {
+      true
+    }
+
+    check(tried, is_refused)
+    if is_refused { continue }
+
+    kept = tried
+    written.push(text)
+  }
+
+  written
 }
 
 // Answers that can all be followed.
 pub fn draw_accepted(edit rng: random.Rng, branches: [Submission]) -> List<Text> {
-  var kept = List<Text>()
-  for answer in draw(edit rng, branches) {
-    if edition_with(branches, kept + [answer]) is not none { kept.push(answer) }
-  }
+  try_each(edit rng, branches, (_, _) => {})
+}
 
-  kept
+fn parsed(given: [Text]) -> List<Answer> { answers.read(families.answers_xml(given.join(";"))) }
+
+pub fn edition_with(branches: [Submission], given: [Text]) -> Edition {
+  Edition.of(
+    families.lineage(),
+    branches,
+    if given.is_empty() { [] } else { parsed(given) },
+  ) catch e {
+    panic("these answers were accepted before: {e.reason}")
+  }
 }

@@ -80,7 +80,7 @@ fn with_random_files(seed: u32, check: fn(Files)) {
     branches = drawn.map(people => people[..])
     read = families.branches(branches)
     for given in [List<Text>(), random_answers.draw_accepted(edit rng, read)] {
-      edition = random_answers.edition_with(read, given) else panic("these were accepted")
+      edition = random_answers.edition_with(read, given)
       check(Files {
         submitted: read_submitted(branches),
         answers: ElementTree.parse(families.answers_xml(given.join(";")))[1..].map(answer_in),
