@@ -103,15 +103,20 @@ def check_register(people):
         assert links == sorted(person.parents.items())
 
 
+def merge(*arguments):
+    start = time.monotonic()
+    subprocess.run([os.environ["PROGRAM"], "--table", "table.xml", "--out", "draft", *arguments], check=True)
+    print(f"merged in {time.monotonic() - start:.1f} s")
+
+
 def main():
     rng = random.Random(1)
     people = invent_people(rng)
     write_table()
     paths = [write_submission(rng, people, branch) for branch in range(BRANCHES)]
-    start = time.monotonic()
-    subprocess.run([os.environ["PROGRAM"], "--table", "table.xml", "--out", "draft", *paths], check=True)
-    print(f"merged in {time.monotonic() - start:.1f} s")
+    merge(*paths)
     check_register(people)
 
 
-main()
+if __name__ == "__main__":
+    main()
