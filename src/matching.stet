@@ -26,32 +26,42 @@ pub fn group(take all: List<Entry>, leads: Leads, answers: Answers = Answers {})
   joins.merge_same(edit groups)
   joins.check_named(groups, answers.set_aside)
 
-  // Working down from the founder is quickest, since two lines then meet at the parent.
-  _ = spread(edit groups, leads, founders)
+  // Working down from the founder is quickest, since two lines then meet at the parent. The search
+  // goes on through each person whom the answers merged, as if it had just merged them itself.
+  var unvisited = leaders_of(groups, groups.merges.map(merge => merge.first))
+  _ = spread(edit groups, leads, edit unvisited, founders)
 
   // A merge can rule out someone's rival elsewhere, so stop only after a quiet look at everyone.
-  while spread(edit groups, leads, everyone) {}
+  while spread(edit groups, leads, edit unvisited, everyone) {}
 
   groups
 }
 
 // Returns whether anyone was merged.
-fn spread(edit groups: Groups, leads: Leads, start: [Size]) -> Bool {
+fn spread(edit groups: Groups, leads: Leads, edit unvisited: Set<Size>, start: [Size]) -> Bool {
   before = groups.merges.size
   var waiting = copy start
-  while not waiting.is_empty() { waiting = merge_round(edit groups, leads, waiting) }
+  while not waiting.is_empty() {
+    waiting = merge_round(edit groups, leads, edit unvisited, waiting)
+  }
 
   groups.merges.size > before
 }
 
 // Merges these entries' clear matches, and returns the entries that may have new ones as a result.
-fn merge_round(edit groups: Groups, leads: Leads, waiting: [Size]) -> List<Size> {
+fn merge_round(
+  edit groups: Groups,
+  leads: Leads,
+  edit unvisited: Set<Size>,
+  waiting: [Size],
+) -> List<Size> {
   var merged = List<Size>()
   for leader in leaders_of(groups, waiting) {
     // Someone who has been merged in this round was looked at as part of their new group.
     if groups.leaders[leader] != leader { continue }
 
-    if merge_clear_matches(edit groups, leads, leader) { merged.push(leader) }
+    was_answered = unvisited.swap_remove(leader)
+    if merge_clear_matches(edit groups, leads, leader) or was_answered { merged.push(leader) }
   }
 
   var affected = copy merged

@@ -213,3 +213,15 @@ test "an answer joins one branch's entries, but not their children" {
   expect merged(["{family}; c 종수; e 영호 birth-parent=c", family], "same A/b with=A/c")
     == "Aa=Ba Ab=Ac=Bb"
 }
+
+test "the search works down through an answer's merge, as through any other" {
+  // Taken in the order that they're listed, the grandsons would be merged on their birthday.
+  family = "c 영호 born=1850-03-02 birth-parent=b; b 종수 birth-parent=f"
+  edition = families.answered(
+    [family, family],
+    "same A/f with=association/founder; same B/f with=association/founder",
+  )
+
+  expect edition.register.groups.merges.map(merge => edition.register.entries()[merge.second].id)
+    == ["f", "f", "b", "c"]
+}
