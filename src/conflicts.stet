@@ -57,7 +57,7 @@ pub fn between(all: [Entry], first: Entry, second: Entry) -> Conflict? {
   claim if result is some(conflict) {
     is_true_of(all, first, second, conflict)
   } else {
-    not contradict(all, first, second)
+    not contradict(all, first, second) and not contradict(all, second, first)
   }
 
   if first.name.differs_from(second.name) { return :names }

@@ -3,7 +3,7 @@
 import ./answers { Answer, Answers }
 import ./association { Association }
 import ./doubts { Doubt }
-import ./entries { Entry, Submission, founder_entry }
+import ./entries { Entry, Kind, Submission, founder_entry }
 import ./generations
 import ./leads { Leads }
 import ./matching
@@ -58,17 +58,52 @@ pub fn Edition.of(
     }
   }
 
+  // What's matched, shown and asked about is each entry, less just what was set aside.
+  claim if succeeds {
+    every at, entry in result.register.groups.entries {
+      set_aside.is_remainder(entry, result.submitted(at), at, result.answers.set_aside)
+    }
+  }
+
+  // No answer is overruled, and the merges know of no others.
+  claim if succeeds {
+    result.register.groups.same == result.answers.same
+      and every (first, second) in result.answers.same {
+        result.register.person_of[first] == result.register.person_of[second]
+      }
+  }
+
+  claim if succeeds {
+    every (first, second) in result.answers.different {
+      result.register.person_of[first] != result.register.person_of[second]
+    }
+  }
+
+  claim if succeeds {
+    every (entry, line) in result.answers.lines { result.is_counted_along(entry, line) }
+  }
+
+  // Nobody's line is chosen without an answer.
+  claim if succeeds {
+    every at, person in result.register.people {
+      person.chosen_line is none or any (entry, line) in result.answers.lines {
+        result.register.person_of.get(entry) == at and person.chosen_line == line
+      }
+    }
+  }
+
   // The founder's entry comes first. The branches are sorted so that the files' order can't matter.
   branches.sort_by(submission => submission.branch[..])
   branches.insert(0, Submission.of_founder(association.founder))
   var all = entries.pool(branches)
   answers = Answers.of(all, given)
+  spec pooled = all
   originals = set_aside.withdraw(edit all, answers.set_aside)
 
   leads = Leads.new(all)
   var register = Register.of(matching.group(all, leads, answers))
   register.choose_lines(answers.lines)
-  Edition {
+  edition = Edition {
     association,
     answers,
     originals,
@@ -76,16 +111,37 @@ pub fn Edition.of(
     doubts: doubts.find(register.groups, leads),
     register,
   }
+
+  prove edition.all_submitted() == pooled
+  edition
 }
 
 // The entry as its branch wrote it, with any facts that were set aside.
 pub fn Edition.submitted(self, entry: Size) -> read Entry {
+  claim if entry < @register.groups.entries.size { result == @all_submitted()[entry] }
+
   @originals.get(entry) else @register.entries()[entry]
 }
 
 spec fn Edition.all_submitted(self) -> [Entry] {
   range_list(0, @register.groups.entries.size)
     .map(at => @originals.get(at) else @register.groups.entries[at])
+}
+
+// Whether this is the chosen line of the entry's person, they have a parent on it, and any number
+// that they have comes next after that of each such parent. The founder is 1 on either line.
+spec fn Edition.is_counted_along(self, entry: Size, line: Kind) -> Bool {
+  at = @register.person_of.get(entry) else return false
+  person = @register.people[at]
+  person.chosen_line == line
+    and (any link in person.parents { link.kind == line })
+    and every link in person.parents {
+      if link.kind == line
+          and at != @register.person_of[founder_entry]
+          and @generations.get(at) is some(some(generation)) {
+        @generations.get(link.parent) is some(some(above)) and generation == above + 1
+      }
+    }
 }
 
 // The generation that was counted for this entry's person, whatever the entry itself states.

@@ -123,9 +123,11 @@ pub fn Groups.are_one(self, first: Size, second: Size) -> Bool {
 
 // Whether each pair that an editor says is one person has been merged.
 pub spec fn Groups.has_merged_same(self) -> Bool {
-  every (first, second) in @same {
-    first < @leaders.size and second < @leaders.size and @leaders[first] == @leaders[second]
-  }
+  every pair in @same { @has_merged(pair) }
+}
+
+pub spec fn Groups.has_merged(self, pair: Pair) -> Bool {
+  pair.0 < @leaders.size and pair.1 < @leaders.size and @leaders[pair.0] == @leaders[pair.1]
 }
 
 // The entries for the same person as this one, including itself.
@@ -173,6 +175,10 @@ pub fn Groups.merge(edit self, proposal: Match) -> Bool {
           and (proposal.evidence == :answer or @entries[ours].branch != @entries[theirs].branch)
       }
     }
+  }
+
+  prove every (ours, theirs) in @different {
+    not (is_in(@leaders, proposal, ours) and is_in(@leaders, proposal, theirs))
   }
 
   proof conflicts.death_before_birth_contradicts(@entries)
@@ -251,6 +257,14 @@ fn Groups.were_merged(self, first: Size, second: Size) -> Bool {
 
 // An answer that keeps these two entries' people apart, with an entry of each.
 pub fn Groups.answered_different(self, first: Size, second: Size) -> Pair? {
+  require first < @leaders.size, second < @leaders.size
+
+  claim (result is none) == every ours in @with_entry(first) {
+    every theirs in @with_entry(second) {
+      not @different.has((ours, theirs)) and not @different.has((theirs, ours))
+    }
+  }
+
   if @different.is_empty() { return none }
 
   for ours in @with_entry(first) {
@@ -264,6 +278,13 @@ pub fn Groups.answered_different(self, first: Size, second: Size) -> Pair? {
 
 // An entry of each of the two people, and how those contradict each other.
 pub fn Groups.contradiction(self, first: Size, second: Size) -> (Size, Size, Conflict)? {
+  claim (result is none) == every ours in @with_entry(first) {
+    every theirs in @with_entry(second) {
+      not conflicts.contradict(@entries, @entries[ours], @entries[theirs])
+        and not conflicts.contradict(@entries, @entries[theirs], @entries[ours])
+    }
+  }
+
   for ours in @with_entry(first) {
     for theirs in @with_entry(second) {
       if conflicts.between(@entries, @entries[ours], @entries[theirs]) is some(conflict) {

@@ -11,7 +11,10 @@ pub fn merge_same(edit groups: Groups) {
   claim succeeds or not groups.same.is_empty()
   claim if succeeds { groups.has_merged_same() }
 
-  for (first, second) in groups.same.keys().sorted() {
+  pairs = groups.same.keys().sorted()
+  for at, (first, second) in pairs {
+    invariant every pair in pairs[..at] { groups.has_merged(pair) }
+
     if groups.are_one(first, second) { continue }
 
     if not groups.merge(Match { first, second, evidence: :answer }) {

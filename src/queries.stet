@@ -61,7 +61,7 @@ table topic_of(question: Question) -> Topic? {
 // No branch is asked twice about the same two people, even if it lists one of them twice.
 fn about_doubts(edition: Edition) -> List<Query> {
   groups = edition.register.groups
-  var queries = List<Query>(), asked = Set<(Text, Size, Size)>()
+  var queries = List<Query>(), asked = Set<(Str, Size, Size)>()
   for doubt in edition.doubts + doubts.find_born_alike(groups) {
     for (ours, theirs) in [(doubt.first, doubt.second), (doubt.second, doubt.first)] {
       for entry in entries_to_ask(groups, ours, doubt.reason) {

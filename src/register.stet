@@ -80,6 +80,7 @@ pub proof fn nobody_is_their_own_ancestor(register: Register, line: [Size]) {
 
 pub fn Register.of(take groups: Groups) -> Register {
   claim identical(result.groups, old groups)
+  claim every person in result.people { person.chosen_line is none }
 
   (person_of, count) = number_parents_first(groups)
   var people = List<Person>()
@@ -180,6 +181,13 @@ pub fn Register.choose_lines(edit self, lines: [(Size, Kind)]) {
     }
   }
 
+  // Nobody else's line changes.
+  claim @people.size == (old @people).size
+  claim every at, person in @people {
+    person.chosen_line == (old @people)[at].chosen_line
+      or any (entry, line) in lines { @person_of.get(entry) == at and person.chosen_line == line }
+  }
+
   for (entry, line) in lines {
     person = @person_of[entry]
     id = @entries()[entry].full_id()
@@ -232,10 +240,14 @@ pub fn shown_name(own: [Entry]) -> Name {
 
 // The dates that the register shows for a person.
 pub fn Register.born(self, person: Person) -> Date? {
+  claim result is none or any at in person.entries { @entries()[at].born == result }
+
   fullest(person.entries.filter_map(at => @entries()[at].born))
 }
 
 pub fn Register.died(self, person: Person) -> Date? {
+  claim result is none or any at in person.entries { @entries()[at].died == result }
+
   fullest(person.entries.filter_map(at => @entries()[at].died))
 }
 

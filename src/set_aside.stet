@@ -4,7 +4,7 @@ import ./dates { Date }
 import ./elements { Invalid }
 import ./entries { Entry, Sex }
 import ./loops
-import ./names { Name, Spelling }
+import ./names { Name }
 
 // The values that an answer quotes.
 pub data Facts { name: Name, sex: Sex?, born: Date?, died: Date? }
@@ -13,43 +13,21 @@ pub data SetAside { entry: Size, facts: Facts }
 
 // Whether `remaining` is the entry at `at` as it was submitted, less just what's set aside.
 pub spec fn is_remainder(remaining: Entry, submitted: Entry, at: Int, answers: [SetAside]) -> Bool {
+  drops_hangul = any each in answers { each.entry == at and each.facts.name.hangul is not none }
+  drops_hanja = any each in answers { each.entry == at and each.facts.name.hanja is not none }
+  drops_sex = any each in answers { each.entry == at and each.facts.sex is not none }
+  drops_born = any each in answers { each.entry == at and each.facts.born is not none }
+  drops_died = any each in answers { each.entry == at and each.facts.died is not none }
   remaining == Entry {
     ..submitted,
-    name: remaining.name,
-    sex: remaining.sex,
-    born: remaining.born,
-    died: remaining.died,
+    name: Name {
+      hangul: if drops_hangul { none } else { submitted.name.hangul },
+      hanja: if drops_hanja { none } else { submitted.name.hanja },
+    },
+    sex: if drops_sex { none } else { submitted.sex },
+    born: if drops_born { none } else { submitted.born },
+    died: if drops_died { none } else { submitted.died },
   }
-    and remaining.name.hangul
-      == (if any each in answers { each.entry == at and each.facts.name.hangul is not none } {
-        none
-      } else {
-        submitted.name.hangul
-      })
-    and remaining.name.hanja
-      == (if any each in answers { each.entry == at and each.facts.name.hanja is not none } {
-        none
-      } else {
-        submitted.name.hanja
-      })
-    and remaining.sex
-      == (if any each in answers { each.entry == at and each.facts.sex is not none } {
-        none
-      } else {
-        submitted.sex
-      })
-    and remaining.born
-      == (if any each in answers { each.entry == at and each.facts.born is not none } {
-        none
-      } else {
-        submitted.born
-      })
-    and remaining.died
-      == (if any each in answers { each.entry == at and each.facts.died is not none } {
-        none
-      } else {
-        submitted.died
-      })
 }
 
 // Returns the entries that were changed, as they were before. Fails if an answer quotes a value
