@@ -7,9 +7,9 @@ Building needs Python 3.11 or later, whose `xml.etree.ElementTree` reads the fil
     stet build
     tmp/main --table examples/lineage.xml --out tmp/draft examples/east.xml examples/west.xml
 
-This writes `register.xml`, and a letter for each branch in `queries/`. [examples/draft](examples/draft) has that output, for an invented family. When the editors have answered, correct the submissions and run it again with another `--out`, since a folder that has anything in it is never replaced.
+This writes `register.xml`, and a letter for each branch in `queries/`. [examples/draft](examples/draft) has that output, for an invented family. When the editors have answered, [record their answers](#recording-the-editors-answers) and run it again with another `--out`, since a folder that has anything in it is never replaced.
 
-It exits with 0 when the folder is written, even if there are queries, 1 for an invalid file, 2 for a wrong option or an unreadable file, and 3 if the folder can't be created. A lineage of 50,000 people in 280,000 entries takes about 10 seconds, and one five times as large takes about a minute and 1.5 GB. Time grows with about the cube of the number of branches that list one disputed ancestor: 100 branches that dispute 100 ancestors also take about 10 seconds. Unnamed children of one parent are asked about in pairs, so those queries grow with the square of the branches that list them.
+It exits with 0 when the folder is written, even if there are queries, 1 for an invalid file or an answer that can't be followed, 2 for a wrong option or an unreadable file, and 3 if the folder can't be created. A lineage of 50,000 people in 280,000 entries takes about 10 seconds, and one five times as large takes about a minute and 1.5 GB. Thousands of answers add little to that. Time grows with about the cube of the number of branches that list one disputed ancestor: 100 branches that dispute 100 ancestors also take about 10 seconds. Unnamed children of one parent are asked about in pairs, so those queries grow with the square of the branches that list them.
 
 ## The files
 The association's file names the founder, who is generation 1. A generation may have several syllables, each `first` or `last` in the given name.
@@ -44,10 +44,58 @@ Each branch sends one submission. Files may be in UTF-8, UTF-16, EUC-KR or CP949
 | `line` | `birth` or `adoptive`: the line along which this person's generation is counted |
 | `generation` | The branch's own number, which is checked. Give the founder `1`, so that he can be matched |
 
-The register has a `<person>` for each person, in order of generation. Its attributes are the merged facts, the counted `generation`, the declared `line` (or `disputed`), and whether the name `follows` or `departs` from the `table`. Inside are a `<parent>` for each link, each branch's `<entry>` as it was submitted, and a `<match>` with the evidence for each merge.
+The register has a `<person>` for each person, in order of generation. Its attributes are the merged facts, the counted `generation`, the declared `line` (or `disputed`), and whether the name `follows` or `departs` from the `table`. Inside are a `<parent>` for each link, each branch's `<entry>` as it was submitted, a `<match>` with the evidence for each merge, and each answer whose `entry` is one of the person's.
+
+## Recording the editors' answers
+In the first draft of the example, 서파's editor is asked:
+
+> 1\. 종원(鍾元) [your w3]
+> This may be the same person as 종원(鍾元) [동파 e4], but the date of birth is 1825 in your records and 1823 in theirs. We have kept them apart for now. Could you tell us whether they are one person?
+
+He replies that 1825 was a copying slip. That goes in [a file of answers](examples/answers.xml), with the replies to the other queries. Entries are named as branch/id, including `association/founder`, and `by` is any text that says who answered.
+
+```xml
+<answers>
+  <set-aside entry="서파/w3" born="1825" by="한동석"/>
+  <same entry="서파/w7" with="동파/e5" by="한동석"/>
+  <confirm entry="서파/w5" about="generation" by="한동석"/>
+  <confirm entry="동파/e9" about="name" by="한미경"/>
+</answers>
+```
+
+    tmp/main --table examples/lineage.xml --answers examples/answers.xml --out tmp/next-draft examples/east.xml examples/west.xml
+
+[The next draft](examples/next-draft) has 11 people instead of 13, and no queries. 종원 is one man, born in 1823, and 서파's entry is still as it was written:
+
+```xml
+<person id="동파/e4" hangul="종원" hanja="鍾元" born="1823" generation="2" table="follows">
+  <parent kind="birth" ref="association/founder"/>
+  <entry branch="동파" id="e4" hangul="종원" hanja="鍾元" born="1823" generation="2" birth-parent="e1"/>
+  <entry branch="서파" id="w3" hangul="종원" hanja="鍾元" born="1825" generation="2" birth-parent="w1"/>
+  <match entry="동파/e4" with="서파/w3" evidence="parent"/>
+  <set-aside entry="서파/w3" born="1825" by="한동석"/>
+</person>
+```
+
+Keep adding to the one file, and give it for every later draft. The order of the answers changes nothing, and repeats are harmless. Each has `entry` and `by`, and:
+
+| Answer | Attributes | Meaning |
+|-|-|-|
+| `<set-aside>` | One or more of `hangul`, `hanja`, `sex`, `born` and `died`, quoting the entry | These count as not given: in matching, in the person's attributes, against the table and for queries. Links can't be set aside |
+| `<same>` | `with`, another entry | They're one person, with the evidence `answer`. They need no shared name, may be from one branch, and aren't stopped by rivals or diverging ancestors. These merges come first, and are evidence for parents and children |
+| `<different>` | `with`, another entry | They're two people, even through a third entry, and no letter asks again whether they're one. A child who's given to both is still asked about |
+| `<line>` | `along`: `birth` or `adoptive` | This is the person's only declared line, and the queries about which to follow stop |
+| `<confirm>` | `about`: `name` (departs from the table), `dates` (impossible order), `generation` (the branch's number differs) or `ancestor` (above the founder) | That kind of query stops for all of the person's entries, and nothing else changes |
+
+Nothing is written, and the message names the entries concerned, if:
+- an answer is malformed, names an unknown entry, or pairs an entry with itself
+- a quoted value isn't what the entry now gives, as after a resubmission
+- `same` answers, alone or in a chain, would join entries that are `different`, or whose remaining facts or parents' names contradict, or would make someone their own ancestor
+- an entry is left with no spelling, and `same` answers join it to none that has one
+- one person is given both lines, or a line on which they have no parent
 
 ## When two entries are one person
-They have to come from different branches, share a name in at least one script, and have one of these in common:
+Unless a `same` answer joins them, they have to come from different branches, share a name in at least one script, and have one of these in common:
 - a parent or a child who has already been merged, by the same kind of link
 - the day of birth, the day of death, or the years of both
 - being the association's founder: both are numbered 1, and one is the association's own entry, or has been merged with it
@@ -64,27 +112,31 @@ Calendars aren't converted, but compared by month. A lunar month, leap or not, m
 A branch is asked if an entry's death is surely before its own birth, and if its birth is surely before its birth parent's, as the register shows that parent's date. Adoptive parents aren't compared. These queries change no merge, date or generation.
 
 ## What's proved
-These hold from the entries that were read to the register that's about to be written.
-- **A shared name alone never merges two people.** Two entries are one person exactly when the recorded matches join them. Each match has a shared name and one of the kinds of evidence above, which rests only on earlier matches. However many names two families share, nobody in one is merged unless one of them is the association's founder, or has a match in which each side gives a day or both years.
-- **A word that stands in for a name never merges two people on a common parent alone.** A match by a parent always has a shared spelling that's a real name. An entry that has no real name, no children, neither a day nor both years, and isn't numbered 1, is merged with nobody.
-- **Entries that contradict each other are never merged,** even through a third entry. That covers two from one branch, different hanja, hangul that differs by more than the initial sound rule, different sexes, different dates in one calendar (a leap month is its own month), a lunar and a solar date that no month fits, a death in one entry before the birth in the other, and parents of one kind whose names disagree.
-- **Nobody becomes their own ancestor.** Each submission is checked for loops, and none with a loop passes. From there no merge makes one, through any mix of branches, births and adoptions. The test that holds such a merge back says yes only if one of the two does descend from the other.
+These hold from the entries and answers that were read to the register that's about to be written. A fact that was set aside counts as not given.
+- **No answer is silently overruled.** `same` entries are one person, and `different` entries are two. Someone whose line was chosen has a parent on it, and is counted along it, unless he's the founder. No line is chosen, and no match has the evidence `answer`, without an answer that says so. That `confirm` stops its queries is only tested.
+- **Just what an answer sets aside is withdrawn,** before any matching. Every entry is also kept as it was submitted.
+- **A shared name alone never merges two people.** Two entries are one person exactly when the recorded matches join them. Each match has a `same` answer, or else a shared name and one of the kinds of evidence above, which rests only on earlier matches. However many names two families share, nobody in one is merged unless one of them is the association's founder, was merged by an answer, or has a match in which each side gives a day or both years.
+- **A word that stands in for a name never merges two people on a common parent alone.** A match by a parent always has a shared spelling that's a real name. An entry that has no real name, no children, neither a day nor both years, and isn't numbered 1, is merged with nobody unless a `same` answer names it.
+- **Entries that contradict each other are never merged,** even through a third entry or by an answer. That covers different hanja, hangul that differs by more than the initial sound rule, different sexes, different dates in one calendar (a leap month is its own month), a lunar and a solar date that no month fits, a death in one entry before the birth in the other, and parents of one kind whose names disagree. Two entries of one branch are one person only if `same` answers alone make them so.
+- **Nobody becomes their own ancestor.** Each submission is checked for loops, and none with a loop passes. From there no merge makes one, through any mix of branches, births, adoptions and answers. The test that holds such a merge back says yes only if one of the two does descend from the other.
 - **Birth and adoptive links are all kept,** each as its own kind. No link or entry is invented, and every entry belongs to exactly one person.
 - **Generations follow the declared line.** The founder is 1. Anyone else is numbered exactly when they have a parent, every declared line has one, and the parents on those lines (all parents, if none is declared) have one generation. The number is then the next.
 - **No entry's name or date is altered,** whatever the table says.
 - **A table that's for sons is never compared with a daughter's name,** if any of her entries gives her as female. That everyone else is compared, and how the result is printed and queried, is only tested.
 
-Two parts of writing register.xml are proved as well: the order of printing has each person once, and the spellings that are chosen from a person's entries are unaltered.
+Two parts of writing register.xml are proved as well: the order of printing has each person once, and each spelling or date that's chosen for a person is one that remains in their entries, unaltered.
 
 ## What's checked on every run
 The merged people are sorted, parents first, by Stet's graph library. That such an order exists is proved, but that the library always finds it is only tested. The order is checked, and the program would stop before writing a wrong one.
 
 ## What's only tested
 - **Reading the XML and the dates,** and accepting every valid submission. Every hangul syllable is tried in each encoding.
-- **The text of register.xml.** It's read back on random conflicting submissions, and every entry, name, link, generation and match is checked against the submissions' XML.
+- **Reading the answers,** finding the entries that they name, checking their quotes, and that their order changes nothing.
+- **Refusing answers only for the reasons above.** A program that refused every answer would pass the proofs. Random answers are compared with a plain model, and one test mends slips in 1% of a large lineage's entries with 6,000 answers.
+- **The text of register.xml.** It's read back on random conflicting submissions and answers, and every entry, name, link, generation, match and answer is checked against their XML.
 - **Ignoring how a name was typed, splitting a syllable into its letters, and knowing the six words that stand in for a name.** The proofs about names take these as given. The initial sound rule is tried on all 11,172 syllables.
 - **Keeping entries apart for a rival, or for lines of ancestors that diverge.** Both are judged on what's known at the time of the merge (see NOTES.md), and each merge of the random submissions is compared with a plain model.
 - **Finding the matches that should be found.** A search that merged nobody would pass the proofs. One test splits up and rejoins an invented lineage of 50,000 people.
 - **The comparison with the table, the queries, and saving the folder** whole or not at all.
 
-The random submissions have sexes, both calendars, leap months, variant spellings and words that stand in for a name. Tests check that they reach every kind of evidence, every reason for keeping entries apart, and every kind of query.
+The random submissions have sexes, both calendars, leap months, variant spellings and words that stand in for a name. Tests check that they reach every kind of evidence, every reason for keeping entries apart, and every kind of query, and that the random answers are refused for each kind of clash.

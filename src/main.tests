@@ -91,14 +91,17 @@ test "two runs never mix their files" with scenarios {
 
 const examples = embed "../examples/"
 
-test "the examples give the files in examples/draft, in either order" with scenarios {
-  inputs = examples.filter(((name, _)) => not name.starts_with("draft/"))
+test "the examples give the files in both drafts, in either order" with scenarios {
+  inputs = examples.filter(((name, _)) => not name.contains("draft/"))
   scenarios.run(main, autostart: false, files: inputs, () => {
     order = each("east.xml west.xml", "west.xml east.xml")
     expect run_command("--table lineage.xml --out draft {order}")
       == CommandResult { stdout: "entries: 17\npeople: 13\nwithout a generation: 1\nqueries: 5\n" }
 
-    expect examples.size == inputs.size + 3
+    expect run_command("--table lineage.xml --answers answers.xml --out next-draft {order}")
+      == counts(17, 11, 0)
+
+    expect examples.size == inputs.size + 6
     for (name, contents) in examples { expect scenarios.read_file(name) == contents.utf8() }
   })
 }
