@@ -2,18 +2,20 @@
 
 ## Open questions
 SPEC.md is a short brief. These were decided without the association, which may want otherwise.
-- **Should an answer be able to settle a query about a link?** None does, since links can't be set aside. A child with two parents of one kind, or with one parent by both birth and adoption, is asked about until a branch resubmits, even after a `line` answer.
+- **Should an answer be able to settle a query about a link?** None does: an answer can add a link, but can't withdraw one that was submitted. A child with two parents of one kind, or with one parent by both birth and adoption, is asked about until a branch resubmits, even after a `line` answer.
+- **Should a query about a wrong generation number be shared across a `link`?** It is, since the entry counts as giving that parent for queries. So if an entry's number is out by as much as its linked parent's, only the parent's branch is asked, and its letter lists the other's entries.
 
 ## Rules that must always hold
 1. A shared name alone never merges two people.
 2. Entries that contradict each other, in facts that weren't set aside, are never merged, even through a third or by an answer. That includes months across calendars.
 3. Nobody becomes their own ancestor, even by an answer.
-4. Nobody is left out, and every birth link and adoptive link that was submitted is in the register, as that kind of link.
+4. Nobody is left out, and every birth link and adoptive link that was submitted, or that an answer gives, is in the register, as that kind of link. There are no other links.
 5. Generations are counted from the founder along the declared line, and never guessed.
-6. Every entry stays as its branch wrote it, even if the name departs from the table, the dates are in an impossible order or a fact was set aside. Each name or date that's shown for a person comes from one of their entries, and wasn't set aside.
+6. Every entry stays as its branch wrote it, even if the name departs from the table, the dates are in an impossible order, a fact was set aside or an answer gives it a parent. Each name or date that's shown for a person comes from one of their entries, and wasn't set aside.
 7. A word that stands in for a name never merges two people on a common parent alone.
 8. No answer is silently overruled. In every register that's written, `same` entries are one person, `different` entries are two, and a chosen line is the one counted.
 9. Only `same` answers join two entries of one branch.
+10. The rules for `link` answers change no result unless there is one.
 
 ## Other rules that a user would notice
 The association has decided that these stay as built:
@@ -59,3 +61,7 @@ Answers:
 - `line` answers are checked after all the merges, so two that clash are refused even if it was the matching that made their entries one person.
 - A `line` answer also stops the query about a parent who's missing from the line that an entry declares. The founder is generation 1 on either line.
 - A `confirm` belongs to the person whom the query is about. One for a parent doesn't stop the query about a child born before them, and one for a descendant doesn't change the query that they share with an ancestor.
+- Links are added before any merge. One that makes a loop with the submitted links, other links or `same` answers is refused. If the loop would only be closed by the matching, the link stands, the two entries stay apart, and the editors are asked.
+- A link's parent is compared by entry. So a second parent of one kind is refused even if the two entries are one person, as when a branch resubmits with its own entry for the father.
+- A link may give `association/founder` a parent, who is then one of the founder's ancestors.
+- A letter speaks of a linked parent as one that the entry gives.
