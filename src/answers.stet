@@ -1,7 +1,7 @@
 // Reads the editors' answers, and finds the entries that they name. README.md describes the format.
 import ./element_tree { Element }
 import ./elements { Invalid, attribute, converted, invalid, required }
-import ./entries { Entry, Kind, Pair }
+import ./entries { Entry, Kind, Link, Pair }
 import ./names { Name, Spelling }
 import ./set_aside { Facts, SetAside }
 import ./submissions { date_in, sex_in }
@@ -9,7 +9,13 @@ import ./submissions { date_in, sex_in }
 // The kinds of query that can be answered with "that's as we intended".
 pub type Topic = name | dates | generation | ancestor
 
-pub type Decision = set_aside(Facts) | same(Text) | different(Text) | line(Kind) | confirm(Topic)
+pub type Decision =
+  | set_aside(Facts)
+  | same(Text)
+  | different(Text)
+  | link(Kind, parent: Text)
+  | line(Kind)
+  | confirm(Topic)
 
 // Here entries are named as branch/id.
 pub data Answer { entry: Text, decision: Decision, by: Text }
@@ -33,6 +39,7 @@ fn read_answer(element: Element) -> Answer {
     (1, "set-aside") => :set_aside(read_facts(element))
     (1, "same") => :same(read_other(element))
     (1, "different") => :different(read_other(element))
+    (1, "link") => read_link(element)
     (1, "line") => :line(read_line(element))
     (1, "confirm") => :confirm(read_topic(element))
     else => fail elements.unexpected(element)
@@ -62,7 +69,11 @@ fn read_facts(element: Element) -> Facts {
 
 fn read_other(element: Element) -> Text {
   elements.allow_only(element, ["entry", "with", "by"])
-  other = required(element, "with")
+  other_entry(element, "with")
+}
+
+fn other_entry(element: Element, name: Str) -> Text {
+  other = required(element, name)
   if other == required(element, "entry") {
     fail invalid(element, "an entry can't be paired with itself")
   }
@@ -70,10 +81,19 @@ fn read_other(element: Element) -> Text {
   other
 }
 
+fn read_link(element: Element) -> Decision {
+  elements.allow_only(element, ["entry", "kind", "parent", "by"])
+  :link(required_kind(element, "kind"), other_entry(element, "parent"))
+}
+
 fn read_line(element: Element) -> Kind {
   elements.allow_only(element, ["entry", "along", "by"])
-  converted(element, "along", "birth or adoptive", text => Kind.from_name(text))
-    else fail invalid(element, "along is missing")
+  required_kind(element, "along")
+}
+
+fn required_kind(element: Element, name: Str) -> Kind {
+  converted(element, name, "birth or adoptive", text => Kind.from_name(text))
+    else fail invalid(element, "{name} is missing")
 }
 
 fn read_topic(element: Element) -> Topic {
@@ -88,6 +108,7 @@ pub data Answers {
   set_aside: List<SetAside> = [],
   same: Set<Pair> = Set(),
   different: Set<Pair> = Set(),
+  links: List<(Size, Link)> = [],
   lines: List<(Size, Kind)> = [],
   confirmed: List<(Size, Topic)> = [],
 }
@@ -101,12 +122,15 @@ pub fn Answers.of(all: [Entry], given: [Answer]) -> Answers {
   for at, entry in all { positions[entry.full_id()] = at }
 
   for answer in given {
-    entry = position_of(positions, answer.entry)
+    entry = position_of(positions, answer, answer.entry)
     answers.by_entry.get_or_insert(entry, []).push(answer)
     match answer.decision {
       :set_aside(facts) => answers.set_aside.push(SetAside { entry, facts })
-      :same(other) => answers.same.add(in_order(entry, position_of(positions, other)))
-      :different(other) => answers.different.add(in_order(entry, position_of(positions, other)))
+      :same(other) => answers.same.add(in_order(entry, position_of(positions, answer, other)))
+      :different(other) =>
+        answers.different.add(in_order(entry, position_of(positions, answer, other)))
+      :link(kind, parent) =>
+        answers.links.push((entry, Link { kind, parent: position_of(positions, answer, parent) }))
       :line(kind) => answers.lines.push((entry, kind))
       :confirm(topic) => answers.confirmed.push((entry, topic))
     }
@@ -118,6 +142,14 @@ pub fn Answers.of(all: [Entry], given: [Answer]) -> Answers {
 // It doesn't matter which way round an answer names two entries.
 fn in_order(first: Size, second: Size) -> Pair { (min(first, second), max(first, second)) }
 
-fn position_of(positions: Map<Text, Size>, id: Str) -> Size {
-  positions.get(id) else fail Invalid { reason: "an answer names {id}, but there's no such entry" }
+fn position_of(positions: Map<Text, Size>, answer: Answer, id: Str) -> Size {
+  if positions.get(id) is some(position) { return position }
+
+  fail Invalid {
+    reason: if answer.decision is :link(_, parent) {
+      "an answer links {answer.entry} to {parent}, but there's no such entry as {id}"
+    } else {
+      "an answer names {id}, but there's no such entry"
+    },
+  }
 }

@@ -31,6 +31,16 @@ test refusal {
   `<set-aside entry="A/a" born="" by="A"/>`  => `<set-aside entry="A/a">: hangul, hanja, sex, born or died is needed`
   `<set-aside entry="A/a" birth-parent="b/1" by="A"/>` => `<set-aside entry="A/a">: birth-parent isn't a known attribute`
   `<set-aside entry="A/a" sex="son" by="A"/>` => `<set-aside entry="A/a">: sex="son" should be male or female`
+  `<link entry="A/a" kind="birth" parent="A/b/1" by="A"/>` => "accepted"
+  `<link kind="birth" parent="A/b/1" by="A"/>` => `<link parent="A/b/1">: entry is missing`
+  `<link entry="A/a" parent="A/b/1" by="A"/>` => `<link entry="A/a" parent="A/b/1">: kind is missing`
+  `<link entry="A/a" kind="birth" by="A"/>`  => `<link entry="A/a">: parent is missing`
+  `<link entry="A/a" kind="birth" parent="A/b/1"/>` => `<link entry="A/a" parent="A/b/1">: by is missing`
+  `<link entry="A/a" kind="step" parent="A/b/1" by="A"/>` => `<link entry="A/a" parent="A/b/1">: kind="step" should be birth or adoptive`
+  `<link entry="A/a" along="birth" parent="A/b/1" by="A"/>` => `<link entry="A/a" parent="A/b/1">: along isn't a known attribute`
+  `<link entry="A/a" kind="birth" parent="A/a" by="A"/>` => `<link entry="A/a" parent="A/a">: an entry can't be paired with itself`
+  `<link entry="A/a" kind="birth" parent="A/c" by="A"/>` => "an answer links A/a to A/c, but there's no such entry as A/c"
+  `<link entry="A/c" kind="birth" parent="A/a" by="A"/>` => "an answer links A/c to A/a, but there's no such entry as A/c"
   `<agree entry="A/a" by="A"/>`              => `<agree entry="A/a">: it isn't expected here`
 }
 

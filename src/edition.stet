@@ -6,6 +6,7 @@ import ./doubts { Doubt }
 import ./entries { Entry, Kind, Submission, founder_entry }
 import ./generations
 import ./leads { Leads }
+import ./links
 import ./matching
 import ./register { Register }
 import ./set_aside
@@ -14,9 +15,9 @@ import ./syllables { Verdict }
 pub data Edition {
   association: Association,
   answers: Answers,
-  register: Register,           // Its entries are without the facts that were set aside.
-  originals: Map<Size, Entry>,  // those entries that had any, as they were submitted
-  generations: List<Int?>,      // for each person
+  register: Register,  // Its entries have the answers' links, and nothing that's set aside.
+  originals: Map<Size, Entry>,  // those entries that an answer changed, as they were submitted
+  generations: List<Int?>,  // for each person
   doubts: List<Doubt>,
 }
 
@@ -98,7 +99,8 @@ pub fn Edition.of(
   var all = entries.pool(branches)
   answers = Answers.of(all, given)
   spec pooled = all
-  originals = set_aside.withdraw(edit all, answers.set_aside)
+  var originals = set_aside.withdraw(edit all, answers.set_aside)
+  links.add(edit all, edit originals, answers.links)
 
   leads = Leads.new(all)
   var register = Register.of(matching.group(all, leads, answers))
@@ -116,7 +118,7 @@ pub fn Edition.of(
   edition
 }
 
-// The entry as its branch wrote it, with any facts that were set aside.
+// The entry as its branch wrote it, with any facts that were set aside, and only its own links.
 pub fn Edition.submitted(self, entry: Size) -> read Entry {
   claim if entry < @register.groups.entries.size { result == @all_submitted()[entry] }
 

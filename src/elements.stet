@@ -59,7 +59,9 @@ pub fn unexpected(element: Element) -> Invalid { invalid(element, "it isn't expe
 pub fn invalid(element: Element, problem: Str) -> Invalid {
   var known_by = element.attributes.filter(each => each.name == "id")
   if known_by.is_empty() {
-    known_by = element.attributes.filter(each => each.name is "entry" | "with")
+    known_by = element.attributes.filter(
+      each => each.name is "entry" | "with" or (element.tag == "link" and each.name == "parent")
+    )
   }
 
   if known_by.is_empty() { known_by = copy element.attributes.first_items(1) }

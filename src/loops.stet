@@ -90,14 +90,18 @@ proof fn ranks_fall(all: [Entry], leaders: [Size], ranks: Ranks, line: [Size]) {
 }
 
 // Each of these entries is a child of the next, and the last is a child of the first.
-pub data Loop { ids: List<Text> }
+pub data Loop { entries: List<Entry> }
+
+pub fn Loop.describe(self, name: fn(Entry) -> Text) -> Text {
+  (@entries + @entries[..1]).map(name).join(", child of ")
+}
 
 pub fn refuse(all: [Entry]) {
   claim if succeeds { is_loop_free(all) }
 
   parents = graph.Graph.from_edges(all.size, edges(all)) else panic("every link is to an entry")
   order = parents.reverse_toposort() catch cycle {
-    fail Loop { ids: cycle.nodes.map(at => all[at].id) }
+    fail Loop { entries: cycle.nodes.map(at => all[at]) }
   }
 
   spec ranks = Ranks {

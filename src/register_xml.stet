@@ -129,6 +129,7 @@ fn answer_element(answer: Answer) -> Text {
     )
     :same(other) => ("same", [("with", other)])
     :different(other) => ("different", [("with", other)])
+    :link(kind, parent) => ("link", [("kind", kind.name), ("parent", parent)])
     :line(kind) => ("line", [("along", kind.name)])
     :confirm(topic) => ("confirm", [("about", topic.name)])
   }

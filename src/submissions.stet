@@ -25,7 +25,7 @@ pub fn read(document: [u8]) -> Submission {
   }
 
   Submission.new(branch, attribute(all[0], "editor"), people) catch found {
-    ids = (found.ids + found.ids[..1]).join(", child of ")
+    ids = found.describe(entry => entry.id)
     fail Invalid { reason: "someone would be their own ancestor: {ids}" }
   }
 }

@@ -1,0 +1,61 @@
+import ./families { answered, refusal }
+import ./register_xml
+
+const uncles = "a 종수 birth-parent=f; b 종태 birth-parent=f"
+
+test "a link gives a generation to an entry and its descendants" {
+  kind = each("birth", "adoptive")
+  (parent, generation) = each(("association/founder", 2), ("B/f", 2), ("A/a", 3))
+  edition =
+    answered([uncles, "x 영호; y 상민 birth-parent=x"], "link B/x kind={kind} parent={parent}")
+  expect edition.generation_of(5) == generation and edition.generation_of(6) == generation + 1
+}
+
+test "the person has the link and the answer, and the entry stays as it was submitted" {
+  edition = answered(
+    [uncles, "x 영호 born=1850 adoptive-parent=f"],
+    "link B/x kind=birth parent=A/b; set-aside B/x born=1850; line B/x along=birth",
+  )
+
+  expect register_xml.write(edition).contains("""
+      <person id="B/x" hangul="영호" generation="3" line="birth" table="follows">
+        <parent kind="birth" ref="A/b"/>
+        <parent kind="adoptive" ref="association/founder"/>
+        <entry branch="B" id="x" hangul="영호" born="1850" adoptive-parent="f"/>
+        <line entry="B/x" along="birth" by="한미경"/>
+        <link entry="B/x" kind="birth" parent="A/b" by="한미경"/>
+        <set-aside entry="B/x" born="1850" by="한미경"/>
+      </person>
+    """)
+}
+
+test "a link that's repeated, or that the entry already gives, adds nothing" {
+  link = "link A/x kind=birth parent=A/a"
+  edition = answered(["{uncles}; x 영호 {each("", "birth-parent=a")}"], "{link}; {link} by=한동석")
+  expect edition.register.entries()[4].parents == [Link { kind: :birth, parent: 2 }]
+}
+
+test "an entry can't be given a second parent of one kind, even another entry of the same person" {
+  kind = each("birth", "adoptive")
+  other = each("A/b", "B/a")
+  (submitted, earlier) = each(("{kind}-parent=a", ""), ("", "link A/x kind={kind} parent=A/a"))
+  expect refusal(
+    ["{uncles}; x 영호 {submitted}", uncles],
+    "link A/x kind={kind} parent={other}; {earlier}",
+  ) == "an answer gives A/x the {kind} parent {other}, but that entry already has A/a"
+}
+
+test "links can't make someone their own ancestor" {
+  kind = each("birth", "adoptive")
+  family = "a 종수; b 영호 birth-parent=a"
+  (given, line) = each(
+    ("link A/a kind={kind} parent=A/b", "A/a, child of A/b, child of A/a"),
+    (
+      "link A/a kind={kind} parent=B/b; link B/a kind=birth parent=A/b",
+      "A/a, child of B/b, child of B/a, child of A/b, child of A/a",
+    ),
+  )
+
+  expect refusal([family, family], given)
+    == "the answers would make someone their own ancestor: {line}"
+}
