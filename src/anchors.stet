@@ -4,7 +4,8 @@ import ./entries { Entry, Pair, founder_entry }
 import ./evidence { Match, are_joined }
 
 // Nobody in a family is merged unless one of them is the association's founder, or was merged by an
-// answer, or is an anchor that has been merged with another.
+// answer, or with a sibling whom an answer's link gave them, or is an anchor that has been merged
+// with another.
 pub spec fn names_merge_nobody(all: [Entry], merges: [Match]) -> Bool {
   opaque
 
@@ -40,8 +41,15 @@ spec fn is_anchored(all: [Entry], merges: [Match], family: [Size]) -> Bool {
     (family.has(merge.first) or family.has(merge.second))
       and all.get(merge.first) is some(first)
       and all.get(merge.second) is some(second)
-      and (merge.evidence == :answer or (is_anchor(first) and is_anchor(second)))
+      and (merge.evidence == :answer
+        or are_linked_siblings(first, second)
+        or (is_anchor(first) and is_anchor(second)))
   }
+}
+
+// Only an answer links an entry to another branch's.
+spec fn are_linked_siblings(first: Entry, second: Entry) -> Bool {
+  first.branch != second.branch and any link in first.parents { second.parents.has(link) }
 }
 
 spec fn are_alone(merges: [Match], family: [Size]) -> Bool {

@@ -99,9 +99,12 @@ spec fn is_true_of(all: [Entry], same: Set<Pair>, earlier: [Match], proposal: Ma
     :birth_date => same_day(first.born, second.born)
     :death_date => same_day(first.died, second.died)
     :years => same_year(first.born, second.born) and same_year(first.died, second.died)
+    // It takes an answer's link for two branches to give the very same entry.
     :parent => share_a_real_name(first, second) and any ours in first.parents {
       any theirs in second.parents {
-        ours.kind == theirs.kind and are_merged(earlier, ours.parent, theirs.parent)
+        ours.kind == theirs.kind
+          and (are_merged(earlier, ours.parent, theirs.parent)
+            or (ours.parent == theirs.parent and first.branch != second.branch))
       }
     }
     :child(our_child, their_child) => our_child < all.size

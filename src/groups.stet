@@ -242,11 +242,14 @@ pub fn Groups.is_supported(self, proposal: Match) -> Bool {
     }
 }
 
-// Whether the two entries give parents who have been merged, by the same kind of link.
+// Whether the two entries give parents who have been merged, by the same kind of link. Through an
+// answer's link, two branches can also give the very same entry, which needs no merge.
 pub fn Groups.have_same_parent(self, first: Size, second: Size) -> Bool {
   @entries[first].parents.any(
     ours => @entries[second].parents.any(
-      theirs => ours.kind == theirs.kind and @were_merged(ours.parent, theirs.parent)
+      theirs => ours.kind == theirs.kind
+        and (@were_merged(ours.parent, theirs.parent)
+          or (ours.parent == theirs.parent and @entries[first].branch != @entries[second].branch))
     )
   )
 }

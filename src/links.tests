@@ -59,3 +59,54 @@ test "links can't make someone their own ancestor" {
   expect refusal([family, family], given)
     == "the answers would make someone their own ancestor: {line}"
 }
+
+// The people that have several entries, apart from the founder, as in "A/a=B/b".
+fn merged(branches: [Str], given: Str) -> Text {
+  groups = answered(branches, given).register.groups
+  groups.members[1..]
+    .filter(members => members.size > 1)
+    .map(members => members.sorted().map(at => groups.entries[at].full_id()).join("="))
+    .join(" ")
+}
+
+test "a linked entry merges with a namesake under that parent, and so do their children" {
+  kind = each("birth", "adoptive")
+  below = "y 상민 birth-parent=x"
+  listed = "a 종수; x 영호 {kind}-parent=a; {below}"
+  link = "link B/x kind={kind} parent=A/a"
+  expect merged([listed, "x 영호; {below}"], "") == ""
+  expect merged([listed, "x 영호; {below}"], link) == "A/x=B/x A/y=B/y"
+  expect merged(["a 종수", "x 영호", "x 영호"], "{link}; link C/x kind={kind} parent=A/a")
+    == "B/x=C/x"
+}
+
+test "a linked parent merges with a namesake whom another branch gives to the same child" {
+  son = "x 영호 born=1850-03-02"
+  expect merged(["a 종수", son, "a 종수; {son} birth-parent=a"], "link B/x kind=birth parent=A/a")
+    == "A/a=C/a B/x=C/x"
+}
+
+test "a linked entry is kept apart and asked about on the usual terms" {
+  (listed, linked, reason) = each(
+    ("x 영호 born=1850 birth-parent=a", "x 영호 born=1851", "conflict(birth_dates)"),
+    ("x 영호 adoptive-parent=a", "x 영호", "kind_of_link"),
+    ("x /女 birth-parent=a", "x /女", "unnamed"),
+    ("x 영호 born=1850 birth-parent=a; y 영호 born=1852 birth-parent=a", "x 영호", "rival"),
+    ("x 영호 born=1850-03-02 birth-parent=f", "x 영호 born=1850-03-02", "conflict(parents(birth))"),
+  )
+
+  edition = answered(["a 종수; {listed}", linked], "link B/x kind=birth parent=A/a")
+  expect edition.register.groups.merges.all(merge => merge.evidence == :founder)
+  expect Set.of(edition.doubts.map(doubt => "{doubt.reason}")).keys() == [reason]
+}
+
+test "a link doesn't join one branch's entries" {
+  edition = answered(["a 종수; x 영호 birth-parent=a; y 영호"], "link A/y kind=birth parent=A/a")
+  expect edition.doubts.map(doubt => doubt.reason) == [:listed_twice]
+}
+
+test "a link stands, and a match gives way, if the two would make a loop" {
+  top = "a 종수 born=1820-01-02"
+  edition = answered([top, "{top}; b 영호 birth-parent=a"], "link A/a kind=birth parent=B/b")
+  expect edition.doubts.map(doubt => doubt.reason) == [:own_ancestor]
+}

@@ -312,3 +312,87 @@ test "an answer about a value that has since been changed is refused" with scena
     "set-aside B/2 born=1825",
   )
 }
+
+const eastern = """
+  f 재문/在文 generation=1; 2 종태/鍾泰 born=1815 birth-parent=f; 3 종민/鍾敏 birth-parent=f
+  4 민수/民洙 born=1843 birth-parent=2
+  """
+
+// Merges 동파's family, unless `has_east` is false, with any people that 서파 gives.
+fn expect_linked(west: Str?, answers: Str, expected: CommandResult, has_east: Bool = true) {
+  table = """
+    <lineage name="해솔 한씨">
+      <founder hangul="재문" hanja="在文" born="1790"/>
+      <syllable generation="2" position="first" hangul="종" hanja="鍾"/>
+      <syllable generation="3" position="last" hangul="수" hanja="洙"/>
+      <syllable generation="4" position="first" hangul="상" hanja="相"/>
+    </lineage>
+    """
+
+  scenarios.run(main, autostart: false, () => {
+    write_file("table.xml", table)
+    write_file("answers.xml", families.answers_xml(answers))
+    var command = "--table table.xml --answers answers.xml --out draft"
+    if has_east {
+      write_file("east.xml", families.submission_xml("동파", eastern))
+      command += " east.xml"
+    }
+
+    if west is some(people) {
+      write_file("west.xml", families.submission_xml("서파", people))
+      command += " west.xml"
+    }
+
+    expect run_command(command) == expected
+    expect (scenarios.read_file("draft/register.xml") is none) == (expected.exit_code != 0)
+  })
+}
+
+const link_to_east = "link 서파/1 kind=birth parent=동파/2"
+
+test "a branch that begins with its own first ancestor is placed by a link" with scenarios {
+  (top, people) = each(("경수/慶洙 born=1846", 6), ("민수/民洙", 5))
+  expect_linked("1 {top}; 2 상호/相浩 birth-parent=1", link_to_east, counts(7, people, 0))
+}
+
+test "a link may name the association's founder, and may be repeated" with scenarios {
+  link = "link 서파/1 kind=birth parent=association/founder"
+  expect_linked(
+    "1 종원/鍾元; 2 경수/慶洙 birth-parent=1",
+    "{link}; {link}",
+    counts(3, 3, 0),
+    has_east: false,
+  )
+}
+
+test "a line may be chosen along a link that a later answer gives" with scenarios {
+  expect_linked(
+    "1 재문/在文 generation=1; 2 종원/鍾元 birth-parent=1; 3 경수/慶洙 birth-parent=2",
+    "line 서파/3 along=adoptive; link 서파/3 kind=adoptive parent=동파/3",
+    counts(8, 6, 0),
+  )
+}
+
+test "a linked entry's name and birth are asked about like any other's" with scenarios {
+  expect_linked("1 영호/永浩 born=1810", link_to_east, counts(6, 5, 2))
+}
+
+test "a link that the entry already gives is harmless" with scenarios {
+  expect_linked(none, "link 동파/4 kind=birth parent=동파/2", counts(5, 4, 0))
+}
+
+test "a link is refused if the submission gives another parent" with scenarios {
+  expect_linked(
+    none,
+    "link 동파/4 kind=birth parent=동파/3",
+    refused(1, "an answer gives 동파/4 the birth parent 동파/3, but that entry already has 동파/2"),
+  )
+}
+
+test "a link is refused if another answer gives another parent" with scenarios {
+  expect_linked(
+    "1 경수/慶洙 born=1846",
+    "{link_to_east}; link 서파/1 kind=birth parent=동파/3",
+    refused(1, "an answer gives 서파/1 the birth parent 동파/3, but that entry already has 동파/2"),
+  )
+}
