@@ -1,13 +1,13 @@
 // Makes the merges that the editors' answers ask for, or says why one can't be made.
 import ./conflicts { Conflict }
 import ./elements { Invalid }
-import ./entries { Entry, Kind }
+import ./entries { Entry, Kind, Link }
 import ./evidence { Match }
 import ./groups { Groups }
 import ./set_aside { SetAside }
 
-// This has to come before any other merge.
-pub fn merge_same(edit groups: Groups) {
+// This has to come before any other merge. `links` are those that answers gave.
+pub fn merge_same(edit groups: Groups, links: [(Size, Link)]) {
   claim succeeds or not groups.same.is_empty()
   claim if succeeds { groups.has_merged_same() }
 
@@ -20,7 +20,7 @@ pub fn merge_same(edit groups: Groups) {
     if not groups.merge(Match { first, second, evidence: :answer }) {
       joined = listed(groups, groups.with_entry(first) + groups.with_entry(second))
       fail Invalid {
-        reason: "the answers would make one person of {joined}, but {obstacle(groups, first, second)}",
+        reason: "the answers would make one person of {joined}, but {obstacle(groups, links, first, second)}",
       }
     }
   }
@@ -38,7 +38,7 @@ pub fn check_named(groups: Groups, answers: [SetAside]) {
   }
 }
 
-fn obstacle(groups: Groups, first: Size, second: Size) -> Text {
+fn obstacle(groups: Groups, links: [(Size, Link)], first: Size, second: Size) -> Text {
   all = groups.entries
   if groups.answered_different(first, second) is some((ours, theirs)) {
     return "another says that {listed(groups, [ours, theirs])} are different"
@@ -51,11 +51,20 @@ fn obstacle(groups: Groups, first: Size, second: Size) -> Text {
   if not groups.would_loop(first, second) { panic("nothing else stops an answer's merge") }
 
   // The answer that's at fault may be any on the loop.
-  others = groups.people_between(first, second)
+  between = groups.people_between(first, second)
+  others = between
     .map(leader => copy groups.members[leader])
     .filter(members => members.size > 1)
     .map(members => ", with {listed(groups, members)} as one person")
-  "that person would be their own ancestor{others.join("")}"
+  on_loop = Set.of(between + [groups.leaders[first], groups.leaders[second]])
+  linked = Set.of(links.map(((child, link)) => (child, link.parent)))
+    .keys()
+    .filter(
+      ((child, parent)) => on_loop.has(groups.leaders[child])
+        and on_loop.has(groups.leaders[parent])
+    )
+    .map(((child, parent)) => ", with {all[child].full_id()} as a child of {all[parent].full_id()}")
+  "that person would be their own ancestor{(others + linked).join("")}"
 }
 
 fn disagreement(groups: Groups, ours: Entry, theirs: Entry, conflict: Conflict) -> Text {

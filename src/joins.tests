@@ -43,3 +43,24 @@ test "the other answers on a loop are named, and those above and below it aren't
   )
     == "the answers would make one person of A/z and B/z, but that person would be their own ancestor, with A/b and B/b as one person"
 }
+
+test "the links on a loop are named, and those above and below it aren't" {
+  links = """
+    link B/b kind=birth parent=A/a; link B/b kind=birth parent=A/a by=한동석
+    link A/a kind=birth parent=B/f; link A/d kind=birth parent=B/c
+    """
+
+  expect refusal(
+    ["a 종수; d 상민", "b 영호; c 종수 adoptive-parent=b"],
+    "{links}; same A/a with=B/c",
+  )
+    == "the answers would make one person of A/a and B/c, but that person would be their own ancestor, with B/b as a child of A/a"
+}
+
+test "an answer can't join entries if a linked parent's name disagrees with the other's" {
+  expect refusal(
+    ["a 종수 birth-parent=f; p 만석", "a 종수"],
+    "link B/a kind=birth parent=A/p; same A/a with=B/a",
+  )
+    == "the answers would make one person of A/a and B/a, but A/a and B/a have birth parents whose names disagree, A/f and A/p"
+}

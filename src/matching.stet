@@ -23,7 +23,7 @@ pub fn group(take all: List<Entry>, leads: Leads, answers: Answers = Answers {})
   everyone = List.filled_by(all.size, at => Size(at))
   founders = everyone.filter(at => all[at].stated_generation == 1)
   var groups = Groups.new(all, answers.same, answers.different)
-  joins.merge_same(edit groups)
+  joins.merge_same(edit groups, answers.links)
   joins.check_named(groups, answers.set_aside)
 
   // Working down from the founder is quickest, since two lines then meet at the parent. The search
