@@ -198,8 +198,9 @@ fn has_evidence(all: [Entry], first: Size, second: Size, are_one: fn(Size, Size)
       for up_x in child_x.parents {
         for up_y in child_y.parents {
           if up_x.kind != up_y.kind { continue }
+          is_linked = up_x.parent == up_y.parent and a.branch != b.branch
           if (x, y) == (first, second)
-              and are_one(up_x.parent, up_y.parent)
+              and (is_linked or are_one(up_x.parent, up_y.parent))
               and real_names_agree(a.name, b.name) {
             return true
           }
@@ -474,7 +475,15 @@ test "the random submissions have every kind of evidence, and every reason for d
   var seen = Set<Text>()
   for seed in 0..60 {
     with_random_editions(u32(seed), edition => {
-      for merge in edition.register.groups.merges { seen.add("{merge.evidence}".cut('(').0) }
+      all = edition.register.entries()
+      for merge in edition.register.groups.merges {
+        seen.add("{merge.evidence}".cut('(').0)
+        if merge.evidence == :parent
+            and all[merge.first].parents.any(link => all[merge.second].parents.has(link)) {
+          seen.add("linked parent")
+        }
+      }
+
       for doubt in edition.doubts { seen.add("{doubt.reason}") }
     })
   }
@@ -483,8 +492,8 @@ test "the random submissions have every kind of evidence, and every reason for d
     "ancestors_differ", "answer", "birth_date", "child", "conflict(birth_dates)",
     "conflict(death_before_birth)", "conflict(death_dates)", "conflict(names)",
     "conflict(parents(adoptive))", "conflict(parents(birth))", "conflict(sex)", "death_date",
-    "founder", "kind_of_link", "listed_twice", "own_ancestor", "parent", "rival", "unnamed",
-    "years",
+    "founder", "kind_of_link", "linked parent", "listed_twice", "own_ancestor", "parent", "rival",
+    "unnamed", "years",
   ]
 }
 
@@ -644,20 +653,64 @@ test "a confirmation changes nothing but its own queries" (seed: u32) {
   })
 }
 
+test "links that are taken out of the submissions, and given as answers, change nothing else" (
+  seed: u32,
+) {
+  var rng = random.new(seed)
+  for _ in 0..10 {
+    branches = families.branches(random_families.draw(edit rng).map(people => people[..]))
+    var cut = List<Submission>(), given = List<Text>()
+    for submission in branches {
+      var people = copy submission.entries
+      for edit entry in people {
+        for link in copy entry.parents {
+          if rng.below(2) == 0 { continue }
+
+          parent = submission.entries[link.parent].full_id()
+          given.push("link {entry.full_id()} kind={link.kind.name} parent={parent}")
+
+          // The others stay, and so their answers are redundant.
+          if rng.below(3) > 0 { entry.parents.retain(other => other != link) }
+        }
+      }
+
+      cut.push(Submission.new(submission.branch, none, people))
+    }
+
+    before = edition_with(branches, [])
+    after = edition_with(cut, given)
+    expect after.register.people == before.register.people
+      and after.generations == before.generations
+      and everything_written(after)[1..] == everything_written(before)[1..]
+  }
+}
+
 // README.md's reasons to refuse answers that are well formed, and quote what their entries give.
 fn faults(lineage: Association, branches: [Submission], given: [Answer]) -> Set<Text> {
   var all = copy Edition.of(lineage, branches).register.entries()
   asked = Answers.of(all, given)
   _ = set_aside.withdraw(edit all, asked.set_aside)
-  labels = labels_from(all.size, asked.same.keys())
+  for (entry, link) in asked.links { all[entry].parents.push_unique(link) }
+
   var found = Set<Text>()
+  if all.any(entry => Set.of(entry.parents.map(link => link.kind)).size < entry.parents.size) {
+    found.add("two parents")
+  }
+
+  labels = labels_from(all.size, asked.same.keys())
+  apart = labels_from(all.size, [])
   if asked.different.any(((x, y)) => labels[x] == labels[y]) { found.add("different") }
   for x, label in labels {
     if entry_pairs(labels, x, x).any(((a, b)) => a != b and contradictions(all, a, b) != []) {
       found.add("contradiction")
     }
 
-    if ancestors(all, labels, label).has(label) { found.add("loop") }
+    if ancestors(all, labels, label).has(label) {
+      found.add(
+        if apart.any(at => ancestors(all, apart, at).has(at)) { "loop of links" } else { "loop" }
+      )
+    }
+
     if with_label(all, labels, x).all(entry => entry.name.label() == "") { found.add("no name") }
   }
 
@@ -706,6 +759,8 @@ test "the random answers have each fault by itself" {
     })
   }
 
-  expect seen.keys().sorted()
-    == ["both lines", "contradiction", "different", "loop", "no name", "no parent"]
+  expect seen.keys().sorted() == [
+    "both lines", "contradiction", "different", "loop", "loop of links", "no name", "no parent",
+    "two parents",
+  ]
 }

@@ -15,13 +15,26 @@ fn draw_one(edit rng: random.Rng, all: [Entry]) -> Text {
   namesakes = others.filter(entry => entry.name.is_shared_with(all[at].name))
   choices = if namesakes.is_empty() or rng.below(3) == 0 { others } else { namesakes }
   other = choices[rng.below(choices.size)].full_id()
-  match rng.below(9) {
+  match rng.below(12) {
     0..=2 => "same {id} with={other}"
     3 => "different {id} with={other}"
     4 | 5 => "set-aside {id} {draw_quotes(edit rng, all[at])}"
     6 | 7 => "line {id} along={["birth", "adoptive"][rng.below(2)]}"
+    8..=10 =>
+      "link {id} kind={["birth", "adoptive"][rng.below(2)]} parent={draw_parent(edit rng, all, at)}"
     else => "confirm {id} about={["name", "dates", "generation", "ancestor"][rng.below(4)]}"
   }
+}
+
+// This is often a namesake's parent, so that the link may lead to a match.
+fn draw_parent(edit rng: random.Rng, all: [Entry], child: Size) -> Text {
+  others = all.map(entry => entry.full_id()).filter(id => id != all[child].full_id())
+  likely = all
+    .filter(entry => entry.name.is_shared_with(all[child].name))
+    .flat_map(entry => entry.parents.map(link => all[link.parent].full_id()))
+    .filter(id => others.has(id))
+  choices = if likely.is_empty() or rng.below(3) == 0 { others } else { likely }
+  choices[rng.below(choices.size)]
 }
 
 fn draw_quotes(edit rng: random.Rng, entry: Entry) -> Text {
@@ -44,10 +57,10 @@ pub fn try_each(
   check: fn([Answer], Bool),
 ) -> List<Text> {
   lineage = families.lineage()
-  all = [lineage.founder] + branches.flat_map(submission => submission.entries)
+  all = entries.pool([Submission.of_founder(lineage.founder)] + branches)
 
   // Parsing is slow, so they're all read at once, and `by` says which is which.
-  drawn = List.filled_by(1 + rng.below(12), at => "{draw_one(edit rng, all)} by={at}")
+  drawn = List.filled_by(1 + rng.below(16), at => "{draw_one(edit rng, all)} by={at}")
   read = Map.of(parsed(drawn), answer => (answer.by, answer))
   var kept = List<Answer>(), written = List<Text>()
   for at, text in drawn {

@@ -64,7 +64,7 @@ fn read_register(xml: Str) -> List<Printed> {
       (2, "parent") => people[people.size - 1].parents.push(facts)
       (2, "entry") => people[people.size - 1].entries.push(facts)
       (2, "match") => people[people.size - 1].matches.push(facts)
-      (2, "set-aside" | "same" | "different" | "line" | "confirm") =>
+      (2, "set-aside" | "same" | "different" | "link" | "line" | "confirm") =>
         people[people.size - 1].answers.push(answer_in(element))
       else => panic("the register has an unknown element")
     }
@@ -96,9 +96,16 @@ fn Files.holder(self, entry: Str) -> read Printed {
     else panic("an entry is missing")
 }
 
-// The id of the person whom an entry gives as this kind of parent.
+// The entry that this one's submission, or else an answer, gives as this kind of parent.
+fn Files.parent_entry(self, entry: Facts, kind: Str) -> Text? {
+  if entry.get("{kind}-parent") is some(id) { return "{entry["branch"]}/{id}" }
+
+  (try @answers_about(id_of(entry), "link").first_where(answer => answer["kind"] == kind))["parent"]
+}
+
+// The id of that entry's person.
 fn Files.parent(self, entry: Facts, kind: Str) -> Text? {
-  @holder("{entry["branch"]}/{try entry.get("{kind}-parent")}").facts["id"]
+  @holder(try @parent_entry(entry, kind)).facts["id"]
 }
 
 // The answers of one kind that are about this entry.
@@ -213,7 +220,7 @@ fn Files.have_in_common(self, first: Facts, second: Facts, evidence: Str) -> Boo
     "parent" =>
       kinds.any(kind => @parent(first, kind) is some(parent) and @parent(second, kind) == parent)
     "child" => @people.any(
-      child => kinds.any(kind => child.has_link(kind, first) and child.has_link(kind, second))
+      child => kinds.any(kind => @has_link(child, kind, first) and @has_link(child, kind, second))
     )
     else => false
   }
@@ -221,10 +228,8 @@ fn Files.have_in_common(self, first: Facts, second: Facts, evidence: Str) -> Boo
 
 fn year_in(date: Str) -> Str { date.trim_prefix("lunar ").cut('-').0 }
 
-fn Printed.has_link(self, kind: Str, parent: Facts) -> Bool {
-  @entries.any(
-    entry => entry["branch"] == parent["branch"] and entry.get("{kind}-parent") == parent["id"]
-  )
+fn Files.has_link(self, child: Printed, kind: Str, parent: Facts) -> Bool {
+  child.entries.any(entry => @parent_entry(entry, kind) == id_of(parent))
 }
 
 test "the printed matches join all of a person's entries, each with evidence that's true" (
@@ -262,6 +267,10 @@ test "every answer is printed once, inside its entry's person, and is followed" 
       match answer["tag"][..] {
         "same" => expect files.holder(answer["with"]).facts["id"] == person.facts["id"]
         "different" => expect files.holder(answer["with"]).facts["id"] != person.facts["id"]
+        "link" => expect person.parents.any(
+          link => link["kind"] == answer["kind"]
+            and link["ref"] == files.holder(answer["parent"]).facts["id"]
+        )
         "line" => expect person.facts["line"] == answer["along"]
           and person.parents.any(link => link["kind"] == answer["along"])
         else => {}
