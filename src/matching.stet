@@ -1,7 +1,8 @@
 // Searches for entries to merge. Each merge is evidence about that person's parents and children,
 // so matches spread up and down the tree in rounds.
+import graph
 import ./answers { Answers }
-import ./entries { Entry, founder_entry }
+import ./entries { Entry, Link, founder_entry }
 import ./evidence { Match }
 import ./groups { Groups }
 import ./joins
@@ -22,19 +23,29 @@ pub fn group(take all: List<Entry>, leads: Leads, answers: Answers = Answers {})
 
   everyone = List.filled_by(all.size, at => Size(at))
   founders = everyone.filter(at => all[at].stated_generation == 1)
+  above_links = above_links_between_branches(all, answers.links)
   var groups = Groups.new(all, answers.same, answers.different)
   joins.merge_same(edit groups, answers.links)
   joins.check_named(groups, answers.set_aside)
 
   // Working down from the founder is quickest, since two lines then meet at the parent. The search
-  // goes on through each person whom the answers merged, as if it had just merged them itself.
-  var unvisited = leaders_of(groups, groups.merges.map(merge => merge.first))
+  // goes on through each person whom the answers merged, as if it had just merged them itself,
+  // and through those above a link, whom only one branch may list.
+  var unvisited = leaders_of(groups, groups.merges.map(merge => merge.first) + above_links)
   _ = spread(edit groups, leads, edit unvisited, founders)
 
   // A merge can rule out someone's rival elsewhere, so stop only after a quiet look at everyone.
   while spread(edit groups, leads, edit unvisited, everyone) {}
 
   groups
+}
+
+// The entries that answers give as the parent of another branch's entry, and their ancestors.
+fn above_links_between_branches(all: [Entry], links: [(Size, Link)]) -> List<Size> {
+  parents = links
+    .filter(((entry, link)) => all[entry].branch != all[link.parent].branch)
+    .map(((_, link)) => link.parent)
+  graph.reachable(parents, at => all[at].parents.map(link => link.parent)).keys()
 }
 
 // Returns whether anyone was merged.

@@ -225,3 +225,15 @@ test "the search works down through an answer's merge, as through any other" {
   expect edition.register.groups.merges.map(merge => edition.register.entries()[merge.second].id)
     == ["f", "f", "b", "c"]
 }
+
+test "the search works down to a link, through ancestors whom only one branch lists" {
+  // Taken in the order that they're listed, the sons would be merged on their birthday.
+  son = "d 상민 born=1880-03-02 birth-parent=c"
+  edition = families.answered(
+    ["{son}; c 영호 birth-parent=b; b 종수 birth-parent=a; a 만수 birth-parent=f", "{son}; c 영호"],
+    "link B/c kind=birth parent=A/b",
+  )
+
+  expect edition.register.groups.merges.map(merge => edition.register.entries()[merge.second].id)
+    == ["f", "f", "c", "d"]
+}
