@@ -59,10 +59,56 @@ pub fn Edition.of(
     }
   }
 
-  // What's matched, shown and asked about is each entry, less just what was set aside.
+  // What's matched, shown and asked about is each entry, less just what was set aside, and with
+  // just the links that the answers add.
   claim if succeeds {
     every at, entry in result.register.groups.entries {
-      set_aside.is_remainder(entry, result.submitted(at), at, result.answers.set_aside)
+      set_aside.is_remainder(
+        Entry { ..entry, parents: result.submitted(at).parents },
+        result.submitted(at),
+        at,
+        result.answers.set_aside,
+      )
+        and links.are_completed(
+          entry.parents,
+          result.submitted(at).parents,
+          at,
+          result.answers.links,
+        )
+    }
+  }
+
+  // Each link that an answer gives is in the register, as that kind, and is the entry's only one.
+  claim if succeeds {
+    every (entry, link) in result.answers.links {
+      result.register.has_link(entry, link)
+        and links.is_only_one(result.register.groups.entries[entry].parents, link)
+    }
+  }
+
+  // Every other link was submitted by a branch.
+  claim if succeeds {
+    every person in result.register.people {
+      every link in person.parents {
+        any entry in person.entries {
+          any own in result.register.groups.entries[entry].parents {
+            own.kind == link.kind
+              and result.register.person_of.get(own.parent) == link.parent
+              and (result.submitted(entry).parents.has(own)
+                or result.answers.links.has((entry, own)))
+          }
+        }
+      }
+    }
+  }
+
+  // Only an answer links two branches, so the rules for such links change nothing without one.
+  claim if succeeds {
+    every at, entry in result.register.groups.entries {
+      every link in entry.parents {
+        result.register.groups.entries[link.parent].branch == entry.branch
+          or result.answers.links.has((at, link))
+      }
     }
   }
 

@@ -46,10 +46,13 @@ pub type Submission {
   pub readonly entries: List<Entry>,
 }
   claim loops.is_loop_free(@entries)
+  claim every entry in @entries { entry.branch == @branch }
 
 // Fails if there's a loop. Breaking it would mean choosing a link to drop, which only the branch
 // can do.
 pub fn Submission.new(branch: Str, editor: Str?, take people: List<Entry>) -> Submission {
+  require every entry in people { entry.branch == branch }
+
   claim if succeeds { result.entries == old people }
 
   loops.refuse(people)
@@ -92,6 +95,11 @@ pub fn pool(submissions: [Submission]) -> List<Entry> {
   }
 
   claim loops.is_loop_free(result)
+  claim every entry in result {
+    every link in entry.parents {
+      link.parent < result.size and result[link.parent].branch == entry.branch
+    }
+  }
 
   var pooled = List<Entry>()
   for submission in submissions {

@@ -4,9 +4,38 @@ import ./elements { Invalid }
 import ./entries { Entry, Link }
 import ./loops
 
+// Whether `parents` are the links that the entry at `at` was submitted with, and just those that
+// the answers add.
+pub spec fn are_completed(
+  parents: [Link],
+  submitted: [Link],
+  at: Size,
+  answers: [(Size, Link)],
+) -> Bool {
+  (every link in submitted { parents.has(link) })
+    and (every (entry, link) in answers { entry != at or parents.has(link) })
+    and (every link in parents { submitted.has(link) or answers.has((at, link)) })
+    and (parents == submitted or any (entry, _) in answers { entry == at })
+}
+
 // `originals` gains the entries that are changed, as they were before, unless it has them already.
 // Fails if an entry would have two parents of one kind, or someone would be their own ancestor.
 pub fn add(edit all: List<Entry>, edit originals: Map<Size, Entry>, answers: [(Size, Link)]) {
+  claim succeeds or not answers.is_empty()
+  claim all.size == (old all).size
+  claim if succeeds and loops.is_loop_free(old all) { loops.is_loop_free(all) }
+  claim if succeeds {
+    every at, before in old all {
+      all[at] == Entry { ..before, parents: all[at].parents }
+        and are_completed(all[at].parents, before.parents, at, answers)
+        and (originals.get(at) else all[at]) == ((old originals).get(at) else before)
+    }
+  }
+
+  claim if succeeds {
+    every (entry, link) in answers { entry < all.size and is_only_one(all[entry].parents, link) }
+  }
+
   if answers.is_empty() { return }
 
   for (entry, link) in answers {
@@ -24,6 +53,10 @@ pub fn add(edit all: List<Entry>, edit originals: Map<Size, Entry>, answers: [(S
       reason: "the answers would make someone their own ancestor: {found.describe(entry => entry.full_id())}",
     }
   }
+}
+
+pub spec fn is_only_one(parents: [Link], link: Link) -> Bool {
+  every other in parents { other.kind != link.kind or other == link }
 }
 
 fn check_vacant(all: [Entry], entry: Size, link: Link) {

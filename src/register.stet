@@ -36,7 +36,7 @@ pub type Register {
     every entry in person.entries { entry < @person_of.size and @person_of[entry] == at }
   }
 
-  // Every link that was submitted is kept, as the same kind of link, and none is invented.
+  // Every link that an entry gives is kept, as the same kind of link, and none is invented.
   claim every at, entry in @groups.entries {
     every link in entry.parents {
       link.parent < @person_of.size and @people[@person_of[at]].parents.has(Link {
@@ -46,16 +46,14 @@ pub type Register {
     }
   }
   claim every person in @people {
-    every link in person.parents {
-      was_submitted(@groups.entries, @person_of, person.entries, link)
-    }
+    every link in person.parents { is_given(@groups.entries, @person_of, person.entries, link) }
   }
 
   claim every at, person in @people {
     every link in person.parents { link.parent < at }
   }
 
-spec fn was_submitted(all: [Entry], person_of: [Size], own: [Size], link: Link) -> Bool {
+spec fn is_given(all: [Entry], person_of: [Size], own: [Size], link: Link) -> Bool {
   any entry in own {
     entry < all.size and any given in all[entry].parents {
       given.kind == link.kind
@@ -63,6 +61,13 @@ spec fn was_submitted(all: [Entry], person_of: [Size], own: [Size], link: Link) 
         and person_of[given.parent] == link.parent
     }
   }
+}
+
+// Whether the entry's person has this link, to the person of the entry that it names.
+pub spec fn Register.has_link(self, entry: Size, link: Link) -> Bool {
+  @person_of.get(entry) is some(child)
+    and @person_of.get(link.parent) is some(parent)
+    and @people[child].parents.has(Link { kind: link.kind, parent })
 }
 
 // Each person in `line` is followed by one of their parents, by birth or by adoption.
@@ -115,7 +120,7 @@ fn links_of(all: [Entry], person_of: [Size], own: [Size]) -> List<Link> {
     }
   }
 
-  claim every link in result { was_submitted(all, person_of, own, link) }
+  claim every link in result { is_given(all, person_of, own, link) }
 
   var links = List<Link>()
   for entry in own {
