@@ -77,6 +77,29 @@ He replies that 1825 was a copying slip. That goes in [a file of answers](exampl
 </person>
 ```
 
+서파's editor was also asked about 민수, whose line didn't reach the founder:
+
+> 3\. 민수 [your w7]
+> We could not trace this line back to the founder, so we have not yet been able to count its generations. Could you give us this person's parent, or fuller dates? The name is shared by 민수(民洙) [동파 e5], but we never join two people on a name alone.
+
+Suppose that he had named the father instead, 종태, whom only 동파 lists. Then this would take the place of the `<same>`:
+
+```xml
+<link entry="서파/w7" kind="birth" parent="동파/e2" by="한동석"/>
+```
+
+The entry now counts as giving that parent, so it's matched with 종태's son of that name. It's still printed as it was submitted:
+
+```xml
+<person id="동파/e5" hangul="민수" hanja="民洙" born="1843" generation="3" table="follows">
+  <parent kind="birth" ref="동파/e2"/>
+  <entry branch="동파" id="e5" hangul="민수" hanja="民洙" born="1843" generation="3" birth-parent="e2"/>
+  <entry branch="서파" id="w7" hangul="민수" generation="3"/>
+  <match entry="동파/e5" with="서파/w7" evidence="parent"/>
+  <link entry="서파/w7" kind="birth" parent="동파/e2" by="한동석"/>
+</person>
+```
+
 Keep adding to the one file, and give it for every later draft. The order of the answers changes nothing, and repeats are harmless. Each has `entry` and `by`, and:
 
 | Answer | Attributes | Meaning |
@@ -84,12 +107,15 @@ Keep adding to the one file, and give it for every later draft. The order of the
 | `<set-aside>` | One or more of `hangul`, `hanja`, `sex`, `born` and `died`, quoting the entry | These count as not given: in matching, in the person's attributes, against the table and for queries. Links can't be set aside |
 | `<same>` | `with`, another entry | They're one person, with the evidence `answer`. They need no shared name, may be from one branch, and aren't stopped by rivals or diverging ancestors. These merges come first, and are evidence for parents and children |
 | `<different>` | `with`, another entry | They're two people, even through a third entry, and no letter asks again whether they're one. A child who's given to both is still asked about |
+| `<link>` | `kind`: `birth` or `adoptive`, and `parent`, an entry of any branch or `association/founder` | The entry counts as giving that parent: in matching, for generations, for `line` answers and for queries. A link that the entry already gives is harmless |
 | `<line>` | `along`: `birth` or `adoptive` | This is the person's only declared line, and the queries about which to follow stop |
 | `<confirm>` | `about`: `name` (departs from the table), `dates` (impossible order), `generation` (the branch's number differs) or `ancestor` (above the founder) | That kind of query stops for all of the person's entries, and nothing else changes |
 
 Nothing is written, and the message names the entries concerned, if:
 - an answer is malformed, names an unknown entry, or pairs an entry with itself
 - a quoted value isn't what the entry now gives, as after a resubmission
+- a link's entry already has another entry as that kind of parent, from its submission or from another answer
+- links would make someone their own ancestor
 - `same` answers, alone or in a chain, would join entries that are `different`, or whose remaining facts or parents' names contradict, or would make someone their own ancestor
 - an entry is left with no spelling, and `same` answers join it to none that has one
 - one person is given both lines, or a line on which they have no parent
@@ -97,6 +123,7 @@ Nothing is written, and the message names the entries concerned, if:
 ## When two entries are one person
 Unless a `same` answer joins them, they have to come from different branches, share a name in at least one script, and have one of these in common:
 - a parent or a child who has already been merged, by the same kind of link
+- one entry as the same kind of parent, through a `link` answer
 - the day of birth, the day of death, or the years of both
 - being the association's founder: both are numbered 1, and one is the association's own entry, or has been merged with it
 
@@ -112,14 +139,14 @@ Calendars aren't converted, but compared by month. A lunar month, leap or not, m
 A branch is asked if an entry's death is surely before its own birth, and if its birth is surely before its birth parent's, as the register shows that parent's date. Adoptive parents aren't compared. These queries change no merge, date or generation.
 
 ## What's proved
-These hold from the entries and answers that were read to the register that's about to be written. A fact that was set aside counts as not given.
+These hold from the entries and answers that were read to the register that's about to be written. A fact that was set aside counts as not given, and an answer's link as the entry's own.
 - **No answer is silently overruled.** `same` entries are one person, and `different` entries are two. Someone whose line was chosen has a parent on it, and is counted along it, unless he's the founder. No line is chosen, and no match has the evidence `answer`, without an answer that says so. That `confirm` stops its queries is only tested.
 - **Just what an answer sets aside is withdrawn,** before any matching. Every entry is also kept as it was submitted.
-- **A shared name alone never merges two people.** Two entries are one person exactly when the recorded matches join them. Each match has a `same` answer, or else a shared name and one of the kinds of evidence above, which rests only on earlier matches. However many names two families share, nobody in one is merged unless one of them is the association's founder, was merged by an answer, or has a match in which each side gives a day or both years.
+- **A shared name alone never merges two people.** Two entries are one person exactly when the recorded matches join them. Each match has a `same` answer, or else a shared name and one of the kinds of evidence above, which rests only on earlier matches. However many names two families share, nobody in one is merged unless one of them is the association's founder, was merged by a `same` answer, was matched with another branch's entry under a parent that a `link` answer gave them in common, or has a match in which each side gives a day or both years.
 - **A word that stands in for a name never merges two people on a common parent alone.** A match by a parent always has a shared spelling that's a real name. An entry that has no real name, no children, neither a day nor both years, and isn't numbered 1, is merged with nobody unless a `same` answer names it.
 - **Entries that contradict each other are never merged,** even through a third entry or by an answer. That covers different hanja, hangul that differs by more than the initial sound rule, different sexes, different dates in one calendar (a leap month is its own month), a lunar and a solar date that no month fits, a death in one entry before the birth in the other, and parents of one kind whose names disagree. Two entries of one branch are one person only if `same` answers alone make them so.
-- **Nobody becomes their own ancestor.** Each submission is checked for loops, and none with a loop passes. From there no merge makes one, through any mix of branches, births, adoptions and answers. The test that holds such a merge back says yes only if one of the two does descend from the other.
-- **Birth and adoptive links are all kept,** each as its own kind. No link or entry is invented, and every entry belongs to exactly one person.
+- **Nobody becomes their own ancestor.** Each submission is checked for loops, and so are all of them together with the answers' links. Nothing with a loop passes. From there no merge makes one, through any mix of branches, births, adoptions and answers. The test that holds such a merge back says yes only if one of the two does descend from the other.
+- **Birth and adoptive links are all kept,** each as its own kind. That includes each link that an answer gives, which is then that entry's only parent of that kind. Every other link was submitted by a branch, and stays within that branch's entries. No entry is invented, and every entry belongs to exactly one person.
 - **Generations follow the declared line.** The founder is 1. Anyone else is numbered exactly when they have a parent, every declared line has one, and the parents on those lines (all parents, if none is declared) have one generation. The number is then the next.
 - **No entry's name or date is altered,** whatever the table says.
 - **A table that's for sons is never compared with a daughter's name,** if any of her entries gives her as female. That everyone else is compared, and how the result is printed and queried, is only tested.
@@ -133,6 +160,7 @@ The merged people are sorted, parents first, by Stet's graph library. That such 
 - **Reading the XML and the dates,** and accepting every valid submission. Every hangul syllable is tried in each encoding.
 - **Reading the answers,** finding the entries that they name, checking their quotes, and that their order changes nothing.
 - **Refusing answers only for the reasons above.** A program that refused every answer would pass the proofs. Random answers are compared with a plain model, and one test mends slips in 1% of a large lineage's entries with 6,000 answers.
+- **That a link has the effect of a submitted one** on the search for matches and on the letters. Random submissions give the same people and letters when their links are moved into answers, and one test rejoins a large lineage with 6,000 links, mostly between branches.
 - **The text of register.xml.** It's read back on random conflicting submissions and answers, and every entry, name, link, generation, match and answer is checked against their XML.
 - **Ignoring how a name was typed, splitting a syllable into its letters, and knowing the six words that stand in for a name.** The proofs about names take these as given. The initial sound rule is tried on all 11,172 syllables.
 - **Keeping entries apart for a rival, or for lines of ancestors that diverge.** Both are judged on what's known at the time of the merge (see NOTES.md), and each merge of the random submissions is compared with a plain model.

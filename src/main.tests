@@ -396,3 +396,26 @@ test "a link is refused if another answer gives another parent" with scenarios {
     refused(1, "an answer gives 서파/1 the birth parent 동파/3, but that entry already has 동파/2"),
   )
 }
+
+test "README.md's link takes the place of the example's `same` answer" with scenarios {
+  inputs = examples.filter(((name, _)) => not name.contains("draft/"))
+  scenarios.run(main, autostart: false, files: inputs, () => {
+    link = `<link entry="서파/w7" kind="birth" parent="동파/e2" by="한동석"/>`
+    answers = scenarios.read_file("answers.xml") else panic("it's among the examples")
+    write_file(
+      "answers.xml",
+      answers.replace(`<same entry="서파/w7" with="동파/e5" by="한동석"/>`, link),
+    )
+    expect run_command("--table lineage.xml --answers answers.xml --out draft east.xml west.xml")
+      == counts(17, 11, 0)
+    expect (scenarios.read_file("draft/register.xml") else "").contains("""
+        <person id="동파/e5" hangul="민수" hanja="民洙" born="1843" generation="3" table="follows">
+          <parent kind="birth" ref="동파/e2"/>
+          <entry branch="동파" id="e5" hangul="민수" hanja="民洙" born="1843" generation="3" birth-parent="e2"/>
+          <entry branch="서파" id="w7" hangul="민수" generation="3"/>
+          <match entry="동파/e5" with="서파/w7" evidence="parent"/>
+          {link}
+        </person>
+      """)
+  })
+}
