@@ -110,3 +110,11 @@ test "a link stands, and a match gives way, if the two would make a loop" {
   edition = answered([top, "{top}; b 영호 birth-parent=a"], "link A/a kind=birth parent=B/b")
   expect edition.doubts.map(doubt => doubt.reason) == [:own_ancestor]
 }
+
+test "a linked entry that its branch numbers 1 waits for the rivals under its parent" {
+  listed = "a 종수 birth-parent=f; x 영호 birth-parent=a"
+  expect merged(
+    ["{listed} born=1850", "{listed} born=1852", "x 영호 {each("", "generation=1")}"],
+    "link C/x kind=birth parent=A/a",
+  ) == "A/a=B/a"
+}

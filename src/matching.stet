@@ -22,7 +22,13 @@ pub fn group(take all: List<Entry>, leads: Leads, answers: Answers = Answers {})
   }
 
   everyone = List.filled_by(all.size, at => Size(at))
-  founders = everyone.filter(at => all[at].stated_generation == 1)
+
+  // A branch may number its own first ancestor 1. If he's linked to another branch, the search gets
+  // to him through his parent, whose merges may bring a rival to light.
+  founders = everyone.filter(
+    at => all[at].stated_generation == 1
+      and all[at].parents.all(link => all[link.parent].branch == all[at].branch)
+  )
   above_links = above_links_between_branches(all, answers.links)
   var groups = Groups.new(all, answers.same, answers.different)
   joins.merge_same(edit groups, answers.links)
