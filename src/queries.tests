@@ -253,3 +253,23 @@ test "what's set aside raises no query" {
     "set-aside A/a hanja=宗洙 born=1820",
   ) == []
 }
+
+test "a wrong generation number is asked about once, even across a link" {
+  link = "link B/x kind=birth parent=A/a"
+  expect asked(
+    ["a 종수 birth-parent=f", "x 영호 generation=1; y 상민 generation=2 birth-parent=x"],
+    link,
+  ) == ["Bx generation_differs(3, [5])"]
+  expect asked(["a 종수 generation=3 birth-parent=f", "x 영호 generation=4"], link)
+    == ["Aa generation_differs(2, [4])"]
+}
+
+test "a link may give the founder a parent, who's then asked about as his ancestor" {
+  expect asked(["x 만석"], "link association/founder kind=birth parent=A/x") == ["Ax above_founder"]
+}
+
+test "a link settles a missing parent, but not which line to follow" {
+  link = "link B/c kind=adoptive parent=A/b"
+  expect asked([uncles, "{son} birth-parent=f line=adoptive"], link) == []
+  expect asked([uncles, "{son} birth-parent=f"], link) == ["Bc line_undeclared"]
+}
