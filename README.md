@@ -139,19 +139,25 @@ Calendars aren't converted, but compared by month. A lunar month, leap or not, m
 A branch is asked if an entry's death is surely before its own birth, and if its birth is surely before its birth parent's, as the register shows that parent's date. Adoptive parents aren't compared. These queries change no merge, date or generation.
 
 ## What's proved
-These hold from the entries and answers that were read to the register that's about to be written. A fact that was set aside counts as not given, and an answer's link as the entry's own.
-- **No answer is silently overruled.** `same` entries are one person, and `different` entries are two. Someone whose line was chosen has a parent on it, and is counted along it, unless he's the founder. No line is chosen, and no match has the evidence `answer`, without an answer that says so. That `confirm` stops its queries is only tested.
-- **Just what an answer sets aside is withdrawn,** before any matching. Every entry is also kept as it was submitted.
-- **A shared name alone never merges two people.** Two entries are one person exactly when the recorded matches join them. Each match has a `same` answer, or else a shared name and one of the kinds of evidence above, which rests only on earlier matches. However many names two families share, nobody in one is merged unless one of them is the association's founder, was merged by a `same` answer, was matched with another branch's entry under a parent that a `link` answer gave them in common, or has a match in which each side gives a day or both years.
-- **A word that stands in for a name never merges two people on a common parent alone.** A match by a parent always has a shared spelling that's a real name. An entry that has no real name, no children, neither a day nor both years, and isn't numbered 1, is merged with nobody unless a `same` answer names it.
-- **Entries that contradict each other are never merged,** even through a third entry or by an answer. That covers different hanja, hangul that differs by more than the initial sound rule, different sexes, different dates in one calendar (a leap month is its own month), a lunar and a solar date that no month fits, a death in one entry before the birth in the other, and parents of one kind whose names disagree. Two entries of one branch are one person only if `same` answers alone make them so.
-- **Nobody becomes their own ancestor.** Each submission is checked for loops, and so are all of them together with the answers' links. Nothing with a loop passes. From there no merge makes one, through any mix of branches, births, adoptions and answers. The test that holds such a merge back says yes only if one of the two does descend from the other.
-- **Birth and adoptive links are all kept,** each as its own kind. That includes each link that an answer gives, which is then that entry's only parent of that kind. Every other link was submitted by a branch, and stays within that branch's entries. No entry is invented, and every entry belongs to exactly one person.
-- **Generations follow the declared line.** The founder is 1. Anyone else is numbered exactly when they have a parent, every declared line has one, and the parents on those lines (all parents, if none is declared) have one generation. The number is then the next.
-- **No entry's name or date is altered,** whatever the table says.
-- **A table that's for sons is never compared with a daughter's name,** if any of her entries gives her as female. That everyone else is compared, and how the result is printed and queried, is only tested.
-
-Two parts of writing register.xml are proved as well: the order of printing has each person once, and each spelling or date that's chosen for a person is one that remains in their entries, unaltered.
+These rules are proved of the register just before it's written. They start from the entries and answers as the program has understood them, so reading the files, looking up each answer's entries and printing the results are [only tested](#whats-only-tested). A fact that was set aside counts as not given, and a link from an answer counts as the entry's own.
+- **No answer is silently overruled.** `same` entries are one person, and `different` entries are two. Someone whose line was chosen has a parent on it, and is counted along it, unless he's the founder. Only an answer chooses a line, or gives a match the evidence `answer`. That `confirm` stops its queries is only tested.
+- **Just what an answer sets aside is withdrawn,** before any matching.
+- **Every branch's entry is kept as it was submitted,** whatever the table or the answers say. Each belongs to exactly one person, and none is invented. The association's own entry keeps the founder's name, but that it keeps his dates is only tested.
+- **A shared name alone never merges two people.** Entries are one person only through recorded matches. Each match has a `same` answer, or else a shared name and [one of the kinds of evidence above](#when-two-entries-are-one-person).
+- **Relatives can't vouch for each other by their names alone.** A parent or a child is evidence only once they've been merged themselves. So a family's first merge needs the association's founder, a `same` answer, a parent in common through a `link` answer, or dates on both sides: a day, or the years of both birth and death.
+- **A word that stands in for a name never merges two people on a common parent alone.** It takes a `same` answer or other evidence, such as dates or a child. This covers only the six words listed above, so two daughters who are both written 녀 can be merged on their father.
+- **Entries that contradict each other are never merged,** even through a third entry or by an answer. They contradict each other if they have:
+  - different hanja, or hangul that differs by more than the initial sound rule (렬 and 열)
+  - different sexes
+  - dates of birth, or of death, that differ in one calendar (a leap month is its own month), or that no month fits across the two calendars
+  - a death in one before the birth in the other
+  - parents of one kind whose names disagree, in the two entries that they give as that parent
+- **Only `same` answers join two entries of one branch.**
+- **Nobody becomes their own ancestor,** through any mix of branches, births, adoptions, merges and answers.
+- **Birth and adoptive links are all kept,** each as its own kind, whether a branch submitted it or an answer gave it. There are no other links, and only an answer links one branch's entry to another's. An answer's link is that entry's only parent of that kind, though the person's other entries may give another.
+- **Generations follow the declared line.** The founder is 1. Anyone else is one generation after their parents on the declared line, or after all of their parents if no line is declared. If both lines are declared, both count. The number is left blank only if such a parent is missing or has no number, or if those parents' numbers differ.
+- **A table that's for sons is never compared with a daughter's name,** if any of her entries gives her as female. That everyone else is compared is only tested.
+- **The order of printing has each person once, and a date that's shown for a person comes from one of their entries,** unaltered and not set aside. The same rule holds for the spellings that are shown, but that a set-aside spelling is left out is only tested.
 
 ## What's checked on every run
 The merged people are sorted, parents first, by Stet's graph library. That such an order exists is proved, but that the library always finds it is only tested. The order is checked, and the program would stop before writing a wrong one.
@@ -165,6 +171,6 @@ The merged people are sorted, parents first, by Stet's graph library. That such 
 - **Ignoring how a name was typed, splitting a syllable into its letters, and knowing the six words that stand in for a name.** The proofs about names take these as given. The initial sound rule is tried on all 11,172 syllables.
 - **Keeping entries apart for a rival, or for lines of ancestors that diverge.** Both are judged on what's known at the time of the merge (see NOTES.md), and each merge of the random submissions is compared with a plain model.
 - **Finding the matches that should be found.** A search that merged nobody would pass the proofs. One test splits up and rejoins an invented lineage of 50,000 people.
-- **The comparison with the table, the queries, and saving the folder** whole or not at all.
+- **The comparison with the table, the check of a branch's own generation numbers, the queries, and saving the folder** whole or not at all.
 
 The random submissions have sexes, both calendars, leap months, variant spellings and words that stand in for a name. Tests check that they reach every kind of evidence, every reason for keeping entries apart, and every kind of query, and that the random answers are refused for each kind of clash.
