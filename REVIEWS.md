@@ -38,3 +38,40 @@ Slower than README.md suggests:
 - Many branches are slow even with no dispute. For 20,000 people, 100 branches take 22 s, 300 take 79 s, and 500 (390,000 entries) take 167 s.
 
 These times were taken with up to four runs at once, on four cores.
+
+## 2027-01-08, at e8d1cc7
+A second look at the same code, so the findings above still stand. Tried through the built program:
+- **Rounds of answers.** 2,000 random small families were split among branches, and each draft's queries about matches and missing parents were answered truthfully until none was new. No true answer was refused. Where brothers had different names (1,000 of them), each draft that ended with no queries was the true family.
+- **The ticket.** Without links, those families gave the same files and messages as the program at 446547c. Links that the entries already gave changed nothing.
+- **Files.** Names in CP949 or with odd characters, linked files and folders, a misleading Python environment, four runs with one `--out`, and a run killed while saving.
+- **Size.** 50,000 people with split or mixed scripts, lunar dates, surnames, 15% adopted, 70 generations, disputed ancestors, or 232,000 `same` answers.
+- **By hand,** adoptions, words that stand in for a name, tables with one script, and answers after a resubmission.
+
+### Bugs
+**1. A child whom one branch lists twice, in two spellings, isn't asked about.** This is a small one. Branch A has the founder, with id 1, and:
+
+```xml
+<person id="2" hangul="종렬" born="1815-03-02" birth-parent="1"/>
+<person id="3" hangul="종열" born="1815-03-02" birth-parent="1"/>
+```
+
+- Right: a query to A. NOTES.md says that these spellings don't contradict each other, that two children of one parent "are asked about if nothing tells them apart", and that "if they share no spelling, a branch that gave only one script is asked for both". Being listed separately doesn't tell them apart, since A is asked if both are written 종렬.
+- Seen: two people and no query. It's the same with `hanja="鍾烈"` in place of `hangul="종열"`. If 종열 comes from another branch, both branches are asked.
+
+### For the owner to decide
+Each of these follows the written rules or a test, but could hurt a user.
+
+Wrong with no query:
+- **An adopted son is listed twice if each family gives only its own link.** A has 경수(慶洙), born in 1846, as 종태's son by birth. B has the same name and year as the adopted son of 종태's brother. They're two people, and nobody is asked. Even the same days of birth and death raise no query if A gives only hangul and B only hanja.
+- **Old answers follow the ids after a resubmission.** If A renumbers its entries, so that A/2 is now 종태's brother 종민, a `link` to A/2 gives the child the wrong father. A `same` for A/2 and another branch's 鍾泰 makes one person, 종민(鍾泰). Only `set-aside` quotes its entry.
+- **A table row in one script stops the check in the other.** With 종(鍾) for generation 2, `hangul="영호"` departs and is asked about. Add a row with only `hanja="鐘"`, to allow the variant, and no name that's only in hangul can depart in that generation.
+- **A child who died is merged with the brother who was given his name,** if each branch lists only one of them. A's 종태 lived from 1815 to 1816, and B's is undated. The register has one 종태, who died in 1816 and had a son in 1843.
+- **An unknown name can double a whole line.** If A calls the founder's son 미상 and B calls him 종태, both born in 1815, he's listed twice, and so is his son 민수. 未詳 and 失傳 are two people too.
+- **One branch's `confirm` hides another's slip.** A numbers a man 3, B numbers him 12, and the count is 2. Once A confirms its number, B's query is gone too.
+- **A man born 150 years before his grandfather isn't asked about** if the father is undated.
+
+Asked about, but awkward:
+- **A branch in hangul and one in hanja are joined one generation per draft,** even if every day of birth agrees, since only children of a merged parent are asked about. With half of the large lineage's branches in each script, the first draft has 26,882 people too many and just 70 queries.
+- **"Yes, they're one person" can't be recorded for an adopted son whom a branch wrote as a birth son.** The letter asks just that, but `same` is refused, since the birth parents' names disagree. It takes a resubmission (NOTES.md's first open question).
+
+Slower than README.md suggests: the large lineage takes 74 s in place of 11 if the branches give two dates for the founder. That was with three runs at once, on four cores.
