@@ -222,6 +222,28 @@ test "a file of answers is read like the others" with scenarios {
   })
 }
 
+test "an option that's given twice is refused, even with the same value" with scenarios {
+  (option, value) = each(
+    ("--answers", "more.xml"),
+    ("--answers", "answers.xml"),
+    ("--table", "table.xml"),
+    ("--out", "other"),
+    ("--out", "draft"),
+  )
+
+  again = "{option}{each(" ", "=")}{value}"
+  once = "--answers answers.xml {merge} west.xml"
+  command = each("{again} {once}", "{once} {again}")
+  with_tool(() => {
+    write_file("answers.xml", families.answers_xml("different 동파/b with=서파/b"))
+    write_file("more.xml", "<answers/>")
+    outcome = run_command(command)
+    expect outcome.exit_code == 2 and outcome.stdout == ""
+    expect outcome.stderr.contains("{option} was given twice")
+    for folder in ["draft", "other"] { expect scenarios.read_file("{folder}/register.xml") is none }
+  })
+}
+
 test "what's confirmed isn't asked again" with scenarios {
   family = """
     f 재문/在文 generation=1 birth-parent=0; 0 영길 born=1760; 2 영호 birth-parent=f
