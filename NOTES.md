@@ -16,6 +16,7 @@ SPEC.md is a short brief. These were decided without the association, which may 
 8. No answer is silently overruled. In every register that's written, `same` entries are one person, `different` entries are two, and a chosen line is the one counted.
 9. Only `same` answers join two entries of one branch.
 10. The rules for `link` answers change no result unless there is one.
+11. No file of answers that's given is silently ignored.
 
 ## Other rules that a user would notice
 The association has decided that these stay as built:

@@ -9,7 +9,7 @@ Building needs Python 3.11 or later, whose `xml.etree.ElementTree` reads the fil
 
 This writes `register.xml`, and a letter for each branch in `queries/`. [examples/draft](examples/draft) has that output, for an invented family. When the editors have answered, [record their answers](#recording-the-editors-answers) and run it again with another `--out`, since a folder that has anything in it is never replaced.
 
-It exits with 0 when the folder is written, even if there are queries, 1 for an invalid file or an answer that can't be followed, 2 for a wrong option or an unreadable file, and 3 if the folder can't be created. A lineage of 50,000 people in 280,000 entries takes about 10 seconds, and one five times as large takes about a minute and 1.5 GB. Thousands of answers add little to that. Time grows with about the cube of the number of branches that list one disputed ancestor: 100 branches that dispute 100 ancestors also take about 10 seconds. Unnamed children of one parent are asked about in pairs, so those queries grow with the square of the branches that list them.
+It exits with 0 when the folder is written, even if there are queries, 1 for an invalid file or an answer that can't be followed, 2 for a wrong option, one that's given twice or an unreadable file, and 3 if the folder can't be created. A lineage of 50,000 people in 280,000 entries takes about 10 seconds, and one five times as large takes about a minute and 1.5 GB. Thousands of answers add little to that. Time grows with about the cube of the number of branches that list one disputed ancestor: 100 branches that dispute 100 ancestors also take about 10 seconds. Unnamed children of one parent are asked about in pairs, so those queries grow with the square of the branches that list them.
 
 ## The files
 The association's file names the founder, who is generation 1. A generation may have several syllables, each `first` or `last` in the given name.
@@ -100,7 +100,7 @@ The entry now counts as giving that parent, so it's matched with 종태's son of
 </person>
 ```
 
-Keep adding to the one file, and give it for every later draft. The order of the answers changes nothing, and repeats are harmless. Each has `entry` and `by`, and:
+Keep adding to the one file, since a second `--answers` is refused, and give it for every later draft. The order of the answers changes nothing, and repeats are harmless. Each has `entry` and `by`, and:
 
 | Answer | Attributes | Meaning |
 |-|-|-|

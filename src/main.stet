@@ -110,7 +110,10 @@ fn run(options: Options) {
 }
 
 fn main() -> u8 {
-  options = cli.read<Options>("lineage-merge") catch e { return cli.report(e) }
+  options = cli.read<Options>("lineage-merge", reject_repeats: true) catch e {
+    return cli.report(e)
+  }
+
   run(options) catch failure {
     return io.report(failure.exit_code, "lineage-merge: {system.unquoted_line(failure.message)}")
   }
