@@ -155,6 +155,11 @@ test "unnamed children are asked about, unless a child of their own joins them" 
   expect_run("", [family, family], expected)
 }
 
+test "two daughters who are written 녀(女) stay apart, and both branches are asked" with scenarios {
+  daughter = "a 녀/女 sex=female birth-parent=f"
+  expect_run("", [daughter, daughter], counts(5, 3, 2))
+}
+
 // The founder's four sons, with these dates of birth.
 fn sons(births: [Str]) -> Text {
   names: List<Str> = ["종수", "종태", "종민", "종원"]
