@@ -55,17 +55,19 @@ fn names_agree(a: Name, b: Name) -> Bool {
 
 fn real_names_agree(a: Name, b: Name) -> Bool {
   [(a.hangul, b.hangul), (a.hanja, b.hanja)].any(((ours, theirs)) => {
-    tidied(ours) is some(word) and tidied(theirs) == word and word is not "女" | "미상" | "未詳"
+    tidied(ours) is some(word)
+      and tidied(theirs) == word
+      and word is not "女" | "녀" | "여" | "미상" | "未詳"
   })
 }
 
 fn names_disagree(a: Name, b: Name) -> Bool {
   [(a.hangul, b.hangul), (a.hanja, b.hanja)].any(((ours, theirs)) => {
-    tidied(ours) is some(x)
-      and tidied(theirs) is some(y)
-      and x.replace("렬", "열") != y.replace("렬", "열")
+    tidied(ours) is some(x) and tidied(theirs) is some(y) and sound_of(x) != sound_of(y)
   })
 }
+
+fn sound_of(word: Str) -> Text { word.replace("렬", "열").replace("녀", "여") }
 
 fn dates_disagree(first: Date?, second: Date?) -> Bool {
   (some(a), some(b)) = (first, second) else return false

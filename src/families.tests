@@ -37,6 +37,18 @@ pub fn answers_xml(given: Str) -> Text {
   xml + "</answers>"
 }
 
+// Each word that stands in for a name, with every way that its hanja is read.
+pub const unnamed: List<(Str, List<Str>)> = [
+  ("女", ["녀", "여"]),
+  ("未詳", ["미상"]),
+  ("失傳", ["실전"]),
+]
+
+// A word in hanja, in hangul and in both.
+pub fn ways_to_write(hanja: Str, readings: [Str]) -> List<Text> {
+  ["/{hanja}"] + readings.flat_map(hangul => ["{hangul}", "{hangul}/{hanja}"])
+}
+
 pub fn branch_name(at: Int) -> Text { "ABCDE"[at..at + 1] }
 
 pub fn branches(people: [Str]) -> List<Submission> {

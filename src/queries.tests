@@ -30,6 +30,19 @@ test "children whose names can't be compared are asked about, unless something t
   ]) == ["Aa other_script([4])", "Ba other_script([2])"]
 }
 
+test "however two branches write an unnamed child, a parent in common only raises a query" {
+  (hanja, readings) = each(families.unnamed)
+  ways = families.ways_to_write(hanja, readings)
+  kind = each("birth", "adoptive")
+  (link, answers) = each(("{kind}-parent=f", ""), ("", "link B/a kind={kind} parent=A/f"))
+  edition = families.answered(["a {each(ways)} {kind}-parent=f", "a {each(ways)} {link}"], answers)
+  expect edition.register.people.size == 3
+
+  questions = find(edition).map(query => query.question)
+  expect not questions.is_empty()
+  expect questions.all(question => question is :same_person(_, :unnamed) | :other_script(_))
+}
+
 test "a line that's undeclared, disputed or missing is asked about" {
   expect asked(["{uncles}; {son} birth-parent=a", "{uncles}; {son} adoptive-parent=b", son])
     == ["Ac line_undeclared", "Bc line_undeclared"]

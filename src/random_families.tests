@@ -15,6 +15,8 @@ const names: List<Str> = [
   "종렬/鍾烈",
   "종열",
   "/女",
+  "녀/女",
+  "여",
   "미상/未詳",
   "종수/未詳",
   "종열/鍾\u{f99f}",
