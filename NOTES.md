@@ -38,7 +38,7 @@ The rest:
 - Names are compared without spaces or invisible characters, and in Unicode's NFC.
 - Spellings that differ only by the initial sound rule, such as 렬 and 열, don't contradict each other, and either follows the table. They aren't a shared name unless the hanja agree.
 - Two children of one parent, by either kind of link, are asked about if nothing tells them apart. If they share no spelling, a branch that gave only one script is asked for both.
-- A word that stands in for a name does so in either attribute. 녀 and 長女 aren't on the list, so they're names. If only the want of a name keeps two children apart, every branch that lists either is asked.
+- A word that stands in for a name does so in either attribute. 長女 isn't on the list, so it's a name. If only the want of a name keeps two children apart, every branch that lists either is asked.
 - Where a lunar year runs into the next solar one, AD 1 follows 1 BC. Years of birth and death count as the same evidence in either calendar.
 - Lines of ancestors diverge where two ancestors in the same place have names that disagree, and agree in neither script. An ancestor's disputed date doesn't keep descendants apart, but they then need evidence of their own.
 - A branch's own generation number never decides a merge, except that a 1 matches the association's founder. Other namesakes who are numbered 1 need other evidence, and are asked about if their records disagree.

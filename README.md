@@ -127,7 +127,7 @@ Unless a `same` answer joins them, they have to come from different branches, sh
 - the day of birth, the day of death, or the years of both
 - being the association's founder: both are numbered 1, and one is the association's own entry, or has been merged with it
 
-The words 女, 여, 未詳, 미상, 失傳 and 실전, as a whole spelling, stand in for a name. Any other word is a name. If two entries share no spelling but such a word, a parent in common isn't enough, and each branch is asked whether they're one person. The other kinds of evidence still count. Such a word isn't compared with the table.
+The words 女, 녀, 여, 未詳, 미상, 失傳 and 실전, as a whole spelling, stand in for a name. Any other word is a name. If two entries share no spelling but such a word, a parent in common isn't enough, and each branch is asked whether they're one person. The other kinds of evidence still count. Such a word isn't compared with the table.
 
 Even with evidence they stay apart, and the editors are asked, if their names, sexes, dates or parents' names disagree, if one died before the other was born, if their lines of ancestors diverge, if either also fits someone who can't be the other, or if someone would become their own ancestor.
 
@@ -145,7 +145,7 @@ These rules are proved of the register just before it's written. They start from
 - **Every branch's entry is kept as it was submitted,** whatever the table or the answers say. Each belongs to exactly one person, and none is invented. The association's own entry keeps the founder's name, but that it keeps his dates is only tested.
 - **A shared name alone never merges two people.** Entries are one person only through recorded matches. Each match has a `same` answer, or else a shared name and [one of the kinds of evidence above](#when-two-entries-are-one-person).
 - **Relatives can't vouch for each other by their names alone.** A parent or a child is evidence only once they've been merged themselves. So a family's first merge needs the association's founder, a `same` answer, a parent in common through a `link` answer, or dates on both sides: a day, or the years of both birth and death.
-- **A word that stands in for a name never merges two people on a common parent alone.** It takes a `same` answer or other evidence, such as dates or a child. This covers only the six words listed above, so two daughters who are both written 녀 can be merged on their father.
+- **A word that stands in for a name never merges two people on a common parent alone.** It takes a `same` answer or other evidence, such as dates or a child. This covers only the seven words listed above, so two daughters who are both written 長女 can be merged on their father.
 - **Entries that contradict each other are never merged,** even through a third entry or by an answer. They contradict each other if they have:
   - different hanja, or hangul that differs by more than the initial sound rule (렬 and 열)
   - different sexes
@@ -168,7 +168,7 @@ The merged people are sorted, parents first, by Stet's graph library. That such 
 - **Refusing answers only for the reasons above.** A program that refused every answer would pass the proofs. Random answers are compared with a plain model, and one test mends slips in 1% of a large lineage's entries with 6,000 answers.
 - **That a link has the effect of a submitted one** on the search for matches and on the letters. Random submissions give the same people and letters when their links are moved into answers, and one test rejoins a large lineage with 6,000 links, mostly between branches.
 - **The text of register.xml.** It's read back on random conflicting submissions and answers, and every entry, name, link, generation, match and answer is checked against their XML.
-- **Ignoring how a name was typed, splitting a syllable into its letters, and knowing the six words that stand in for a name.** The proofs about names take these as given. The initial sound rule is tried on all 11,172 syllables.
+- **Ignoring how a name was typed, splitting a syllable into its letters, and knowing the seven words that stand in for a name.** The proofs about names take these as given. The initial sound rule is tried on all 11,172 syllables.
 - **Keeping entries apart for a rival, or for lines of ancestors that diverge.** Both are judged on what's known at the time of the merge (see NOTES.md), and each merge of the random submissions is compared with a plain model.
 - **Finding the matches that should be found.** A search that merged nobody would pass the proofs. One test splits up and rejoins an invented lineage of 50,000 people.
 - **The comparison with the table, the check of a branch's own generation numbers, the queries, and saving the folder** whole or not at all.

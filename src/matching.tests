@@ -135,8 +135,7 @@ test "an entry that fits both a man and his grandson is merged with neither" {
 }
 
 test "children who have only a word in place of a name aren't merged on their father" {
-  family =
-    "a 재문 generation=1; b {each("/女", "여", "/未詳", "미상", "/失傳", "실전")} birth-parent=a"
+  family = "a 재문 generation=1; b {each("/女", "녀", "여", "/未詳", "미상", "/失傳", "실전")} birth-parent=a"
   expect merged([family, family]) == "Aa=Ba"
 }
 

@@ -26,7 +26,7 @@ fn comparison_key(written: Str) -> Text {
 }
 
 // Old registers write these for a daughter, or for a name that's unknown or lost.
-const stand_ins: List<Str> = ["女", "여", "未詳", "미상", "失傳", "실전"]
+const stand_ins: List<Str> = ["女", "녀", "여", "未詳", "미상", "失傳", "실전"]
 
 // Whether the whole spelling is a word that stands in for a name.
 pub fn Spelling.is_stand_in(self) -> Bool { stand_ins.has(@key) }

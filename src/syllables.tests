@@ -34,7 +34,7 @@ test verdict {
 }
 
 test "a word that stands in for a name counts as no spelling at all" {
-  word = each("女", "여", "未詳", "미상", "失傳", "실전")
+  word = each("女", "녀", "여", "未詳", "미상", "失傳", "실전")
   generation = each(2..=5)
   for given in ["{word}/", "/{word}", "{word}/{word}"] {
     expect verdict(generation, given) == :not_compared
