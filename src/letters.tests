@@ -106,6 +106,12 @@ test "a query about unnamed children says why they're apart" {
   )
 }
 
+test "an unconnected daughter's namesakes are only those who share a real name" {
+  daughters = "a /女 birth-parent=f; b 순이/女 birth-parent=f"
+  expect not says("x /女", daughters, "The name is shared")
+  expect says("x 순이/女", daughters, "The name is shared by 순이(女) [B b], but")
+}
+
 test "a son whose name each branch writes with another form of a hanja is asked about" {
   facts = "born=1815-03-02 birth-parent=f"
   expect says("a /鍾泰 {facts}", "a /鐘泰 {facts}", "This may be the same person as 鐘泰 [B a]")
