@@ -572,6 +572,27 @@ test "the top of each line is asked once, in words that fit where it stands" (se
   })
 }
 
+test "an unconnected entry's namesakes are the numbered people who share a real name and could fit" (
+  seed: u32,
+) {
+  with_random_editions(seed, edition => {
+    all = edition.register.entries()
+    person_of = edition.register.person_of
+    for query in queries.find(edition) {
+      :unconnected(namesakes) = query.question else continue
+      fitting = List
+        .filled_by(all.size, at => Size(at))
+        .filter(
+          other => edition.generation_of(other) is not none
+            and real_names_agree(all[query.entry].name, all[other].name)
+            and can_be_one(edition, person_of, query.entry, other)
+        )
+      expect namesakes.map(other => person_of[other]).sorted()
+        == Set.of(fitting.map(other => person_of[other])).keys().sorted()
+    }
+  })
+}
+
 // The birth that the register shows for an entry's person: the first of the fullest.
 fn shown_birth(all: [Entry], labels: [Size], entry: Size) -> Date? {
   births = with_label(all, labels, entry).filter_map(own => copy own.born)
