@@ -43,6 +43,11 @@ pub fn Name.is_blank(self) -> Bool { @hangul is none and @hanja is none }
 
 pub fn Name.spellings(self) -> List<Spelling> { [@hangul, @hanja].filter_map(spelling => spelling) }
 
+// The spellings that are more than a word that stands in for a name.
+pub fn Name.real_spellings(self) -> List<Spelling> {
+  @spellings().filter(spelling => not spelling.is_stand_in())
+}
+
 // The name as it was written, as in 영호(永浩).
 pub fn Name.label(self) -> Text {
   if @hangul is some(hangul) and @hanja is some(hanja) {

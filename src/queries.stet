@@ -236,13 +236,15 @@ fn about_unconnected(edition: Edition) -> List<Query> {
   queries
 }
 
-// The entries that have a generation, by each spelling of their name.
+// The entries that have a generation, by each spelling of their real name.
 fn numbered_by_name(edition: Edition) -> Map<Text, List<Size>> {
   var numbered = Map<Text, List<Size>>()
   for at, entry in edition.register.entries() {
     if edition.generation_of(at) is none { continue }
 
-    for spelling in entry.name.spellings() { numbered.get_or_insert(spelling.key, []).push(at) }
+    for spelling in entry.name.real_spellings() {
+      numbered.get_or_insert(spelling.key, []).push(at)
+    }
   }
 
   numbered
