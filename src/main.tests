@@ -283,6 +283,35 @@ test "an adopted son who's listed under both fathers is one person" with scenari
   expect_run("", [family], counts(8, 6, 0), "same A/5 with=A/6; line A/5 along=adoptive")
 }
 
+test "a son whom one brother fathered and another adopted is asked about" with scenarios {
+  branches: List<Str> = [
+    "2 종태/鍾泰 birth-parent=f; 3 경수/慶洙 birth-parent=2",
+    "2 종민/鍾敏 birth-parent=f; 3 경수/慶洙 born=1846 adoptive-parent=2",
+  ]
+
+  (answers, expected) = each(
+    ("", counts(7, 5, 2)),
+    ("different A/3 with=B/3", counts(7, 5, 0)),
+    ("same A/3 with=B/3; line B/3 along=adoptive", counts(7, 4, 0)),
+  )
+
+  expect_run("", branches, expected, answers)
+}
+
+test "an adoption between cousins is asked about only with a year of birth" with scenarios {
+  east = """
+    2 종태/鍾泰 birth-parent=f; 3 민수/民洙 birth-parent=2
+    4 상호/相浩 born=1870 birth-parent=3; 5 상철/相哲 birth-parent=3
+    """
+
+  west = """
+    2 종민/鍾敏 birth-parent=f; 3 영수/永洙 birth-parent=2
+    4 상호/相浩 born=1870 adoptive-parent=3; 5 상철/相哲 adoptive-parent=3
+    """
+
+  expect_run("", [east, west], counts(11, 9, 2))
+}
+
 test "a chain of answers that joins two years of birth is refused" with scenarios {
   son = "2 종원 birth-parent=f"
   expect_run(
