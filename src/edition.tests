@@ -17,8 +17,13 @@ import ./register_xml
 // `check` gets some branches, and answers that they can follow.
 fn with_random_input(seed: u32, check: fn(List<Submission>, List<Text>)) {
   var rng = random.new(seed), answering = random.new(~seed)
-  for _ in 0..10 {
-    drawn = random_families.draw(edit rng)
+  for round in 0..13 {
+    drawn = if round < 10 {
+      random_families.draw(edit rng)
+    } else {
+      random_families.draw_kin(edit rng)
+    }
+
     branches = families.branches(drawn.map(people => people[..]))
     check(branches, [])
     check(branches, random_answers.draw_accepted(edit answering, branches))
@@ -300,8 +305,14 @@ test "no merge joins lines that diverge, and any that come to diverge are asked 
 // Whether nothing says that these two entries' people are different.
 fn can_be_one(edition: Edition, labels: [Size], first: Size, second: Size) -> Bool {
   all = edition.register.entries()
-  entry_pairs(labels, first, second)
-      .all(((x, y)) => all[x].branch != all[y].branch and contradictions(all, x, y) == [])
+  entry_pairs(labels, first, second).all(((x, y)) => all[x].branch != all[y].branch)
+    and nothing_tells_apart(edition, labels, first, second)
+}
+
+// The same, even if one branch lists both.
+fn nothing_tells_apart(edition: Edition, labels: [Size], first: Size, second: Size) -> Bool {
+  all = edition.register.entries()
+  entry_pairs(labels, first, second).all(((x, y)) => contradictions(all, x, y) == [])
     and not are_answered_different(edition.answers.different, labels, first, second)
     and not lines_diverge(all, labels, first, second)
     and not ancestors(all, labels, labels[first]).has(labels[second])
@@ -444,6 +455,83 @@ test "each branch is asked once about people born alike under different names, u
             .any(((a, b)) => names_agree(all[a].name, all[b].name)) {
           expect asked_if_one(edition, asked, x, y) == []
         }
+      }
+    }
+  })
+}
+
+// The people whom this entry's person has as parents of these kinds.
+fn parents_by(all: [Entry], labels: [Size], entry: Size, kinds: [Kind]) -> Set<Size> {
+  links = with_label(all, labels, entry).flat_map(own => own.parents)
+  Set.of(links.filter(link => kinds.has(link.kind)).map(link => labels[link.parent]))
+}
+
+// README.md's rule for a possible adoption.
+fn may_be_adoption(edition: Edition, born: Size, adopted: Size) -> Bool {
+  all = edition.register.entries()
+  person_of = edition.register.person_of
+  ours = parents_by(all, person_of, born, [:birth])
+  theirs = parents_by(all, person_of, adopted, [:adoptive])
+  if ours.is_empty() or not parents_by(all, person_of, born, [:adoptive]).is_empty() {
+    return false
+  }
+
+  if theirs.is_empty() or not parents_by(all, person_of, adopted, [:birth]).is_empty() {
+    return false
+  }
+
+  above = [ours, theirs].map(
+    parents => Set.of(
+      parents.keys().flat_map(
+        parent => parents_by(all, person_of, edition.register.people[parent].entries[0], Kind.all)
+          .keys()
+      )
+    )
+  )
+  pairs = entry_pairs(person_of, born, adopted)
+  pairs.any(((x, y)) => real_names_agree(all[x].name, all[y].name))
+    and nothing_tells_apart(edition, person_of, born, adopted)
+    and (above[0].has_any(above[1])
+      or pairs.any(((x, y)) => all[x].born is not none and all[x].born?.year == all[y].born?.year))
+}
+
+// The branches that should be asked whether two people are one, if they aren't born alike.
+fn branches_to_ask(edition: Edition, asked: [Query], first: Size, second: Size) -> List<Text> {
+  all = edition.register.entries()
+  person_of = edition.register.person_of
+  pair = Set.of([person_of[first], person_of[second]])
+  everyone = Set.of(branches_listing(all, person_of, first, second)).keys()
+  doubt = edition.doubts.first_where(
+    each => Set.of([person_of[each.first], person_of[each.second]]) == pair
+  )
+  if doubt is some(found) {
+    return everyone.filter(
+      branch => found.reason == :unnamed
+        or [found.first, found.second].any(at => all[at].branch == branch)
+    )
+  }
+
+  is_asked_for_script = asked.any(
+    query => query.question is :other_script(siblings)
+      and siblings.any(other => Set.of([person_of[query.entry], person_of[other]]) == pair)
+  )
+  if is_asked_for_script { return [] }
+  if may_be_adoption(edition, first, second) or may_be_adoption(edition, second, first) {
+    return everyone
+  }
+
+  []
+}
+
+test "whether two people are one is asked of just the right branches, once each" (seed: u32) {
+  with_random_editions(seed, edition => {
+    asked = queries.find(edition)
+    for at, ours in edition.register.people {
+      for theirs in edition.register.people[..at] {
+        (x, y) = (ours.entries[0], theirs.entries[0])
+        if are_born_alike(edition.register.entries(), edition.register.person_of, x, y) { continue }
+
+        expect asked_if_one(edition, asked, x, y) == branches_to_ask(edition, asked, x, y)
       }
     }
   })

@@ -64,3 +64,36 @@ fn draw_branch(edit rng: random.Rng, facts: [List<Text>]) -> Text {
   rng.shuffle(edit people)
   people.join(";")
 }
+
+const kin_names: List<Str> = ["종렬/鍾烈", "종렬", "종열", "/鍾烈", "종열/鍾列", "녀/女", "여"]
+
+const kin_births: List<Str> = [
+  "", "", "born=1850", "born=1850-03-02", "born=1850-03-02", "born=lunar_1850-03-02",
+  "born=lunar_1849-12-20",
+]
+
+// Branches that agree on two brothers and a nephew, and give them children who are much alike.
+// `draw` seldom has relatives this close.
+pub fn draw_kin(edit rng: random.Rng) -> List<Text> {
+  kinds: List<Str> = ["birth", "birth", "adoptive"]
+  elders = """
+    p0 재문 generation=1; p1 종태 birth-parent=p0; p2 종민 {kinds[rng.below(3)]}-parent=p0
+    p3 영호 birth-parent=p1
+    """
+
+  facts = [kin_names, kin_births, ["", "", "died=1910-01-05"]].map(choices => {
+    List.filled_by(3, _ => "{choices[rng.below(choices.size)]}")
+  })
+
+  List.filled_by(1 + rng.below(3), _ => {
+    var people = "{elders}"
+    for at in 4..5 + rng.below(4) {
+      people += "; p{at}"
+      for choices in facts { people += " " + choices[rng.below(choices.size)] }
+      parent = if rng.below(4) == 0 { rng.below(at) } else { 1 + rng.below(2) }
+      if rng.below(8) > 0 { people += " {kinds[rng.below(3)]}-parent=p{parent}" }
+    }
+
+    people
+  })
+}
