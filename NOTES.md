@@ -17,6 +17,7 @@ SPEC.md is a short brief. These were decided without the association, which may 
 9. Only `same` answers join two entries of one branch.
 10. The rules for `link` answers change no result unless there is one.
 11. No file of answers that's given is silently ignored.
+12. A query changes no merge, link or generation.
 
 ## Other rules that a user would notice
 The association has decided that these stay as built:
@@ -46,6 +47,7 @@ The rest:
 - An entry that gives no birth parent has its birth compared with any that the person's other entries give. The association is asked about the founder's dates as a branch would be.
 - A name isn't compared with the table if its generation is unknown, or if the table lacks that generation or that script. If one script has a word that stands in for a name, the other is still compared.
 - The table is for everyone, unless the association's file says `table-for="sons"`. Then a person whom any entry gives as female isn't compared with it, but one whose sex nobody gives still is. A blank `table-for` counts as missing, and any other value but `everyone` is refused.
+- A possible adoption is judged on all of each person's entries. The pair counts as already asked about if any branch is asked whether they're one, or is asked for both scripts to tell them apart.
 - Namesakes with nothing else in common raise no query. They're only mentioned to a branch whose line doesn't reach the founder, and only if the name that they share is more than a word that stands in for one.
 - Only the top of such a line is asked about, and descendants who inherit a wrong generation number share their ancestor's query.
 - The founder's own ancestors, by birth or adoption, are listed without generations. The query about the top of their line explains that, and asks the branch to confirm the link.

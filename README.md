@@ -133,6 +133,13 @@ Even with evidence they stay apart, and the editors are asked, if their names, s
 
 Two people who have a birth parent and a day of birth in common, but names that disagree, such as 鍾泰 and 鐘泰, stay apart too. Each branch that lists either is asked once whether they're one person, unless one branch lists both, as twins.
 
+A family often records only its own link to an adopted child. So each branch that lists either of two people is asked once whether this is an adoption, even if it lists both, when all of these hold:
+- One has an adoptive parent and no birth parent, and the other a birth parent and no adoptive parent.
+- They share a name that isn't a stand-in word, nothing contradicts, and neither is the other's ancestor.
+- They have the same year of birth, in either calendar, or their two parents have a parent in common, by either kind of link.
+
+The query names both parents, and a pair that's already asked about gets no second one. **Other such pairs go unnoticed,** and the child is listed twice: say, an undated son whom his father's cousin adopted, or one who's written only in hangul by one family and only in hanja by the other.
+
 Calendars aren't converted, but compared by month. A lunar month, leap or not, may fall in the solar month of the same number or either of the next two, running into the next year. A date without a month may be any month of its year. A lunar and a solar date disagree when no month fits both, and the same months decide whether one is surely earlier. They're never the same day.
 
 ## Dates in an impossible order

@@ -1,9 +1,11 @@
 // Explains the near misses: entries that have much in common, but that weren't merged.
 import ./conflicts { Conflict }
 import ./dates { Day }
+import ./entries { Kind }
 import ./evidence { Match }
 import ./groups { Groups }
 import ./leads { Leads }
+import ./register { Person, Register }
 
 pub type Reason =
   | conflict(Conflict)
@@ -14,6 +16,7 @@ pub type Reason =
   | own_ancestor
   | rival
   | born_alike  // the same birth parent and day of birth, but names that disagree
+  | adoption(birth_parent: Size, adoptive_parent: Size)  // each has only one of these entries
 
 // `first` and `second` are entries.
 pub data Doubt { first: Size, second: Size, reason: Reason }
@@ -134,4 +137,84 @@ fn doubt_about_names(groups: Groups, our_leader: Size, their_leader: Size) -> Do
   }
 
   doubt
+}
+
+// What two namesakes need in common for an adoption to be likely. A grandparent is a person.
+type Sign = year_of_birth(i32) | grandparent(Size)
+
+// The namesakes who may be one adopted child, if each family recorded only its own link. A pair may
+// come up in `find` too.
+pub fn find_adoptions(register: Register) -> List<Doubt> {
+  var adopted = Map<(Text, Sign), List<Size>>()
+  for at, person in register.people {
+    if not has_only(person, :adoptive) { continue }
+
+    for key in names_with_signs(register, person) { adopted.get_or_insert(key, []).push(at) }
+  }
+
+  if adopted.is_empty() { return [] }
+
+  var doubts = List<Doubt>()
+  for person in register.people {
+    if not has_only(person, :birth) { continue }
+
+    others = names_with_signs(register, person).flat_map(key => adopted.get(key) else [])
+    doubts.extend(
+      Set.of(others).filter_map(at => doubt_about_adoption(register, person, register.people[at]))
+    )
+  }
+
+  doubts
+}
+
+fn has_only(person: Person, kind: Kind) -> Bool {
+  not person.parents.is_empty() and person.parents.all(link => link.kind == kind)
+}
+
+// Each spelling of the person's real name, with each of their signs.
+fn names_with_signs(register: Register, person: Person) -> List<(Text, Sign)> {
+  var spellings = Set<Text>(), signs = Set<Sign>()
+  for at in person.entries {
+    entry = register.entries()[at]
+    for spelling in entry.name.real_spellings() { spellings.add(spelling.key) }
+    if entry.born is some(born) { signs.add(:year_of_birth(born.year)) }
+  }
+
+  for link in person.parents {
+    for parent in parents_of(register, link.parent) { signs.add(:grandparent(parent)) }
+  }
+
+  spellings.keys().flat_map(key => signs.map(sign => (key, sign)))
+}
+
+fn parents_of(register: Register, person: Size) -> List<Size> {
+  register.people[person].parents.map(link => link.parent)
+}
+
+fn doubt_about_adoption(register: Register, born: Person, adopted: Person) -> Doubt? {
+  all = register.entries()
+  (first, second) = try pairs(born.entries, adopted.entries)
+    .first_where(((ours, theirs)) => all[ours].name.shares_real_name_with(all[theirs].name))
+  if are_told_apart(register.groups, first, second) { return none }
+
+  // Either may have several parents, if the branches dispute them.
+  parents = pairs(born.parents.map(link => link.parent), adopted.parents.map(link => link.parent))
+  (by_birth, by_adoption) = parents.first_where(
+    ((ours, theirs)) => parents_of(register, ours).any(at => parents_of(register, theirs).has(at))
+  ) else parents[0]
+  reason =
+    Reason.adoption(register.people[by_birth].entries[0], register.people[by_adoption].entries[0])
+  Doubt { first, second, reason }
+}
+
+// Whether anything shows that these entries' people are two, besides one branch's listing both.
+fn are_told_apart(groups: Groups, first: Size, second: Size) -> Bool {
+  groups.answered_different(first, second) is not none
+    or groups.contradiction(first, second) is not none
+    or groups.diverging_ancestors(first, second) is not none
+    or groups.would_loop(first, second)
+}
+
+fn pairs(ours: [Size], theirs: [Size]) -> List<(Size, Size)> {
+  ours.flat_map(first => theirs.map(second => (first, second)))
 }

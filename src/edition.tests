@@ -592,21 +592,20 @@ test "the random submissions raise every kind of query" {
   for seed in 0..60 {
     with_random_editions(u32(seed), edition => {
       for query in queries.find(edition) {
-        seen.add(
-          if query.question is :same_person(_, :born_alike) {
-            "born_alike"
-          } else {
-            "{query.question}".cut('(').0
-          }
-        )
+        seen.add(match query.question {
+          :same_person(_, :born_alike) => "born_alike"
+          :same_person(_, :adoption(_, _)) => "adoption"
+          else => "{query.question}".cut('(').0
+        })
       }
     })
   }
 
   expect seen.keys().sorted() == [
-    "above_founder", "birth_and_adoption", "born_alike", "born_before_parent", "departs_from_table",
-    "died_before_birth", "generation_differs", "line_disputed", "line_undeclared", "other_script",
-    "parent_missing", "same_person", "several_parents", "unconnected",
+    "above_founder", "adoption", "birth_and_adoption", "born_alike", "born_before_parent",
+    "departs_from_table", "died_before_birth", "generation_differs", "line_disputed",
+    "line_undeclared", "other_script", "parent_missing", "same_person", "several_parents",
+    "unconnected",
   ]
 }
 

@@ -72,12 +72,13 @@ fn Writer.same_person(self, ours: Size, theirs: Size, reason: Reason) -> Text {
     :unnamed => "a parent in common is not enough to go on, where a word stands in for the name"
     :born_alike =>
       "the records disagree on the name, though they give the same birth parent and day of birth"
+    :adoption(by_birth, by_adoption) => "one has {@who(@own(by_birth))} as the birth parent, and the other has {@who(@own(by_adoption))} as the adoptive parent. This may be an adoption, where each family recorded only its own link"
     :own_ancestor => "the links, taken together, would then make that person their own ancestor"
     :rival =>
       "another entry of that name fits too, and more dates or the hanja would help us to choose"
   }
 
-  "This may be the same person as {@who(theirs)}, but {obstacle}. We have kept them apart for now. Could you tell us whether they are one person?"
+  "This may be the same person as {@who(@own(theirs))}, but {obstacle}. We have kept them apart for now. Could you tell us whether they are one person?"
 }
 
 fn Writer.difference(self, ours: Entry, theirs: Entry, conflict: Conflict) -> Text {
@@ -170,6 +171,14 @@ fn Writer.if_unnumbered(self, entry: Size) -> Str {
 }
 
 fn Writer.entry(self, at: Size) -> read Entry { @edition.register.entries()[at] }
+
+// This branch's entry for the same person, if it has one.
+fn Writer.own(self, at: Size) -> Size {
+  if @entry(at).branch == @branch { return at }
+
+  @edition.register.groups.with_entry(at).first_where(other => @entry(other).branch == @branch)
+    else at
+}
 
 fn Writer.who(self, at: Size) -> Text {
   entry = @entry(at)

@@ -118,6 +118,33 @@ test "a son whose name each branch writes with another form of a hanja is asked 
   expect says("a /鐘泰 {facts}", "a /鍾泰 {facts}", "This may be the same person as 鍾泰 [B a]")
 }
 
+test "a query about an adoption names both parents, by the branch's own entries if it has them" {
+  born = "a 종태 birth-parent=f; c 영호 birth-parent=a"
+  adopted = "b 종민 birth-parent=f; d 영호 adoptive-parent=b"
+  expect says(
+    born,
+    adopted,
+    "the same person as 영호 [B d], but one has 종태 [your a] as the birth parent, and the other has 종민 [B b] as the adoptive parent. This may be an adoption,",
+  )
+
+  edition = families.answered([adopted, "{born}; {adopted}"], "")
+  expect write(edition, Map(), queries.find(edition)).any(
+    letter => letter.branch == "B"
+      and letter.text.contains(
+        "1. 영호 [your c]\nThis may be the same person as 영호 [your d], but one has 종태 [your a] as the birth parent, and the other has 종민 [your b] as"
+      )
+  )
+}
+
+test "of several birth parents, a query about an adoption names the adoptive parent's brother" {
+  son = "c 영호 died=1900-01-02 birth-parent=a"
+  expect first_letter([
+    "a /萬洙; {son}",
+    "a 종태 birth-parent=f; {son}",
+    "b 종민 birth-parent=f; d 영호 adoptive-parent=b",
+  ]).contains("one has 종태 [B a] as the birth parent, and the other has 종민 [C b] as")
+}
+
 test "a query about dates that can't both be right quotes them" {
   letter =
     first_letter(["a 종수 born=1790 birth-parent=f; b 영호 born=1715 died=1700 birth-parent=a"])

@@ -1,9 +1,9 @@
 // Decides what to ask the editors. letters.stet has the wording.
 import graph
 import ./answers { Topic }
-import ./doubts { Reason }
+import ./doubts { Doubt, Reason }
 import ./edition { Edition }
-import ./entries { Entry, Kind, Link, founder_entry }
+import ./entries { Entry, Kind, Link, Pair, founder_entry }
 import ./groups { Groups }
 import ./register { Person, Register }
 
@@ -28,8 +28,7 @@ pub data Query { entry: Size, question: Question }
 
 // Returns the queries in the order of their entries.
 pub fn find(edition: Edition) -> List<Query> {
-  all = about_doubts(edition)
-    + about_scripts(edition.register)
+  all = about_pairs(edition)
     + about_links(edition.register)
     + about_dates(edition.register)
     + about_unconnected(edition)
@@ -58,28 +57,63 @@ table topic_of(question: Question) -> Topic? {
   else                                         => none
 }
 
-// No branch is asked twice about the same two people, even if it lists one of them twice.
-fn about_doubts(edition: Edition) -> List<Query> {
-  groups = edition.register.groups
-  var queries = List<Query>(), asked = Set<(Str, Size, Size)>()
-  for doubt in edition.doubts + doubts.find_born_alike(groups) {
+// The queries about whether two people are one.
+fn about_pairs(edition: Edition) -> List<Query> {
+  register = edition.register
+  groups = register.groups
+  var queries =
+    about_doubts(groups, edition.doubts + doubts.find_born_alike(groups)) + about_scripts(register)
+  queries += about_doubts(groups, not_yet_asked(groups, doubts.find_adoptions(register), queries))
+  queries
+}
+
+// No branch is asked twice about the same two people, even if it lists both, or one of them twice.
+fn about_doubts(groups: Groups, found: [Doubt]) -> List<Query> {
+  var queries = List<Query>(), asked = Set<(Str, Pair)>()
+  for doubt in found {
     for (ours, theirs) in [(doubt.first, doubt.second), (doubt.second, doubt.first)] {
       for entry in entries_to_ask(groups, ours, doubt.reason) {
-        if asked.put((groups.entries[entry].branch, groups.leaders[ours], groups.leaders[theirs])) {
+        if asked.put((groups.entries[entry].branch, people_of(groups, ours, theirs))) {
           queries.push(Query { entry, question: :same_person(theirs, doubt.reason) })
         }
       }
-
-      if groups.entries[ours].branch == groups.entries[theirs].branch { break }
     }
   }
 
   queries
 }
 
-// Most doubts are about two entries, but any branch that lists a person may know their name.
+// Most doubts are about two entries, but any branch that lists a person may know their name, or
+// know of an adoption.
 fn entries_to_ask(groups: Groups, entry: Size, reason: Reason) -> List<Size> {
-  if reason is :unnamed | :born_alike { copy groups.with_entry(entry) } else { [entry] }
+  if reason is :unnamed | :born_alike | :adoption(_, _) {
+    copy groups.with_entry(entry)
+  } else {
+    [entry]
+  }
+}
+
+// The doubts about two people whom none of these queries, to any branch, asks about together.
+fn not_yet_asked(groups: Groups, found: [Doubt], queries: [Query]) -> List<Doubt> {
+  var open = Set.of(found.map(doubt => people_of(groups, doubt.first, doubt.second)))
+  for query in queries {
+    others: List<Size> = match query.question {
+      :same_person(other, _) => [other]
+      :other_script(siblings) => siblings
+      else => []
+    }
+
+    for other in others { _ = open.swap_remove(people_of(groups, query.entry, other)) }
+  }
+
+  found.filter(doubt => open.has(people_of(groups, doubt.first, doubt.second)))
+}
+
+// The leaders of two entries' people, whichever way round the entries are given.
+fn people_of(groups: Groups, first: Size, second: Size) -> Pair {
+  ours = groups.leaders[first]
+  theirs = groups.leaders[second]
+  (min(ours, theirs), max(ours, theirs))
 }
 
 // Two children of one parent may be one person without sharing a name, if one branch gives only

@@ -157,6 +157,46 @@ test "twins aren't asked about, nor brothers without one day of birth and one bi
   expect asked(["a 종태 {facts}", "a 종대 {other}"]) == []
 }
 
+// The branches' entries that are asked about a possible adoption.
+fn asked_if_adopted(branches: [Str]) -> Text {
+  asked(branches).filter(query => query.contains(", adoption(")).map(query => query[..2]).join(" ")
+}
+
+test "a possible adoption takes a real name, and a year of birth or parents who are siblings" {
+  (ours, theirs, expected) = each(
+    ("영호 birth-parent=a", "영호 adoptive-parent=b", "Ac Bc"),
+    ("영호 adoptive-parent=a", "영호 birth-parent=y", "Ac Bc"),
+    ("영호 born=1850-06 birth-parent=a", "영호 born=lunar_1850 adoptive-parent=x", "Ac Bc"),
+    ("영호 born=1850 birth-parent=a", "영호 adoptive-parent=x", ""),
+    ("영호 born=1850 birth-parent=a", "영호 born=1851 adoptive-parent=b", ""),
+    ("영호 birth-parent=a", "영호 birth-parent=b", ""),
+    ("영호 birth-parent=a", "영호 birth-parent=x adoptive-parent=b", ""),
+    ("영호 birth-parent=a", "/永浩 adoptive-parent=b", ""),
+    ("녀/女 born=1850 birth-parent=a", "녀/女 born=1850 adoptive-parent=b", ""),
+  )
+
+  elders = "b 종태 birth-parent=f; x 만수; y 종민 adoptive-parent=f"
+  expect asked_if_adopted(["a 종수 birth-parent=f; c {ours}", "{elders}; c {theirs}"]) == expected
+}
+
+test "each branch is asked once about a possible adoption, even if it lists both" {
+  born = "{uncles}; c 영호 birth-parent=a"
+  adopted = "d 영호 adoptive-parent=b"
+  expect asked_if_adopted(["{born}; {adopted}"]) == "Ac"
+  expect asked_if_adopted([born, "{born}; {adopted}", "{uncles}; {adopted}"]) == "Ac Bc Cd"
+}
+
+test "a man isn't taken for the namesake whom he adopted" {
+  expect asked_if_adopted(["a 종수 born=1820 birth-parent=f; b 종수 born=1820 adoptive-parent=a"])
+    == ""
+}
+
+test "a pair that's already asked about isn't asked about as an adoption, even of a third branch" {
+  born = "{uncles}; c 영호 birth-parent=a"
+  expect asked([born, born, "{uncles}; c 영호 adoptive-parent=a"])
+    == ["Ac same_person(12, kind_of_link)", "Cc same_person(4, kind_of_link)"]
+}
+
 test "a birth is compared with the date that the register shows for the birth parent" {
   father = "a 종수 birth-parent=f"
   expect asked(["{father}; c 영호 born=1819 birth-parent=a", "{father} born=1820"])
