@@ -188,6 +188,23 @@ test "variant hanja are asked about, and twins aren't" with scenarios {
   )
 }
 
+test "a child whom one branch lists twice, in two spellings, is asked about" with scenarios {
+  birth = "born=1815-03-02 birth-parent=f"
+  (family, entries) = each(
+    ("2 종렬 birth-parent=f; 3 종열 birth-parent=f", 4),
+    ("2 종렬 {birth}; 3 종열 {birth}", 4),
+    ("2 종렬 {birth}; 3 /鍾烈 {birth}; 4 종태 birth-parent=f", 5),
+  )
+
+  (answers, expected) = each(
+    ("", counts(entries, entries - 1, 1)),
+    ("different A/2 with=A/3", counts(entries, entries - 1, 0)),
+    ("same A/2 with=A/3", counts(entries, entries - 2, 0)),
+  )
+
+  expect_run("", [family], expected, answers)
+}
+
 test "impossible dates are asked about, and unlikely ones aren't" with scenarios {
   family = """
     a 종수 birth-parent=f born=1715 died=1700
