@@ -451,9 +451,6 @@ test "each branch is asked once about people born alike under different names, u
           are_different = are_answered_different(edition.answers.different, person_of, x, y)
           expect asked_if_one(edition, asked, x, y)
             == if are_twins or are_different { [] } else { branches }
-        } else if not entry_pairs(person_of, x, y)
-            .any(((a, b)) => names_agree(all[a].name, all[b].name)) {
-          expect asked_if_one(edition, asked, x, y) == []
         }
       }
     }
@@ -495,6 +492,25 @@ fn may_be_adoption(edition: Edition, born: Size, adopted: Size) -> Bool {
       or pairs.any(((x, y)) => all[x].born is not none and all[x].born?.year == all[y].born?.year))
 }
 
+// README.md's rule for a child whom this branch may have listed twice, in two spellings.
+fn may_be_respelled(edition: Edition, branch: Str, first: Size, second: Size) -> Bool {
+  all = edition.register.entries()
+  person_of = edition.register.person_of
+  pairs = entry_pairs(person_of, first, second).map(((x, y)) => (copy all[x], copy all[y]))
+  sound_alike = pairs.any(
+    ((a, b)) => tidied(a.name.hangul) is some(x)
+      and tidied(b.name.hangul) is some(y)
+      and x != y
+      and sound_of(x) == sound_of(y)
+  )
+  parents_by(all, person_of, first, Kind.all).has_any(parents_by(all, person_of, second, Kind.all))
+    and pairs.any(
+      ((a, b)) => a.branch == branch and b.branch == branch and not names_agree(a.name, b.name)
+    )
+    and nothing_tells_apart(edition, person_of, first, second)
+    and (sound_alike or pairs.any(((a, b)) => a.born?.day is not none and a.born == b.born))
+}
+
 // The branches that should be asked whether two people are one, if they aren't born alike.
 fn branches_to_ask(edition: Edition, asked: [Query], first: Size, second: Size) -> List<Text> {
   all = edition.register.entries()
@@ -520,7 +536,7 @@ fn branches_to_ask(edition: Edition, asked: [Query], first: Size, second: Size) 
     return everyone
   }
 
-  []
+  everyone.filter(branch => may_be_respelled(edition, branch, first, second))
 }
 
 test "whether two people are one is asked of just the right branches, once each" (seed: u32) {
