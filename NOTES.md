@@ -38,7 +38,8 @@ The rest:
 - Two submissions can't have the same branch name, even with different capitals. The name can't have a slash or a control character, have more than 251 bytes (83 syllables), or be `association`, which stands for the association's own entry for the founder.
 - Names are compared without spaces or invisible characters, and in Unicode's NFC.
 - Spellings that differ only by the initial sound rule, such as 렬 and 열, don't contradict each other, and either follows the table. They aren't a shared name unless the hanja agree.
-- Two children of one parent, by either kind of link, are asked about if nothing tells them apart. If they share no spelling, a branch that gave only one script is asked for both.
+- Two children of one parent, by either kind of link, are asked about if nothing tells them apart. If they share no spelling, a branch that gave only one script is asked for both. But if one branch lists the two in different spellings, they're asked about only as README.md says.
+- For a child whom one branch may list in two spellings, the parent, the hangul, the day of birth and whatever tells them apart may come from any of their entries. A pair that's already asked about gets no second query.
 - A word that stands in for a name does so in either attribute. 長女 isn't on the list, so it's a name. If only the want of a name keeps two children apart, every branch that lists either is asked.
 - Where a lunar year runs into the next solar one, AD 1 follows 1 BC. Years of birth and death count as the same evidence in either calendar.
 - Lines of ancestors diverge where two ancestors in the same place have names that disagree, and agree in neither script. An ancestor's disputed date doesn't keep descendants apart, but they then need evidence of their own.

@@ -133,6 +133,12 @@ Even with evidence they stay apart, and the editors are asked, if their names, s
 
 Two people who have a birth parent and a day of birth in common, but names that disagree, such as 鍾泰 and 鐘泰, stay apart too. Each branch that lists either is asked once whether they're one person, unless one branch lists both, as twins.
 
+If one branch lists two children of one parent who share no spelling, and nothing tells them apart, it's asked once whether they're one person if either holds:
+- Their hangul differs only by the initial sound rule, as 종렬 and 종열 do.
+- They have no script in common, as with 종렬 and 鍾烈, and have the same day of birth.
+
+**Its other children in different scripts raise no query,** and nor do twins whose names disagree.
+
 A family often records only its own link to an adopted child. So each branch that lists either of two people is asked once whether this is an adoption, even if it lists both, when all of these hold:
 - One has an adoptive parent and no birth parent, and the other a birth parent and no adoptive parent.
 - They share a name that isn't a stand-in word, nothing contradicts, and neither is the other's ancestor.

@@ -1,7 +1,7 @@
 // Explains the near misses: entries that have much in common, but that weren't merged.
 import ./conflicts { Conflict }
 import ./dates { Day }
-import ./entries { Kind }
+import ./entries { Entry, Kind }
 import ./evidence { Match }
 import ./groups { Groups }
 import ./leads { Leads }
@@ -205,6 +205,72 @@ fn doubt_about_adoption(register: Register, born: Person, adopted: Person) -> Do
   reason =
     Reason.adoption(register.people[by_birth].entries[0], register.people[by_adoption].entries[0])
   Doubt { first, second, reason }
+}
+
+// What two siblings who share no spelling need in common to be taken for one.
+type Likeness = sound(List<Char>) | born(Day)
+
+// The children whom one branch may have listed twice under one parent, in two spellings. A pair may
+// come up more than once, here and in the other searches.
+pub fn find_respelled(register: Register) -> List<Doubt> {
+  var siblings = Map<(Size, Likeness), List<Size>>()
+  for at, person in register.people {
+    for likeness in likenesses(register, person) {
+      for parent in Set.of(parents_of(register, at)) {
+        siblings.get_or_insert((parent, likeness), []).push(at)
+      }
+    }
+  }
+
+  var doubts = List<Doubt>()
+  for _, alike in siblings {
+    for at, later in alike {
+      doubts.extend(
+        alike[..at].flat_map(earlier => doubts_about_spellings(register, earlier, later))
+      )
+    }
+  }
+
+  doubts
+}
+
+fn likenesses(register: Register, person: Person) -> Set<Likeness> {
+  var found = Set<Likeness>()
+  for at in person.entries {
+    entry = register.entries()[at]
+    if entry.name.hangul is some(hangul) { found.add(:sound(hangul.sound())) }
+    if entry.born?.exact_day() is some(day) { found.add(:born(day)) }
+  }
+
+  found
+}
+
+// Returns a doubt for each branch that lists both people, with no spelling in common. Another
+// branch's entries may give the hangul or the day.
+fn doubts_about_spellings(register: Register, ours: Size, theirs: Size) -> List<Doubt> {
+  all = register.entries()
+  entry_pairs = pairs(register.people[ours].entries, register.people[theirs].entries)
+  if not entry_pairs.any(((first, second)) => may_be_respelled(all[first], all[second])) {
+    return []
+  }
+
+  entry_pairs
+    .filter(
+      ((first, second)) => all[first].branch == all[second].branch
+        and not all[first].name.is_shared_with(all[second].name)
+        and not are_told_apart(register.groups, first, second)
+    )
+    .map(((first, second)) => Doubt { first, second, reason: :listed_twice })
+}
+
+fn may_be_respelled(first: Entry, second: Entry) -> Bool {
+  (first.name.hangul is some(ours)
+      and second.name.hangul is some(theirs)
+      and ours.key != theirs.key
+      and ours.sound() == theirs.sound())
+    or (first.born is some(our_birth)
+      and second.born is some(their_birth)
+      and our_birth.is_same_day(their_birth))
 }
 
 // Whether anything shows that these entries' people are two, besides one branch's listing both.

@@ -611,6 +611,8 @@ test "the random submissions raise every kind of query" {
         seen.add(match query.question {
           :same_person(_, :born_alike) => "born_alike"
           :same_person(_, :adoption(_, _)) => "adoption"
+          :same_person(other, :listed_twice)
+            if edition.doubts.all(doubt => doubt.second != other) => "respelled"
           else => "{query.question}".cut('(').0
         })
       }
@@ -620,8 +622,8 @@ test "the random submissions raise every kind of query" {
   expect seen.keys().sorted() == [
     "above_founder", "adoption", "birth_and_adoption", "born_alike", "born_before_parent",
     "departs_from_table", "died_before_birth", "generation_differs", "line_disputed",
-    "line_undeclared", "other_script", "parent_missing", "same_person", "several_parents",
-    "unconnected",
+    "line_undeclared", "other_script", "parent_missing", "respelled", "same_person",
+    "several_parents", "unconnected",
   ]
 }
 

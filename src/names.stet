@@ -31,6 +31,9 @@ const stand_ins: List<Str> = ["女", "녀", "여", "未詳", "미상", "失傳",
 // Whether the whole spelling is a word that stands in for a name.
 pub fn Spelling.is_stand_in(self) -> Bool { stand_ins.has(@key) }
 
+// Spellings that differ only by the initial sound rule have the same sound.
+pub fn Spelling.sound(self) -> List<Char> { @key.char_list().map(initial_form) }
+
 pub data Name { hangul: Spelling?, hanja: Spelling? }
 
 // Returns none if both spellings are blank.

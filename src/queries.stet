@@ -63,7 +63,12 @@ fn about_pairs(edition: Edition) -> List<Query> {
   groups = register.groups
   var queries =
     about_doubts(groups, edition.doubts + doubts.find_born_alike(groups)) + about_scripts(register)
-  queries += about_doubts(groups, not_yet_asked(groups, doubts.find_adoptions(register), queries))
+
+  // Adoptions come first, since their query says more, and goes to more branches.
+  for found in [doubts.find_adoptions(register), doubts.find_respelled(register)] {
+    queries += about_doubts(groups, not_yet_asked(groups, found, queries))
+  }
+
   queries
 }
 

@@ -157,6 +157,41 @@ test "twins aren't asked about, nor brothers without one day of birth and one bi
   expect asked(["a 종태 {facts}", "a 종대 {other}"]) == []
 }
 
+test "one branch's children in two spellings are asked about, if they sound or were born alike" {
+  day = "born=1815-03-02"
+  (first, second, is_asked) = each(
+    ("종렬", "종열", true),
+    ("종렬/鍾烈", "종열 born=1815", true),
+    ("녀", "여", true),
+    ("종렬 {day}", "/鍾烈 {day}", true),
+    ("종렬", "/鍾烈", false),
+    ("종렬 born=1815-03", "/鍾烈 born=1815-03", false),
+    ("종렬 {day}", "/鍾烈 born=lunar_1815-03-02", false),
+    ("종렬 born=1815", "종열 born=1816", false),
+    ("종렬/鍾烈", "종열/鍾列", false),
+    ("종렬 {day} sex=male", "/鍾烈 {day} sex=female", false),
+    ("종렬 {day}", "종태 {day}", false),
+  )
+
+  family = "a {first} birth-parent=f; b {second} {each("birth", "adoptive")}-parent=f"
+  expect asked([family]) == if is_asked { ["Aa same_person(3, listed_twice)"] } else { [] }
+}
+
+test "only a branch that lists both spellings is asked, and another's entry may settle it" {
+  twice = "a 종렬 born=1815-03-02 birth-parent=f; b /鍾泰 born=1815-03-02 birth-parent=f"
+  expect asked([twice, "a 종렬 birth-parent=f"]) == ["Aa same_person(3, listed_twice)"]
+  expect asked([twice, twice])
+    == ["Aa same_person(3, listed_twice)", "Ba same_person(6, listed_twice)"]
+  expect asked([twice, "a 종렬/鍾烈 birth-parent=f"]) == []
+}
+
+test "a child in two spellings is still asked about once another branch gives both scripts" {
+  expect asked([
+    "a 종렬 born=1815-03-02 died=1880-01-02 birth-parent=f; b /鍾烈 born=1815-03-02 birth-parent=f",
+    "a 종렬/鍾烈 died=1880-01-02",
+  ]) == ["Aa same_person(3, listed_twice)"]
+}
+
 // The branches' entries that are asked about a possible adoption.
 fn asked_if_adopted(branches: [Str]) -> Text {
   asked(branches).filter(query => query.contains(", adoption(")).map(query => query[..2]).join(" ")
