@@ -1,9 +1,7 @@
 # Notes
 
 ## Open questions
-SPEC.md is a short brief. These were decided without the association, which may want otherwise.
-- **Should an answer be able to settle a query about a link?** None does: an answer can add a link, but can't withdraw one that was submitted. A child with two parents of one kind, or with one parent by both birth and adoption, is asked about until a branch resubmits, even after a `line` answer.
-- **Should a query about a wrong generation number be shared across a `link`?** It is, since the entry counts as giving that parent for queries. So if an entry's number is out by as much as its linked parent's, only the parent's branch is asked, and its letter lists the other's entries.
+None.
 
 ## Rules that must always hold
 1. A shared name alone never merges two people.
@@ -31,6 +29,8 @@ The association has decided that these stay as built:
 - Letters are in English, with names as the branches wrote them.
 - A word such as 미상 (unknown) contradicts a real name until it's set aside.
 - Unnamed children of one parent are asked about in pairs.
+- No answer withdraws a submitted link. A child with two parents of one kind, or with one parent by both birth and adoption, is asked about until a branch resubmits, even after a `line` answer.
+- A query about a wrong generation number is shared across a `link`. If an entry's number is out by as much as its linked parent's, only the parent's branch is asked, and its letter lists the other's entries.
 
 The rest:
 - The order of the files on the command line changes nothing.
