@@ -9,7 +9,7 @@ Building needs Python 3.11 or later, whose `xml.etree.ElementTree` reads the fil
 
 This writes `register.xml`, and a letter for each branch in `queries/`. [examples/draft](examples/draft) has that output, for an invented family. When the editors have answered, [record their answers](#recording-the-editors-answers) and run it again with another `--out`, since a folder that has anything in it is never replaced.
 
-It exits with 0 when the folder is written, even if there are queries, 1 for an invalid file or an answer that can't be followed, 2 for a wrong option, one that's given twice or an unreadable file, and 3 if the folder can't be created. A lineage of 50,000 people in 280,000 entries takes about 10 seconds, and one five times as large takes about a minute and 1.5 GB. Thousands of answers add little to that. Time grows with about the cube of the number of branches that list one disputed ancestor: 100 branches that dispute 100 ancestors also take about 10 seconds. Unnamed children of one parent are asked about in pairs, so those queries grow with the square of the branches that list them.
+It exits with 0 when the folder is written, even if there are queries, 1 for an invalid file or an answer that can't be followed, 2 for a wrong option, one that's given twice or an unreadable file, and 3 if the folder can't be created. A lineage of 50,000 people in 280,000 entries takes about 10 seconds, and one five times as large takes about a minute and 1.5 GB. Thousands of answers add little to that. Time grows with about the cube of the number of branches that list one disputed ancestor: 100 branches that dispute 100 ancestors also take about 10 seconds. Unnamed children of one parent are asked about in pairs, so those queries grow with the square of the branches that list them. Possible adoptions are asked about in pairs too, so there are many where cousins often share a name.
 
 ## The files
 The association's file names the founder, who is generation 1. A generation may have several syllables, each `first` or `last` in the given name.
@@ -184,6 +184,8 @@ The merged people are sorted, parents first, by Stet's graph library. That such 
 - **Ignoring how a name was typed, splitting a syllable into its letters, and knowing the seven words that stand in for a name.** The proofs about names take these as given. The initial sound rule is tried on all 11,172 syllables.
 - **Keeping entries apart for a rival, or for lines of ancestors that diverge.** Both are judged on what's known at the time of the merge (see NOTES.md), and each merge of the random submissions is compared with a plain model.
 - **Finding the matches that should be found.** A search that merged nobody would pass the proofs. One test splits up and rejoins an invented lineage of 50,000 people.
-- **The comparison with the table, the check of a branch's own generation numbers, the queries, and saving the folder** whole or not at all.
+- **Which branches are asked whether two people are one,** as for a possible adoption or a child in two spellings, and who is listed as a namesake. Both are compared with a plain model on the random submissions. The queries are worked out from the finished register, which that code can only read.
+- **Refusing an option that's given twice,** so that no file of answers is ignored.
+- **The comparison with the table, the check of a branch's own generation numbers, the other queries, and saving the folder** whole or not at all.
 
 The random submissions have sexes, both calendars, leap months, variant spellings and words that stand in for a name. Tests check that they reach every kind of evidence, every reason for keeping entries apart, and every kind of query, and that the random answers are refused for each kind of clash.
