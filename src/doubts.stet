@@ -16,7 +16,7 @@ pub type Reason =
   | own_ancestor
   | rival
   | born_alike  // the same birth parent and day of birth, but names that disagree
-  | adoption(birth_parent: Size, adoptive_parent: Size)  // each has only one of these entries
+  | adoption(birth_parent: Size, adoptive_parent: Size)  // an entry for each one's parent
 
 // `first` and `second` are entries.
 pub data Doubt { first: Size, second: Size, reason: Reason }
@@ -191,6 +191,7 @@ fn parents_of(register: Register, person: Size) -> List<Size> {
   register.people[person].parents.map(link => link.parent)
 }
 
+// The two people have to have a sign in common.
 fn doubt_about_adoption(register: Register, born: Person, adopted: Person) -> Doubt? {
   all = register.entries()
   (first, second) = try pairs(born.entries, adopted.entries)
@@ -207,7 +208,7 @@ fn doubt_about_adoption(register: Register, born: Person, adopted: Person) -> Do
   Doubt { first, second, reason }
 }
 
-// What two siblings who share no spelling need in common to be taken for one.
+// What two siblings who share no spelling need in common to be asked about.
 type Likeness = sound(List<Char>) | born(Day)
 
 // The children whom one branch may have listed twice under one parent, in two spellings. A pair may
