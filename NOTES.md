@@ -1,21 +1,15 @@
 # Notes
 
-## Open questions
-None.
-
 ## Rules that must always hold
-1. A shared name alone never merges two people.
+1. A shared name alone never merges two people. Nor does a common parent, if all that they share of a name is a word that stands in for one.
 2. Entries that contradict each other, in facts that weren't set aside, are never merged, even through a third or by an answer. That includes months across calendars.
 3. Nobody becomes their own ancestor, even by an answer.
 4. Nobody is left out, and every birth link and adoptive link that was submitted, or that an answer gives, is in the register, as that kind of link. There are no other links.
 5. Generations are counted from the founder along the declared line, and never guessed.
 6. Every entry stays as its branch wrote it, even if the name departs from the table, the dates are in an impossible order, a fact was set aside or an answer gives it a parent. Each name or date that's shown for a person comes from one of their entries, and wasn't set aside.
-7. A word that stands in for a name never merges two people on a common parent alone.
-8. No answer is silently overruled. In every register that's written, `same` entries are one person, `different` entries are two, and a chosen line is the one counted.
-9. Only `same` answers join two entries of one branch.
-10. The rules for `link` answers change no result unless there is one.
-11. No file of answers that's given is silently ignored.
-12. A query changes no merge, link or generation.
+7. No answer is silently overruled, and no file of answers that's given is silently ignored. In every register that's written, `same` entries are one person, `different` entries are two, and a chosen line is the one counted.
+8. Only `same` answers join two entries of one branch.
+9. A query changes no merge, link or generation.
 
 ## Other rules that a user would notice
 The association has decided that these stay as built:

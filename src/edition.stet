@@ -102,7 +102,7 @@ pub fn Edition.of(
     }
   }
 
-  // Only an answer links two branches, so the rules for such links change nothing without one.
+  // Only an answer links one branch's entry to another's.
   claim if succeeds {
     every at, entry in result.register.groups.entries {
       every link in entry.parents {
