@@ -106,30 +106,43 @@ test "the examples give the files in both drafts, in either order" with scenario
   })
 }
 
-// Merges branches that each begin with the founder, f, who's added if he's left out. `attributes`
-// are those of <lineage>.
-fn expect_run(attributes: Str, branches: [Str], expected: CommandResult, answers: Str? = none) {
-  table = """
+// The association's file, with the syllables up to the `last` generation.
+fn table_up_to(last: Int, attributes: Str = "", founder_born: Str = "1790") -> Text {
+  syllables: List<Str> = [
+    `<syllable generation="2" position="first" hangul="종" hanja="鍾"/>`,
+    `<syllable generation="3" position="last" hangul="수" hanja="洙"/>`,
+    `<syllable generation="4" position="first" hangul="상" hanja="相"/>`,
+  ]
+
+  """
     <lineage name="해솔 한씨" {attributes}>
-      <founder hangul="재문" hanja="在文" born="1790"/>
-      <syllable generation="2" position="first" hangul="종" hanja="鍾"/>
-      <syllable generation="3" position="last" hangul="수" hanja="洙"/>
+      <founder hangul="재문" hanja="在文" born="{founder_born}"/>
+      {syllables[..last - 1].join("")}
     </lineage>
     """
+}
 
+const founder = "f 재문/在文 generation=1"
+
+// Submissions from A, B and so on, which each list the founder before these people.
+fn with_founder(branches: [Str]) -> List<Text> {
+  List.filled_by(
+    branches.size,
+    at => families.submission_xml(families.branch_name(at), "{founder}; {branches[at]}"),
+  )
+}
+
+fn east(people: Str) -> Text { families.submission_xml("동파", people) }
+fn west(people: Str) -> Text { families.submission_xml("서파", people) }
+
+// Merges these submissions, and checks that a register is written just if the run succeeds.
+fn expect_run(table: Str, branches: [Text], expected: CommandResult, answers: Str? = none) {
   scenarios.run(main, autostart: false, () => {
     write_file("table.xml", table)
     var command = "--table table.xml --out draft"
-    for at, people in branches {
-      branch = families.branch_name(at)
-      whole = if people.starts_with("f ") {
-        "{people}"
-      } else {
-        "f 재문/在文 generation=1; {people}"
-      }
-
-      write_file("{branch}.xml", families.submission_xml(branch, whole))
-      command += " {branch}.xml"
+    for at, submission in branches {
+      write_file("branch{at}.xml", submission)
+      command += " branch{at}.xml"
     }
 
     if answers is some(given) {
@@ -152,12 +165,12 @@ test "unnamed children are asked about, unless a child of their own joins them" 
   daughter = "a /女 birth-parent=f"
   father = "a 미상 birth-parent=f; b 민수 birth-parent=a born=1843-05-06"
   (family, expected) = each((daughter, counts(5, 3, 2)), (father, counts(7, 3, 0)))
-  expect_run("", [family, family], expected)
+  expect_run(table_up_to(3), with_founder([family, family]), expected)
 }
 
 test "two daughters who are written 녀(女) stay apart, and both branches are asked" with scenarios {
   daughter = "a 녀/女 sex=female birth-parent=f"
-  expect_run("", [daughter, daughter], counts(5, 3, 2))
+  expect_run(table_up_to(3), with_founder([daughter, daughter]), counts(5, 3, 2))
 }
 
 // The founder's four sons, with these dates of birth.
@@ -169,21 +182,24 @@ fn sons(births: [Str]) -> Text {
 test "sons are asked about if no month fits both calendars" with scenarios {
   lunar = sons(["lunar_1820-01-02", "lunar_1823-03", "lunar_1825-03", "lunar_1827"])
   solar = sons(["1821-12-20", "1823-06-01", "1825-02-28", "1828-03"])
-  expect_run("", [lunar, solar], counts(11, 9, 8))
+  expect_run(table_up_to(3), with_founder([lunar, solar]), counts(11, 9, 8))
 }
 
 test "sons are merged if a month fits both calendars" with scenarios {
   lunar = sons(["lunar_1820-12-29", "lunar_1822-03L-10", "lunar_1825-03-02", "lunar_1827"])
   solar = sons(["1821-02-01", "1822-05-01", "1825-03-02", "1828-02"])
-  expect_run("", [lunar, solar], counts(11, 5, 0))
+  expect_run(table_up_to(3), with_founder([lunar, solar]), counts(11, 5, 0))
 }
 
 test "variant hanja are asked about, and twins aren't" with scenarios {
   elder = "birth-parent=f born=1815-03-02"
   twin = "birth-parent=f born=1819-07-08"
   expect_run(
-    "",
-    ["a /鍾泰 {elder}; b 종민 {twin}; c 종원 {twin}", "a /鐘泰 {elder}; b 종민 {twin}"],
+    table_up_to(3),
+    with_founder([
+      "a /鍾泰 {elder}; b 종민 {twin}; c 종원 {twin}",
+      "a /鐘泰 {elder}; b 종민 {twin}",
+    ]),
     counts(8, 5, 3),
   )
 }
@@ -202,7 +218,7 @@ test "a child whom one branch lists twice, in two spellings, is asked about" wit
     ("same A/2 with=A/3", counts(entries, entries - 2, 0)),
   )
 
-  expect_run("", [family], expected, answers)
+  expect_run(table_up_to(3), with_founder([family]), expected, answers)
 }
 
 test "impossible dates are asked about, and unlikely ones aren't" with scenarios {
@@ -212,21 +228,24 @@ test "impossible dates are asked about, and unlikely ones aren't" with scenarios
     c 민수 adoptive-parent=b line=adoptive born=1818
     """
 
-  expect_run("", [family], counts(5, 4, 2))
+  expect_run(table_up_to(3), with_founder([family]), counts(5, 4, 2))
 }
 
 test "a table that's for sons raises no query about a daughter" with scenarios {
   expect_run(
-    "table-for='sons'",
-    ["a 순이 sex=female birth-parent=f; b 영호 birth-parent=f", "a 순이 birth-parent=f"],
+    table_up_to(3, "table-for='sons'"),
+    with_founder([
+      "a 순이 sex=female birth-parent=f; b 영호 birth-parent=f",
+      "a 순이 birth-parent=f",
+    ]),
     counts(6, 3, 1),
   )
 }
 
 test "a table that's for anyone but sons or everyone is refused" with scenarios {
   expect_run(
-    "table-for='men'",
-    ["a 종수"],
+    table_up_to(3, "table-for='men'"),
+    with_founder(["a 종수"]),
     refused(1, `table.xml: <lineage name="해솔 한씨">: table-for="men" should be sons or everyone`),
   )
 }
@@ -268,7 +287,7 @@ test "an option that's given twice is refused, even with the same value" with sc
 
 test "what's confirmed isn't asked again" with scenarios {
   family = """
-    f 재문/在文 generation=1 birth-parent=0; 0 영길 born=1760; 2 영호 birth-parent=f
+    {founder} birth-parent=0; 0 영길 born=1760; 2 영호 birth-parent=f
     3 종수 birth-parent=f born=1720 died=1710; 4 종태 birth-parent=f generation=3
     5 민수 birth-parent=4 generation=4; 6 철민 birth-parent=f
     """
@@ -278,14 +297,23 @@ test "what's confirmed isn't asked again" with scenarios {
     confirm A/4 about=generation; confirm A/6 about=dates
     """
 
-  expect_run("", [family, "2 영호 birth-parent=f"], counts(10, 7, 1, unnumbered: 1), answers)
+  branches = [
+    families.submission_xml("A", family),
+    families.submission_xml("B", "{founder}; 2 영호 birth-parent=f"),
+  ]
+
+  expect_run(table_up_to(3), branches, counts(10, 7, 1, unnumbered: 1), answers)
 }
 
 test "an entry that fits two different people is asked about with each" with scenarios {
   son = "2 종수 birth-parent=f"
   expect_run(
-    "",
-    ["{son}; 3 종원 birth-parent=f born=1823", "{son}; 3 종원 birth-parent=f born=1825", son],
+    table_up_to(3),
+    with_founder([
+      "{son}; 3 종원 birth-parent=f born=1823",
+      "{son}; 3 종원 birth-parent=f born=1825",
+      son,
+    ]),
     counts(9, 6, 4),
     "different A/2 with=B/2; different B/3 with=A/3",
   )
@@ -297,7 +325,12 @@ test "an adopted son who's listed under both fathers is one person" with scenari
     5 경수 birth-parent=3 line=birth; 6 경수 adoptive-parent=4; 7 상호 birth-parent=6 generation=4
     """
 
-  expect_run("", [family], counts(8, 6, 0), "same A/5 with=A/6; line A/5 along=adoptive")
+  expect_run(
+    table_up_to(3),
+    with_founder([family]),
+    counts(8, 6, 0),
+    "same A/5 with=A/6; line A/5 along=adoptive",
+  )
 }
 
 test "a son whom one brother fathered and another adopted is asked about" with scenarios {
@@ -312,28 +345,28 @@ test "a son whom one brother fathered and another adopted is asked about" with s
     ("same A/3 with=B/3; line B/3 along=adoptive", counts(7, 4, 0)),
   )
 
-  expect_run("", branches, expected, answers)
+  expect_run(table_up_to(3), with_founder(branches), expected, answers)
 }
 
 test "an adoption between cousins is asked about only with a year of birth" with scenarios {
-  east = """
+  by_birth = """
     2 종태/鍾泰 birth-parent=f; 3 민수/民洙 birth-parent=2
     4 상호/相浩 born=1870 birth-parent=3; 5 상철/相哲 birth-parent=3
     """
 
-  west = """
+  by_adoption = """
     2 종민/鍾敏 birth-parent=f; 3 영수/永洙 birth-parent=2
     4 상호/相浩 born=1870 adoptive-parent=3; 5 상철/相哲 adoptive-parent=3
     """
 
-  expect_run("", [east, west], counts(11, 9, 2))
+  expect_run(table_up_to(3), with_founder([by_birth, by_adoption]), counts(11, 9, 2))
 }
 
 test "a chain of answers that joins two years of birth is refused" with scenarios {
   son = "2 종원 birth-parent=f"
   expect_run(
-    "",
-    ["{son} born=1823", son, "{son} born=1825"],
+    table_up_to(3),
+    with_founder(["{son} born=1823", son, "{son} born=1825"]),
     refused(
       1,
       "the answers would make one person of A/2, B/2 and C/2, but A/2 and C/2 disagree on the date of birth",
@@ -344,8 +377,8 @@ test "a chain of answers that joins two years of birth is refused" with scenario
 
 test "answers that make a man his own grandfather are refused" with scenarios {
   expect_run(
-    "",
-    ["2 종수; 3 민수 birth-parent=2", "2 민수; 3 종수 birth-parent=2"],
+    table_up_to(3),
+    with_founder(["2 종수; 3 민수 birth-parent=2", "2 민수; 3 종수 birth-parent=2"]),
     refused(
       1,
       "the answers would make one person of A/3 and B/2, but that person would be their own ancestor, with A/2 and B/3 as one person",
@@ -357,11 +390,11 @@ test "answers that make a man his own grandfather are refused" with scenarios {
 test "a slip that's set aside no longer keeps a man and his sons apart" with scenarios {
   children = "3 민수/民洙 birth-parent=2 born=1850-03-02; 4 경수/慶洙 birth-parent=2"
   expect_run(
-    "",
-    [
+    table_up_to(3),
+    with_founder([
       "2 종원/鍾元 birth-parent=f born=1823; {children}",
       "2 종원/鐘元 birth-parent=f born=1825; {children}",
-    ],
+    ]),
     counts(9, 4, 0),
     "set-aside B/2 hanja=鐘元 born=1825",
   )
@@ -370,8 +403,8 @@ test "a slip that's set aside no longer keeps a man and his sons apart" with sce
 test "unnamed people are joined by answers" with scenarios {
   rest = "2 /女 sex=female birth-parent=f; 4 민수 birth-parent=3"
   expect_run(
-    "",
-    ["{rest}; 3 미상 birth-parent=f", "{rest}; 3 종수 birth-parent=f"],
+    table_up_to(3),
+    with_founder(["{rest}; 3 미상 birth-parent=f", "{rest}; 3 종수 birth-parent=f"]),
     counts(9, 4, 0),
     "same A/2 with=B/2; same A/3 with=B/3; set-aside A/3 hangul=미상; same B/2 with=A/2",
   )
@@ -379,8 +412,8 @@ test "unnamed people are joined by answers" with scenarios {
 
 test "an answer about a value that has since been changed is refused" with scenarios {
   expect_run(
-    "",
-    ["2 종원 birth-parent=f born=1823", "2 종태 birth-parent=f born=1815"],
+    table_up_to(3),
+    with_founder(["2 종원 birth-parent=f born=1823", "2 종태 birth-parent=f born=1815"]),
     refused(1, `an answer sets aside born="1825" for B/2, but that entry gives "1815"`),
     "set-aside B/2 born=1825",
   )
@@ -391,82 +424,51 @@ const eastern = """
   4 민수/民洙 born=1843 birth-parent=2
   """
 
-// Merges 동파's family, unless `has_east` is false, with any people that 서파 gives.
-fn expect_linked(west: Str?, answers: Str, expected: CommandResult, has_east: Bool = true) {
-  table = """
-    <lineage name="해솔 한씨">
-      <founder hangul="재문" hanja="在文" born="1790"/>
-      <syllable generation="2" position="first" hangul="종" hanja="鍾"/>
-      <syllable generation="3" position="last" hangul="수" hanja="洙"/>
-      <syllable generation="4" position="first" hangul="상" hanja="相"/>
-    </lineage>
-    """
-
-  scenarios.run(main, autostart: false, () => {
-    write_file("table.xml", table)
-    write_file("answers.xml", families.answers_xml(answers))
-    var command = "--table table.xml --answers answers.xml --out draft"
-    if has_east {
-      write_file("east.xml", families.submission_xml("동파", eastern))
-      command += " east.xml"
-    }
-
-    if west is some(people) {
-      write_file("west.xml", families.submission_xml("서파", people))
-      command += " west.xml"
-    }
-
-    expect run_command(command) == expected
-    expect (scenarios.read_file("draft/register.xml") is none) == (expected.exit_code != 0)
-  })
-}
-
 const link_to_east = "link 서파/1 kind=birth parent=동파/2"
 
 test "a branch that begins with its own first ancestor is placed by a link" with scenarios {
   (top, people) = each(("경수/慶洙 born=1846", 6), ("민수/民洙", 5))
-  expect_linked("1 {top}; 2 상호/相浩 birth-parent=1", link_to_east, counts(7, people, 0))
+  branches = [east(eastern), west("1 {top}; 2 상호/相浩 birth-parent=1")]
+  expect_run(table_up_to(4), branches, counts(7, people, 0), link_to_east)
 }
 
 test "a link may name the association's founder, and may be repeated" with scenarios {
   link = "link 서파/1 kind=birth parent=association/founder"
-  expect_linked(
-    "1 종원/鍾元; 2 경수/慶洙 birth-parent=1",
-    "{link}; {link}",
-    counts(3, 3, 0),
-    has_east: false,
-  )
+  branch = west("1 종원/鍾元; 2 경수/慶洙 birth-parent=1")
+  expect_run(table_up_to(4), [branch], counts(3, 3, 0), "{link}; {link}")
 }
 
 test "a line may be chosen along a link that a later answer gives" with scenarios {
-  expect_linked(
-    "1 재문/在文 generation=1; 2 종원/鍾元 birth-parent=1; 3 경수/慶洙 birth-parent=2",
-    "line 서파/3 along=adoptive; link 서파/3 kind=adoptive parent=동파/3",
-    counts(8, 6, 0),
-  )
+  western = "1 재문/在文 generation=1; 2 종원/鍾元 birth-parent=1; 3 경수/慶洙 birth-parent=2"
+  answers = "line 서파/3 along=adoptive; link 서파/3 kind=adoptive parent=동파/3"
+  expect_run(table_up_to(4), [east(eastern), west(western)], counts(8, 6, 0), answers)
 }
 
 test "a linked entry's name and birth are asked about like any other's" with scenarios {
-  expect_linked("1 영호/永浩 born=1810", link_to_east, counts(6, 5, 2))
+  branches = [east(eastern), west("1 영호/永浩 born=1810")]
+  expect_run(table_up_to(4), branches, counts(6, 5, 2), link_to_east)
 }
 
 test "a link that the entry already gives is harmless" with scenarios {
-  expect_linked(none, "link 동파/4 kind=birth parent=동파/2", counts(5, 4, 0))
+  link = "link 동파/4 kind=birth parent=동파/2"
+  expect_run(table_up_to(4), [east(eastern)], counts(5, 4, 0), link)
 }
 
 test "a link is refused if the submission gives another parent" with scenarios {
-  expect_linked(
-    none,
-    "link 동파/4 kind=birth parent=동파/3",
+  expect_run(
+    table_up_to(4),
+    [east(eastern)],
     refused(1, "an answer gives 동파/4 the birth parent 동파/3, but that entry already has 동파/2"),
+    "link 동파/4 kind=birth parent=동파/3",
   )
 }
 
 test "a link is refused if another answer gives another parent" with scenarios {
-  expect_linked(
-    "1 경수/慶洙 born=1846",
-    "{link_to_east}; link 서파/1 kind=birth parent=동파/3",
+  expect_run(
+    table_up_to(4),
+    [east(eastern), west("1 경수/慶洙 born=1846")],
     refused(1, "an answer gives 서파/1 the birth parent 동파/3, but that entry already has 동파/2"),
+    "{link_to_east}; link 서파/1 kind=birth parent=동파/3",
   )
 }
 
