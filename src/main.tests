@@ -81,6 +81,14 @@ test "an earlier draft or an input is never overwritten" with scenarios {
   })
 }
 
+test "a folder that has only a register in it is left alone" with scenarios {
+  with_tool(() => {
+    write_file("draft/register.xml", "<register/>\n")
+    expect run_command("{merge} west.xml") == refused(3, "couldn't create draft: it already exists")
+    expect scenarios.read_file("draft/register.xml") == "<register/>\n"
+  })
+}
+
 test "whatever fails, the folder is whole or missing" with scenarios {
   with_tool(() => check_all_or_nothing(merge))
 }
@@ -159,6 +167,54 @@ fn counts(entries: Int, people: Int, asked: Int, unnumbered: Int = 0) -> Command
   CommandResult {
     stdout: "entries: {entries}\npeople: {people}\nwithout a generation: {unnumbered}\nqueries: {asked}\n",
   }
+}
+
+test "a father and a son who share only their names with another branch's stay apart"
+    with scenarios {
+  branches = [
+    east("{founder}; 2 종태/鍾泰 birth-parent=f; 3 민수/民洙 birth-parent=2"),
+    west("1 종태/鍾泰; 2 민수/民洙 birth-parent=1"),
+  ]
+
+  expect_run(table_up_to(4), branches, counts(6, 5, 1, unnumbered: 2))
+}
+
+test "an entry that fits two brothers is asked about with each" with scenarios {
+  branches = [
+    east("{founder}; 2 종수/鍾洙 birth-parent=f; 3 종수/鍾秀 birth-parent=f"),
+    west("{founder}; 2 종수 birth-parent=f"),
+  ]
+
+  expect_run(table_up_to(4), branches, counts(6, 4, 4))
+}
+
+test "a son whom each branch writes in another script is asked about" with scenarios {
+  branches = [east("{founder}; 2 종태 birth-parent=f"), west("{founder}; 2 /鍾泰 birth-parent=f")]
+  expect_run(table_up_to(4), branches, counts(5, 3, 2))
+}
+
+test "a disputed line leaves a man and his son unnumbered" with scenarios {
+  son = "상호/相浩 born=1870-03-02"
+  by_birth = """
+    {founder}; 2 종태/鍾泰 birth-parent=f; 3 민수/民洙 birth-parent=2
+    4 {son} line=birth birth-parent=3
+    """
+
+  by_adoption = """
+    {founder}; 2 종민/鍾敏 birth-parent=f
+    3 {son} line=adoptive adoptive-parent=2; 4 영길/永吉 birth-parent=3
+    """
+
+  expect_run(table_up_to(4), [east(by_birth), west(by_adoption)], counts(9, 6, 2, unnumbered: 2))
+}
+
+test "a disputed founder leaves both branches unnumbered" with scenarios {
+  branches = [
+    east("{founder} born=1790; 2 종태/鍾泰 birth-parent=f"),
+    west("{founder} born=1792; 2 종민/鍾敏 birth-parent=f"),
+  ]
+
+  expect_run(table_up_to(4, founder_born: ""), branches, counts(5, 5, 8, unnumbered: 4))
 }
 
 test "unnamed children are asked about, unless a child of their own joins them" with scenarios {
@@ -470,6 +526,28 @@ test "a link is refused if another answer gives another parent" with scenarios {
     refused(1, "an answer gives 서파/1 the birth parent 동파/3, but that entry already has 동파/2"),
     "{link_to_east}; link 서파/1 kind=birth parent=동파/3",
   )
+}
+
+test "links that make a loop through two branches are refused" with scenarios {
+  expect_run(
+    table_up_to(4),
+    [east("1 종태; 2 민수 birth-parent=1"), west("1 상호; 2 영길 birth-parent=1")],
+    refused(
+      1,
+      "the answers would make someone their own ancestor: 동파/1, child of 서파/2, child of 서파/1, child of 동파/2, child of 동파/1",
+    ),
+    "link 서파/1 kind=birth parent=동파/2; link 동파/1 kind=adoptive parent=서파/2",
+  )
+}
+
+test "a match that would make a loop with a link is asked about" with scenarios {
+  son = "2 종수/鍾洙 born=1820-01-02"
+  branches = [
+    east("{founder}; {son}"),
+    west("{founder}; {son} birth-parent=f; 3 민수/民洙 birth-parent=2"),
+  ]
+
+  expect_run(table_up_to(4), branches, counts(6, 4, 3), "link 동파/2 kind=adoptive parent=서파/3")
 }
 
 test "README.md's link takes the place of the example's `same` answer" with scenarios {
