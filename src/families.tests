@@ -3,7 +3,14 @@ import ./answers
 import ./association { Association }
 import ./edition { Edition }
 import ./entries { Entry, Submission }
+import ./names { Name }
 import ./submissions
+
+// Reads a name such as "영호/永浩", "영호/" or "/永浩".
+pub fn name(both: Str) -> Name {
+  (hangul, hanja) = both.cut('/')
+  Name.of(hangul, hanja else "") else panic("a test's name is blank")
+}
 
 // Spells out people such as "a 영호/永浩 born=1850 birth-parent=b", with a semicolon or a line
 // between them.
@@ -56,6 +63,14 @@ pub fn branches(people: [Str]) -> List<Submission> {
 }
 
 pub fn pooled(people: [Str]) -> List<Entry> { entries.pool(branches(people)) }
+
+// Those of these people who have several entries, as in "Aa=Ba Ab=Cb".
+pub fn describe_merged(all: [Entry], people: [List<Size>]) -> Text {
+  people
+    .filter(members => members.size > 1)
+    .map(members => members.sorted().map(at => all[at].branch + all[at].id).join("="))
+    .join(" ")
+}
 
 pub const lineage_xml = """
   <lineage name="해솔 한씨">

@@ -60,13 +60,9 @@ test "links can't make someone their own ancestor" {
     == "the answers would make someone their own ancestor: {line}"
 }
 
-// The people that have several entries, apart from the founder, as in "A/a=B/b".
-fn merged(branches: [Str], given: Str) -> Text {
+fn merged_besides_founder(branches: [Str], given: Str) -> Text {
   groups = answered(branches, given).register.groups
-  groups.members[1..]
-    .filter(members => members.size > 1)
-    .map(members => members.sorted().map(at => groups.entries[at].full_id()).join("="))
-    .join(" ")
+  families.describe_merged(groups.entries, groups.members[1..])
 }
 
 test "a linked entry merges with a namesake under that parent, and so do their children" {
@@ -74,16 +70,20 @@ test "a linked entry merges with a namesake under that parent, and so do their c
   below = "y 상민 birth-parent=x"
   listed = "a 종수; x 영호 {kind}-parent=a; {below}"
   link = "link B/x kind={kind} parent=A/a"
-  expect merged([listed, "x 영호; {below}"], "") == ""
-  expect merged([listed, "x 영호; {below}"], link) == "A/x=B/x A/y=B/y"
-  expect merged(["a 종수", "x 영호", "x 영호"], "{link}; link C/x kind={kind} parent=A/a")
-    == "B/x=C/x"
+  expect merged_besides_founder([listed, "x 영호; {below}"], "") == ""
+  expect merged_besides_founder([listed, "x 영호; {below}"], link) == "Ax=Bx Ay=By"
+  expect merged_besides_founder(
+    ["a 종수", "x 영호", "x 영호"],
+    "{link}; link C/x kind={kind} parent=A/a",
+  ) == "Bx=Cx"
 }
 
 test "a linked parent merges with a namesake whom another branch gives to the same child" {
   son = "x 영호 born=1850-03-02"
-  expect merged(["a 종수", son, "a 종수; {son} birth-parent=a"], "link B/x kind=birth parent=A/a")
-    == "A/a=C/a B/x=C/x"
+  expect merged_besides_founder(
+    ["a 종수", son, "a 종수; {son} birth-parent=a"],
+    "link B/x kind=birth parent=A/a",
+  ) == "Aa=Ca Bx=Cx"
 }
 
 test "a linked entry is kept apart and asked about on the usual terms" {
@@ -113,8 +113,8 @@ test "a link stands, and a match gives way, if the two would make a loop" {
 
 test "a linked entry that its branch numbers 1 waits for the rivals under its parent" {
   listed = "a 종수 birth-parent=f; x 영호 birth-parent=a"
-  expect merged(
+  expect merged_besides_founder(
     ["{listed} born=1850", "{listed} born=1852", "x 영호 {each("", "generation=1")}"],
     "link C/x kind=birth parent=A/a",
-  ) == "A/a=B/a"
+  ) == "Aa=Ba"
 }

@@ -5,10 +5,7 @@ import ./families
 fn merged(branches: [Str], given: Str = "") -> Text {
   all = families.pooled(branches)
   groups = group(all, Leads.new(all), Answers.of(all, answers.read(families.answers_xml(given))))
-  groups.members
-    .filter(members => members.size > 1)
-    .map(members => members.sorted().map(at => all[at].branch + all[at].id).join("="))
-    .join(" ")
+  families.describe_merged(all, groups.members)
 }
 
 test "a whole family of shared names merges nobody" {

@@ -1,8 +1,4 @@
-// Reads a name such as "영호/永浩", "영호/" or "/永浩".
-fn name(both: Str) -> Name {
-  (hangul, hanja) = both.cut('/')
-  Name.of(hangul, hanja else "") else panic("a test's name is blank")
-}
+import ./families { name }
 
 // Whether two names are shared, and whether they differ.
 fn comparison(first: Str, second: Str) -> (Bool, Bool) {

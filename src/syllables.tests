@@ -1,7 +1,4 @@
-fn name(both: Str) -> Name {
-  (hangul, hanja) = both.cut('/')
-  Name.of(hangul, hanja else "") else panic("a test's name is blank")
-}
+import ./families { name }
 
 fn verdict(generation: Int, given: Str) -> Verdict {
   table = [
