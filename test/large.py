@@ -109,11 +109,33 @@ def merge(*arguments):
     print(f"merged in {time.monotonic() - start:.1f} s")
 
 
-def main():
-    rng = random.Random(1)
+def write_lineage(rng):
+    """Writes the table and the submissions. Returns the true people, and the submissions' paths."""
     people = invent_people(rng)
     write_table()
-    paths = [write_submission(rng, people, branch) for branch in range(BRANCHES)]
+    return people, [write_submission(rng, people, branch) for branch in range(BRANCHES)]
+
+
+def check_answers_mend(damage):
+    """Checks that answers give the true lineage back, and returns the register. `damage` changes the
+    submissions, and returns the tag and the attributes of each answer."""
+    rng = random.Random(1)
+    people, paths = write_lineage(rng)
+    answers = ElementTree.Element("answers")
+    for tag, attributes in damage(rng, paths):
+        ElementTree.SubElement(answers, tag, attributes, by="한미경")
+    ElementTree.ElementTree(answers).write("answers.xml", encoding="utf-8")
+
+    print(f"answers: {len(answers)}")
+    merge("--answers", "answers.xml", *paths)
+    check_register(people)
+    register = ElementTree.parse("draft/register.xml")
+    assert sorted(each.tag for each in register.findall("person/*[@by]")) == sorted(each.tag for each in answers)
+    return register
+
+
+def main():
+    people, paths = write_lineage(random.Random(1))
     merge(*paths)
     check_register(people)
 

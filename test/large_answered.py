@@ -41,22 +41,5 @@ def add_slips(rng, paths):
     return answers
 
 
-def main():
-    rng = random.Random(1)
-    people = large.invent_people(rng)
-    large.write_table()
-    paths = [large.write_submission(rng, people, branch) for branch in range(large.BRANCHES)]
-    root = ElementTree.Element("answers")
-    for tag, attributes in add_slips(rng, paths):
-        ElementTree.SubElement(root, tag, attributes, by="한미경")
-    ElementTree.ElementTree(root).write("answers.xml", encoding="utf-8")
-
-    print(f"answers: {len(root)}")
-    large.merge("--answers", "answers.xml", *paths)
-    large.check_register(people)
-    register = ElementTree.parse("draft/register.xml")
-    assert len(register.findall("person/*[@by]")) == len(root)
-    assert not register.findall("person[@born='999']")
-
-
-main()
+register = large.check_answers_mend(add_slips)
+assert not register.findall("person[@born='999']")

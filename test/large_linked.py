@@ -32,25 +32,9 @@ def cut_links(rng, paths):
                 if parent and (rng.random() < 0.02 or (parent in early and path != paths[0])):
                     del entry.attrib[f"{kind}-parent"]
                     name = f"{tree.getroot().get('branch')}/{entry.get('id')}"
-                    links.append({"entry": name, "kind": kind, "parent": rng.choice(copies[parent])})
+                    links.append(("link", {"entry": name, "kind": kind, "parent": rng.choice(copies[parent])}))
         tree.write(path, encoding="utf-8")
     return links
 
 
-def main():
-    rng = random.Random(1)
-    people = large.invent_people(rng)
-    large.write_table()
-    paths = [large.write_submission(rng, people, branch) for branch in range(large.BRANCHES)]
-    root = ElementTree.Element("answers")
-    for attributes in cut_links(rng, paths):
-        ElementTree.SubElement(root, "link", attributes, by="한미경")
-    ElementTree.ElementTree(root).write("answers.xml", encoding="utf-8")
-
-    print(f"answers: {len(root)}")
-    large.merge("--answers", "answers.xml", *paths)
-    large.check_register(people)
-    assert len(ElementTree.parse("draft/register.xml").findall("person/link")) == len(root)
-
-
-main()
+large.check_answers_mend(cut_links)
