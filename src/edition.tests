@@ -4,10 +4,10 @@ import random
 import ./families
 import ./letters
 import ./plain_model {
-  ancestors, are_answered_different, are_born_alike, asked_if_one, birth_parent, branches_listing,
-  branches_to_ask, can_be_one, contradictions, entry_pairs, faults, has_evidence, has_rival,
-  is_confirmed, is_earlier, labels_after, labels_from, lines_diverge, names_agree, real_names_agree,
-  shown_birth, with_label,
+  ancestors, are_answered_different, are_born_alike, are_same_two, asks_about, asked_if_one,
+  birth_parent, branches_listing, branches_to_ask, can_be_one, contradictions, entry_pairs, faults,
+  has_evidence, has_rival, is_confirmed, is_earlier, labels_after, labels_from, lines_diverge,
+  names_agree, real_names_agree, shown_birth, with_label,
 }
 import ./queries
 import ./random_answers { edition_with }
@@ -38,18 +38,16 @@ test "each merge has evidence that came before it, and there are no other merges
   with_random_editions(seed, edition => {
     register = edition.register
     all = register.entries()
-    var labels = List.filled_by(all.size, at => at)
-    for merge in register.groups.merges {
+    merges = register.groups.merges
+    for at, merge in merges {
       expect if merge.evidence == :answer {
         edition.answers.same.has((merge.first, merge.second))
       } else {
-        has_evidence(all, merge.first, merge.second, (x, y) => x != y and labels[x] == labels[y])
+        has_evidence(all, labels_after(all.size, merges[..at]), merge.first, merge.second)
       }
-
-      labels =
-        labels.map(label => if label == labels[merge.second] { labels[merge.first] } else { label })
     }
 
+    labels = labels_after(all.size, merges)
     for x in 0..all.size {
       for y in 0..x {
         expect (labels[x] == labels[y]) == (register.person_of[x] == register.person_of[y])
@@ -70,13 +68,10 @@ test "entries with evidence are merged or queried, unless a branch or an answer 
       for y in 0..x {
         if branches_of[person_of[x]].has_any(branches_of[person_of[y]]) { continue }
         if are_answered_different(edition.answers.different, person_of, x, y) { continue }
-        if not has_evidence(all, x, y, (a, b) => a != b and person_of[a] == person_of[b]) {
-          continue
-        }
+        if not has_evidence(all, person_of, x, y) { continue }
 
         expect edition.doubts.count(
-          doubt => Set.of([person_of[doubt.first], person_of[doubt.second]])
-            == Set.of([person_of[x], person_of[y]])
+          doubt => are_same_two(person_of, (doubt.first, doubt.second), (x, y))
         ) == 1
       }
     }
@@ -136,21 +131,12 @@ test "two children of one parent are asked about, unless something tells them ap
   with_random_editions(seed, edition => {
     all = edition.register.entries()
     person_of = edition.register.person_of
-    asked = queries.find(edition).flat_map(query => {
-      others: List<Size> = match query.question {
-        :same_person(other, _) => [other]
-        :other_script(siblings) => siblings
-        else => []
-      }
-
-      others.map(other => Set.of([person_of[query.entry], person_of[other]]))
-    })
-
+    asked = queries.find(edition)
     parents = all.map(entry => Set.of(entry.parents.map(link => person_of[link.parent])))
     for x in 0..all.size {
       for y in 0..x {
         if parents[x].has_any(parents[y]) and can_be_one(edition, person_of, x, y) {
-          expect asked.has(Set.of([person_of[x], person_of[y]]))
+          expect asked.any(query => asks_about(query, person_of, x, y))
         }
       }
     }
@@ -168,9 +154,8 @@ test "each branch is asked once about children who are apart only for want of a 
         if links[x].has_any(links[y])
             and names_agree(all[x].name, all[y].name)
             and can_be_one(edition, person_of, x, y)
-            and not entry_pairs(person_of, x, y).any(
-              ((a, b)) => has_evidence(all, a, b, (c, d) => c != d and person_of[c] == person_of[d])
-            ) {
+            and not entry_pairs(person_of, x, y)
+              .any(((a, b)) => has_evidence(all, person_of, a, b)) {
           expect asked_if_one(edition, asked, x, y) == branches_listing(all, person_of, x, y)
         }
       }
@@ -405,18 +390,14 @@ test "the order of the answers changes nothing that's written, and nor do repeat
 
 test "no query suggests that people who are different are one" (seed: u32) {
   with_random_editions(seed, edition => {
+    person_of = edition.register.person_of
     for query in queries.find(edition) {
-      others: List<Size> = match query.question {
-        :same_person(other, _) => [other]
-        :other_script(suggested) | :unconnected(suggested) => suggested
-        else => []
+      for (x, y) in edition.answers.different {
+        expect not asks_about(query, person_of, x, y)
+        if query.question is :unconnected(namesakes) {
+          expect not namesakes.any(other => are_same_two(person_of, (query.entry, other), (x, y)))
+        }
       }
-
-      expect not others.any(
-        other => are_answered_different(
-          edition.answers.different, edition.register.person_of, query.entry, other,
-        )
-      )
     }
   })
 }

@@ -99,10 +99,15 @@ pub fn with_label(all: [Entry], labels: [Size], entry: Size) -> List<Entry> {
     .map(at => copy all[at])
 }
 
-pub fn entry_pairs(labels: [Size], first: Size, second: Size) -> List<(Size, Size)> {
+pub fn entry_pairs(labels: [Size], first: Size, second: Size) -> List<Pair> {
   everyone = List.filled_by(labels.size, at => Size(at))
   theirs = everyone.filter(at => labels[at] == labels[second])
   everyone.filter(at => labels[at] == labels[first]).flat_map(x => theirs.map(y => (x, y)))
+}
+
+// Whether both pairs of entries are of the same two people, in either order.
+pub fn are_same_two(labels: [Size], ours: Pair, theirs: Pair) -> Bool {
+  Set.of([labels[ours.0], labels[ours.1]]) == Set.of([labels[theirs.0], labels[theirs.1]])
 }
 
 pub fn birth_parent(entry: Entry) -> Size? {
@@ -137,20 +142,19 @@ pub fn shown_birth(all: [Entry], labels: [Size], entry: Size) -> Date? {
 
 // --- Merges ---
 
-// README.md's rule for evidence, given which pairs of entries are known to be one person.
-pub fn has_evidence(
-  all: [Entry],
-  first: Size,
-  second: Size,
-  are_one: fn(Size, Size) -> Bool,
-) -> Bool {
+fn are_merged(labels: [Size], first: Size, second: Size) -> Bool {
+  first != second and labels[first] == labels[second]
+}
+
+// README.md's rule for evidence.
+pub fn has_evidence(all: [Entry], labels: [Size], first: Size, second: Size) -> Bool {
   a = all[first]
   b = all[second]
   if not names_agree(a.name, b.name) { return false }
 
   if a.stated_generation == 1
       and b.stated_generation == 1
-      and [first, second].any(at => at == 0 or are_one(at, 0)) {
+      and [first, second].any(at => at == 0 or are_merged(labels, at, 0)) {
     return true
   }
 
@@ -170,12 +174,14 @@ pub fn has_evidence(
           if up_x.kind != up_y.kind { continue }
           is_linked = up_x.parent == up_y.parent and a.branch != b.branch
           if (x, y) == (first, second)
-              and (is_linked or are_one(up_x.parent, up_y.parent))
+              and (is_linked or are_merged(labels, up_x.parent, up_y.parent))
               and real_names_agree(a.name, b.name) {
             return true
           }
 
-          if (up_x.parent, up_y.parent) == (first, second) and are_one(x, y) { return true }
+          if (up_x.parent, up_y.parent) == (first, second) and are_merged(labels, x, y) {
+            return true
+          }
         }
       }
     }
@@ -229,9 +235,7 @@ pub fn are_answered_different(
   first: Size,
   second: Size,
 ) -> Bool {
-  different.any(
-    ((x, y)) => Set.of([labels[x], labels[y]]) == Set.of([labels[first], labels[second]])
-  )
+  different.any(pair => are_same_two(labels, pair, (first, second)))
 }
 
 // Whether nothing says that these two entries' people are different.
@@ -256,8 +260,7 @@ pub fn has_rival(edition: Edition, labels: [Size], first: Size, second: Size) ->
   all = edition.register.entries()
   [(first, second), (second, first)].any(((one, other)) => Set.of(labels).any(rival => {
     rival != labels[other]
-      and entry_pairs(labels, one, rival)
-        .any(((x, y)) => has_evidence(all, x, y, (a, b) => a != b and labels[a] == labels[b]))
+      and entry_pairs(labels, one, rival).any(((x, y)) => has_evidence(all, labels, x, y))
       and can_be_one(edition, labels, one, rival)
       and not can_be_one(edition, labels, other, rival)
   }))
@@ -265,14 +268,24 @@ pub fn has_rival(edition: Edition, labels: [Size], first: Size, second: Size) ->
 
 // --- Queries ---
 
+// Whether the query names these two entries' people as possibly one.
+pub fn asks_about(query: Query, labels: [Size], first: Size, second: Size) -> Bool {
+  others: List<Size> = match query.question {
+    :same_person(other, _) => [other]
+    :other_script(siblings) => siblings
+    else => []
+  }
+
+  others.any(other => are_same_two(labels, (query.entry, other), (first, second)))
+}
+
 // The branches that are asked whether these two entries' people are one, once for each query.
 pub fn asked_if_one(edition: Edition, asked: [Query], first: Size, second: Size) -> List<Text> {
   person_of = edition.register.person_of
   asked
     .filter(
       query => query.question is :same_person(other, _)
-        and Set.of([person_of[query.entry], person_of[other]])
-          == Set.of([person_of[first], person_of[second]])
+        and are_same_two(person_of, (query.entry, other), (first, second))
     )
     .map(query => copy edition.register.entries()[query.entry].branch)
     .sorted()
@@ -348,10 +361,9 @@ fn may_be_respelled(edition: Edition, branch: Str, first: Size, second: Size) ->
 pub fn branches_to_ask(edition: Edition, asked: [Query], first: Size, second: Size) -> List<Text> {
   all = edition.register.entries()
   person_of = edition.register.person_of
-  pair = Set.of([person_of[first], person_of[second]])
   everyone = Set.of(branches_listing(all, person_of, first, second)).keys()
   doubt = edition.doubts.first_where(
-    each => Set.of([person_of[each.first], person_of[each.second]]) == pair
+    each => are_same_two(person_of, (each.first, each.second), (first, second))
   )
   if doubt is some(found) {
     return everyone.filter(
@@ -361,8 +373,7 @@ pub fn branches_to_ask(edition: Edition, asked: [Query], first: Size, second: Si
   }
 
   is_asked_for_script = asked.any(
-    query => query.question is :other_script(siblings)
-      and siblings.any(other => Set.of([person_of[query.entry], person_of[other]]) == pair)
+    query => query.question is :other_script(_) and asks_about(query, person_of, first, second)
   )
   if is_asked_for_script { return [] }
   if may_be_adoption(edition, first, second) or may_be_adoption(edition, second, first) {
