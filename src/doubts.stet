@@ -1,7 +1,7 @@
 // Explains the near misses: entries that have much in common, but that weren't merged.
 import ./conflicts { Conflict }
 import ./dates { Day }
-import ./entries { Entry, Kind }
+import ./entries { Entry, Kind, Pair }
 import ./evidence { Match }
 import ./groups { Groups }
 import ./leads { Leads }
@@ -45,40 +45,33 @@ fn is_by_same_parent(groups: Groups, lead: Match) -> Bool {
 }
 
 fn explain(groups: Groups, lead: Match) -> Doubt? {
-  if groups.answered_different(lead.first, lead.second) is not none { return none }
+  Match { first, second, evidence } = lead
+  if groups.answered_different(first, second) is not none { return none }
 
-  var conflict: Doubt? = none, listed_twice: Doubt? = none
-  for first in groups.with_entry(lead.first) {
-    for second in groups.with_entry(lead.second) {
-      ours = groups.entries[first]
-      theirs = groups.entries[second]
-      if ours.branch == theirs.branch {
-        listed_twice = Doubt { first, second, reason: :listed_twice }
-      }
-
-      if conflict is none and conflicts.between(groups.entries, ours, theirs) is some(found) {
-        conflict = Doubt { first, second, reason: :conflict(found) }
-      }
+  obstacle = groups.obstacle(first, second, :double_entry)
+  difference: Doubt? = match obstacle {
+    some(:contradiction((ours, theirs), conflict)) => Doubt {
+      first: ours,
+      second: theirs,
+      reason: :conflict(conflict),
     }
-  }
-
-  if conflict is none and groups.diverging_ancestors(lead.first, lead.second) is not none {
-    conflict = Doubt { first: lead.first, second: lead.second, reason: :ancestors_differ }
+    some(:diverging_lines) => Doubt { first, second, reason: :ancestors_differ }
+    else => none
   }
 
   // If one branch lists both and they differ, they're simply two people, such as brothers.
-  if listed_twice is not none {
-    return if conflict is none { listed_twice } else { none }
+  if entries_of_one_branch(groups, first, second) is some((ours, theirs)) {
+    if difference is not none { return none }
+
+    return Doubt { first: ours, second: theirs, reason: :listed_twice }
   }
 
-  if conflict is not none { return conflict }
+  if difference is not none { return difference }
 
   // Two namesakes who are numbered 1, but aren't known to be the founder, share only their name.
-  if lead.evidence == :founder and not groups.is_supported(lead) { return none }
+  if evidence == :founder and not groups.is_supported(lead) { return none }
 
-  // The records agree, so only a loop is left to stop a merge. `could_merge` rules that out for
-  // siblings without following their lines.
-  reason: Reason = if not groups.could_merge(lead.first, lead.second) {
+  reason: Reason = if obstacle == :own_ancestor {
     :own_ancestor
   } else if groups.is_supported(lead) {
     :rival
@@ -88,7 +81,18 @@ fn explain(groups: Groups, lead: Match) -> Doubt? {
     :kind_of_link
   }
 
-  Doubt { first: lead.first, second: lead.second, reason }
+  Doubt { first, second, reason }
+}
+
+// An entry for each of the two people, from a branch that lists both. If several do, it's the last.
+fn entries_of_one_branch(groups: Groups, first: Size, second: Size) -> Pair? {
+  for ours in reverse groups.with_entry(first) {
+    for theirs in reverse groups.with_entry(second) {
+      if groups.entries[ours].branch == groups.entries[theirs].branch { return (ours, theirs) }
+    }
+  }
+
+  none
 }
 
 // The people who have a birth parent and a day of birth in common, but names that disagree, as
@@ -196,7 +200,7 @@ fn doubt_about_adoption(register: Register, born: Person, adopted: Person) -> Do
   all = register.entries()
   (first, second) = try pairs(born.entries, adopted.entries)
     .first_where(((ours, theirs)) => all[ours].name.shares_real_name_with(all[theirs].name))
-  if are_told_apart(register.groups, first, second) { return none }
+  if register.groups.obstacle(first, second, :double_entry) is not none { return none }
 
   // Either may have several parents, if the branches dispute them.
   parents = pairs(born.parents.map(link => link.parent), adopted.parents.map(link => link.parent))
@@ -259,7 +263,7 @@ fn doubts_about_spellings(register: Register, ours: Size, theirs: Size) -> List<
     .filter(
       ((first, second)) => all[first].branch == all[second].branch
         and not all[first].name.is_shared_with(all[second].name)
-        and not are_told_apart(register.groups, first, second)
+        and register.groups.obstacle(first, second, :double_entry) is none
     )
     .map(((first, second)) => Doubt { first, second, reason: :listed_twice })
 }
@@ -272,14 +276,6 @@ fn may_be_respelled(first: Entry, second: Entry) -> Bool {
     or (first.born is some(our_birth)
       and second.born is some(their_birth)
       and our_birth.is_same_day(their_birth))
-}
-
-// Whether anything shows that these entries' people are two, besides one branch's listing both.
-fn are_told_apart(groups: Groups, first: Size, second: Size) -> Bool {
-  groups.answered_different(first, second) is not none
-    or groups.contradiction(first, second) is not none
-    or groups.diverging_ancestors(first, second) is not none
-    or groups.would_loop(first, second)
 }
 
 fn pairs(ours: [Size], theirs: [Size]) -> List<(Size, Size)> {

@@ -93,10 +93,6 @@ pub type Groups {
     }
   }
 
-spec fn plainly_differ(all: [Entry], first: Entry, second: Entry) -> Bool {
-  first.branch == second.branch or conflicts.contradict(all, first, second)
-}
-
 pub fn Groups.new(
   take all: List<Entry>,
   same: Set<Pair> = Set(),
@@ -147,7 +143,7 @@ pub fn Groups.merge(edit self, proposal: Match) -> Bool {
   // Nothing but these stops a match that has its evidence.
   claim if not result and evidence.is_justified(@entries, @same, @merges, proposal) {
     @are_one(proposal.first, proposal.second)
-      or not @records_allow(proposal)
+      or @obstacle_besides_loop(proposal.first, proposal.second, purpose_of(proposal)) is not none
       or @would_loop(proposal.first, proposal.second)
   }
 
@@ -165,7 +161,10 @@ pub fn Groups.merge(edit self, proposal: Match) -> Bool {
 
   Match { first, second, .. } = proposal
   if @are_one(first, second) or not @is_supported(proposal) { return false }
-  if not @records_allow(proposal) or @would_loop(first, second) { return false }
+  if @obstacle_besides_loop(first, second, purpose_of(proposal)) is not none { return false }
+
+  // Unlike `obstacle`, this follows even siblings' lines, since the proof rests on it.
+  if @would_loop(first, second) { return false }
 
   prove every ours, our_leader in @leaders {
     every theirs, their_leader in @leaders {
@@ -258,6 +257,75 @@ fn Groups.were_merged(self, first: Size, second: Size) -> Bool {
   first != second and @are_one(first, second)
 }
 
+// Everything that can tell two people apart. A pair has an entry of each.
+pub type Obstacle =
+  | one_branch  // A branch lists both.
+  | contradiction(Pair, Conflict)
+  | answered_different
+  | diverging_lines
+  | own_ancestor  // One descends from the other.
+
+// Why two people are compared, which decides whether two of the obstacles count. The others always
+// do. A query about a `double_entry` doubts a branch's word, and a `same_answer` overrules it.
+pub table Purpose | counts_one_branch: Bool | counts_diverging_lines: Bool {
+  matching        | true                    | true
+  double_entry    | false                   | true
+  same_answer     | false                   | false
+}
+
+fn purpose_of(proposal: Match) -> Purpose {
+  if proposal.evidence == :answer { :same_answer } else { :matching }
+}
+
+// The first thing found that tells these two entries' people apart. The quickest checks come first.
+pub fn Groups.obstacle(self, first: Size, second: Size, purpose: Purpose) -> Obstacle? {
+  if @obstacle_besides_loop(first, second, purpose) is some(found) { return found }
+
+  // Most pairs have the same parents, and then there's no need to follow their lines.
+  if @parents_of(first) == @parents_of(second) { return none }
+
+  if @would_loop(first, second) { :own_ancestor } else { none }
+}
+
+// Whether these two entries' people would be merged, given evidence and no rival.
+pub fn Groups.could_merge(self, first: Size, second: Size) -> Bool {
+  @obstacle(first, second, :matching) is none
+}
+
+fn Groups.obstacle_besides_loop(self, first: Size, second: Size, purpose: Purpose) -> Obstacle? {
+  if @obstacle_in_entries(first, second, purpose) is some(found) { return found }
+  if @answered_different(first, second) is not none { return :answered_different }
+  if purpose.counts_diverging_lines and @diverging_ancestors(first, second) is not none {
+    return :diverging_lines
+  }
+
+  none
+}
+
+fn Groups.obstacle_in_entries(self, first: Size, second: Size, purpose: Purpose) -> Obstacle? {
+  claim (result is none) == every ours in @with_entry(first) {
+    every theirs in @with_entry(second) {
+      not (purpose.counts_one_branch and @entries[ours].branch == @entries[theirs].branch)
+        and not conflicts.contradict(@entries, @entries[ours], @entries[theirs])
+        and not conflicts.contradict(@entries, @entries[theirs], @entries[ours])
+    }
+  }
+
+  for ours in @with_entry(first) {
+    for theirs in @with_entry(second) {
+      if purpose.counts_one_branch and @entries[ours].branch == @entries[theirs].branch {
+        return :one_branch
+      }
+
+      if conflicts.between(@entries, @entries[ours], @entries[theirs]) is some(conflict) {
+        return :contradiction((ours, theirs), conflict)
+      }
+    }
+  }
+
+  none
+}
+
 // An answer that keeps these two entries' people apart, with an entry of each.
 pub fn Groups.answered_different(self, first: Size, second: Size) -> Pair? {
   require first < @leaders.size, second < @leaders.size
@@ -277,70 +345,6 @@ pub fn Groups.answered_different(self, first: Size, second: Size) -> Pair? {
   }
 
   none
-}
-
-// An entry of each of the two people, and how those contradict each other.
-pub fn Groups.contradiction(self, first: Size, second: Size) -> (Size, Size, Conflict)? {
-  claim (result is none) == every ours in @with_entry(first) {
-    every theirs in @with_entry(second) {
-      not conflicts.contradict(@entries, @entries[ours], @entries[theirs])
-        and not conflicts.contradict(@entries, @entries[theirs], @entries[ours])
-    }
-  }
-
-  for ours in @with_entry(first) {
-    for theirs in @with_entry(second) {
-      if conflicts.between(@entries, @entries[ours], @entries[theirs]) is some(conflict) {
-        return (ours, theirs, conflict)
-      }
-    }
-  }
-
-  none
-}
-
-// An answer may join one branch's entries, or lines that diverge.
-fn Groups.records_allow(self, proposal: Match) -> Bool {
-  Match { first, second, .. } = proposal
-  if proposal.evidence != :answer { return @records_agree(first, second) }
-
-  @contradiction(first, second) is none and @answered_different(first, second) is none
-}
-
-// Whether no answer, and nothing about the two people or their ancestors, says that they're
-// different.
-fn Groups.records_agree(self, first: Size, second: Size) -> Bool {
-  @are_compatible(first, second)
-    and @answered_different(first, second) is none
-    and @diverging_ancestors(first, second) is none
-}
-
-// Whether the records agree, and neither descends from the other.
-pub fn Groups.could_merge(self, first: Size, second: Size) -> Bool {
-  // Most pairs have the same parents, and then there's no need to follow their lines.
-  @records_agree(first, second)
-    and (@parents_of(first) == @parents_of(second) or not @would_loop(first, second))
-}
-
-// Whether every entry of one person could be the same as every entry of the other. A branch that
-// lists two people is taken at its word.
-fn Groups.are_compatible(self, first: Size, second: Size) -> Bool {
-  claim result == every ours in @with_entry(first) {
-    every theirs in @with_entry(second) {
-      not plainly_differ(@entries, @entries[ours], @entries[theirs])
-    }
-  }
-
-  @with_entry(first)
-    .all(ours => @with_entry(second).all(theirs => could_be_one(@entries, ours, theirs)))
-}
-
-fn could_be_one(all: [Entry], first: Size, second: Size) -> Bool {
-  claim result == not plainly_differ(all, all[first], all[second])
-  claim if result { not plainly_differ(all, all[second], all[first]) }
-
-  all[first].branch != all[second].branch
-    and conflicts.between(all, all[first], all[second]) is none
 }
 
 // Follows two people's lines upward until they meet, and returns the entries of the nearest
@@ -424,7 +428,7 @@ fn Groups.parents_of(self, entry: Size) -> List<Link> {
 }
 
 // Whether one of the two people descends from the other, through links of either kind.
-pub fn Groups.would_loop(self, first: Size, second: Size) -> Bool {
+fn Groups.would_loop(self, first: Size, second: Size) -> Bool {
   claim result
     == (loops.descends_from(@entries, @leaders, @leaders[first], @leaders[second])
       or loops.descends_from(@entries, @leaders, @leaders[second], @leaders[first]))

@@ -78,7 +78,7 @@ test "a loop is seen even if it passes through three branches and both kinds of 
   last = each(0..3)
   var groups = Groups.new(all)
   expect groups.merge(joins[(last + 1) % 3]) and groups.merge(joins[(last + 2) % 3])
-  expect groups.records_agree(joins[last].first, joins[last].second)
+  expect groups.obstacle(joins[last].first, joins[last].second, :matching) == :own_ancestor
     and not groups.merge(joins[last])
 }
 
@@ -94,7 +94,7 @@ test "lines of either kind diverge at any entry of an ancestor, and that stops a
   // Only C shows that A's grandfather isn't called 종태.
   (first, second) = each((2, 5), (5, 2))
   var groups = Groups.new(all)
-  expect groups.records_agree(first, second)
+  expect groups.could_merge(first, second)
   expect groups.merge(Match { first: 0, second: 6, evidence: :death_date })
   expect not groups.merge(Match { first, second, evidence: :birth_date })
 }

@@ -44,11 +44,12 @@ fn obstacle(groups: Groups, links: [(Size, Link)], first: Size, second: Size) ->
     return "another says that {listed(groups, [ours, theirs])} are different"
   }
 
-  if groups.contradiction(first, second) is some((ours, theirs, conflict)) {
+  found = groups.obstacle(first, second, :same_answer)
+  if found is some(:contradiction((ours, theirs), conflict)) {
     return "{listed(groups, [ours, theirs])} {disagreement(groups, all[ours], all[theirs], conflict)}"
   }
 
-  if not groups.would_loop(first, second) { panic("nothing else stops an answer's merge") }
+  if found != :own_ancestor { panic("nothing else stops an answer's merge") }
 
   // The answer that's at fault may be any on the loop.
   between = groups.people_between(first, second)
