@@ -1,4 +1,5 @@
-// Explains the near misses: entries that have much in common, but that weren't merged.
+// The five searches for two people who weren't merged, but may be one. A pair may come up several
+// times, and pair_queries.stet decides which doubts are asked about.
 import ./conflicts { Conflict }
 import ./dates { Day }
 import ./entries { Entry, Kind, Pair }
@@ -23,7 +24,7 @@ pub data Doubt { first: Size, second: Size, reason: Reason }
 
 // Returns at most one doubt for each pair of people who have a name and something more in common,
 // unless an editor has said that they're different. The search for matches has to have finished.
-pub fn find(groups: Groups, leads: Leads) -> List<Doubt> {
+pub fn find_near_misses(groups: Groups, leads: Leads) -> List<Doubt> {
   var doubts = List<Doubt>()
   for leader in 0..groups.entries.size {
     later = leads.for_person(groups, leader).filter(lead => groups.leaders[lead.second] > leader)
@@ -96,7 +97,7 @@ fn entries_of_one_branch(groups: Groups, first: Size, second: Size) -> Pair? {
 }
 
 // The people who have a birth parent and a day of birth in common, but names that disagree, as
-// variant forms of a hanja do. A pair may come up more than once, here and in `find`.
+// variant forms of a hanja do.
 pub fn find_born_alike(groups: Groups) -> List<Doubt> {
   var doubts = List<Doubt>()
   for _, people in people_by_birth(groups) {
@@ -143,11 +144,52 @@ fn doubt_about_names(groups: Groups, our_leader: Size, their_leader: Size) -> Do
   doubt
 }
 
+// An entry that gives only one script, and an entry for each sibling who may be the same person.
+pub data ScriptDoubt { entry: Size, siblings: List<Size> }
+
+// Two children of one parent may be one person without sharing a name, if one branch gives only
+// hangul and another only hanja, or one writes 렬 and another 열.
+pub fn find_other_scripts(register: Register) -> List<ScriptDoubt> {
+  all = register.entries()
+  var doubts = List<ScriptDoubt>()
+  for _, child_entries in children_by_parent(register) {
+    children = child_entries.group_by(entry => register.person_of[entry]).values()
+    for ours in children {
+      entry = ours.first_where(at => all[at].name.hangul is none or all[at].name.hanja is none)
+        else continue
+      siblings = children
+        .filter(
+          theirs => register.groups.could_merge(entry, theirs[0])
+            and not share_a_name(all, ours, theirs)
+        )
+        .map(theirs => theirs[0])
+      if not siblings.is_empty() { doubts.push(ScriptDoubt { entry, siblings }) }
+    }
+  }
+
+  doubts
+}
+
+// For each person, the entries that give them as a parent of either kind.
+fn children_by_parent(register: Register) -> Map<Size, List<Size>> {
+  var children = Map<Size, List<Size>>()
+  for at, entry in register.entries() {
+    for link in entry.parents {
+      children.get_or_insert(register.person_of[link.parent], []).push(at)
+    }
+  }
+
+  children
+}
+
+fn share_a_name(all: [Entry], ours: [Size], theirs: [Size]) -> Bool {
+  ours.any(first => theirs.any(second => all[first].name.is_shared_with(all[second].name)))
+}
+
 // What two namesakes need in common for an adoption to be likely. A grandparent is a person.
 type Sign = year_of_birth(i32) | grandparent(Size)
 
-// The namesakes who may be one adopted child, if each family recorded only its own link. A pair may
-// come up in `find` too.
+// The namesakes who may be one adopted child, if each family recorded only its own link.
 pub fn find_adoptions(register: Register) -> List<Doubt> {
   var adopted = Map<(Text, Sign), List<Size>>()
   for at, person in register.people {
@@ -215,8 +257,7 @@ fn doubt_about_adoption(register: Register, born: Person, adopted: Person) -> Do
 // What two siblings who share no spelling need in common to be asked about.
 type Likeness = sound(List<Char>) | born(Day)
 
-// The children whom one branch may have listed twice under one parent, in two spellings. A pair may
-// come up more than once, here and in the other searches.
+// The children whom one branch may have listed twice under one parent, in two spellings.
 pub fn find_respelled(register: Register) -> List<Doubt> {
   var siblings = Map<(Size, Likeness), List<Size>>()
   for at, person in register.people {

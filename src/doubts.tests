@@ -6,7 +6,7 @@ fn doubts(first: Str, second: Str) -> Text {
   all = families.pooled(["f 재문 generation=1; {first}", "f 재문 generation=1; {second}"])
   leads = Leads.new(all)
   id = all.map(entry => entry.branch + entry.id)
-  find(matching.group(all, leads), leads)
+  find_near_misses(matching.group(all, leads), leads)
     .map(doubt => "{id[doubt.first]}-{id[doubt.second]} {doubt.reason}")
     .join(", ")
 }

@@ -2,12 +2,13 @@
 // the editors' answers.
 import ./answers { Answer, Answers }
 import ./association { Association }
-import ./doubts { Doubt }
 import ./entries { Entry, Kind, Submission, founder_entry }
 import ./generations
 import ./leads { Leads }
 import ./links
 import ./matching
+import ./pair_queries
+import ./questions { Query }
 import ./register { Register }
 import ./set_aside
 import ./syllables { Verdict }
@@ -18,7 +19,7 @@ pub data Edition {
   register: Register,  // Its entries have the answers' links, and nothing that's set aside.
   originals: Map<Size, Entry>,  // those entries that an answer changed, as they were submitted
   generations: List<Int?>,  // for each person
-  doubts: List<Doubt>,
+  pair_queries: List<Query>,  // every query about whether two people are one
 }
 
 pub fn Edition.of(
@@ -156,7 +157,7 @@ pub fn Edition.of(
     answers,
     originals,
     generations: generations.count(register, register.person_of[founder_entry]),
-    doubts: doubts.find(register.groups, leads),
+    pair_queries: pair_queries.find(register, leads),
     register,
   }
 

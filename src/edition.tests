@@ -1,4 +1,5 @@
 // The merges of random submissions, compared with plain_model.tests.
+import ./families { near_misses }
 import ./plain_model {
   ancestors, contradictions, has_evidence, has_rival, is_confirmed, labels_after, labels_from,
   lines_diverge,
@@ -72,7 +73,7 @@ test "no merge has a rival when it's made, and a rival that's given as a reason 
         or not has_rival(edition, labels_after(all.size, merges[..at]), merge.first, merge.second)
     }
 
-    for doubt in edition.doubts.filter(doubt => doubt.reason == :rival) {
+    for doubt in near_misses(edition).filter(doubt => doubt.reason == :rival) {
       expect has_rival(edition, labels_after(all.size, merges), doubt.first, doubt.second)
     }
   })
@@ -126,7 +127,7 @@ test "the random submissions have every kind of evidence, and every reason for d
         }
       }
 
-      for doubt in edition.doubts { seen.add("{doubt.reason}") }
+      for doubt in near_misses(edition) { seen.add("{doubt.reason}") }
     })
   }
 

@@ -1,5 +1,6 @@
 // The queries about random submissions, compared with plain_model.tests.
 import ./entries { Entry }
+import ./families { near_misses }
 import ./plain_model {
   ancestors, are_answered_different, are_born_alike, are_same_two, asked_if_one, asks_about,
   birth_parent, branches_listing, branches_to_ask, can_be_one, contradictions, entry_pairs,
@@ -15,6 +16,7 @@ test "entries with evidence are merged or queried, unless a branch or an answer 
   with_random_editions(seed, edition => {
     all = edition.register.entries()
     person_of = edition.register.person_of
+    missed = near_misses(edition)
     branches_of =
       edition.register.people.map(person => Set.of(person.entries.map(at => all[at].branch)))
     for x in 0..all.size {
@@ -23,9 +25,8 @@ test "entries with evidence are merged or queried, unless a branch or an answer 
         if are_answered_different(edition.answers.different, person_of, x, y) { continue }
         if not has_evidence(all, person_of, x, y) { continue }
 
-        expect edition.doubts.count(
-          doubt => are_same_two(person_of, (doubt.first, doubt.second), (x, y))
-        ) == 1
+        expect missed.count(doubt => are_same_two(person_of, (doubt.first, doubt.second), (x, y)))
+          == 1
       }
     }
   })
@@ -92,12 +93,13 @@ test "each branch is asked once about people born alike under different names, u
 test "whether two people are one is asked of just the right branches, once each" (seed: u32) {
   with_random_editions(seed, edition => {
     asked = queries.find(edition)
+    missed = near_misses(edition)
     for at, ours in edition.register.people {
       for theirs in edition.register.people[..at] {
         (x, y) = (ours.entries[0], theirs.entries[0])
         if are_born_alike(edition.register.entries(), edition.register.person_of, x, y) { continue }
 
-        expect asked_if_one(edition, asked, x, y) == branches_to_ask(edition, asked, x, y)
+        expect asked_if_one(edition, asked, x, y) == branches_to_ask(edition, missed, asked, x, y)
       }
     }
   })
@@ -106,7 +108,7 @@ test "whether two people are one is asked of just the right branches, once each"
 test "a contradiction or a loop that's given as a reason is really there" (seed: u32) {
   with_random_editions(seed, edition => {
     register = edition.register
-    for doubt in edition.doubts {
+    for doubt in near_misses(edition) {
       x = register.person_of[doubt.first]
       y = register.person_of[doubt.second]
       if doubt.reason is :conflict(conflict) {
@@ -204,7 +206,7 @@ test "the random submissions raise every kind of query" {
           :same_person(_, :born_alike) => "born_alike"
           :same_person(_, :adoption(_, _)) => "adoption"
           :same_person(other, :listed_twice)
-            if edition.doubts.all(doubt => doubt.second != other) => "respelled"
+            if near_misses(edition).all(doubt => doubt.second != other) => "respelled"
           else => "{query.question}".cut('(').0
         })
       }

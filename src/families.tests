@@ -1,8 +1,10 @@
 // Invented families for the other tests, in a short form.
 import ./answers
 import ./association { Association }
+import ./doubts { Doubt }
 import ./edition { Edition }
 import ./entries { Entry, Submission }
+import ./leads { Leads }
 import ./names { Name }
 import ./submissions
 
@@ -94,4 +96,8 @@ pub fn refusal(people: [Str], given: Str) -> Text {
 pub fn answered(people: [Str], given: Str) -> Edition {
   whole = people.map(rest => "f 재문 generation=1; {rest}")
   Edition.of(lineage(), branches(whole.map(each => each[..])), answers.read(answers_xml(given)))
+}
+
+pub fn near_misses(edition: Edition) -> List<Doubt> {
+  doubts.find_near_misses(edition.register.groups, Leads.new(edition.register.entries()))
 }

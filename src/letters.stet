@@ -4,7 +4,7 @@ import ./conflicts { Conflict }
 import ./doubts { Reason }
 import ./edition { Edition }
 import ./entries { Entry, Kind, founder_entry }
-import ./queries { Query }
+import ./questions { Query }
 import ./register { shown_name }
 
 pub data Letter { branch: Text, text: Text }

@@ -1,4 +1,5 @@
 import ./families
+import ./queries
 
 // The letter to the first of some branches, which each begin with the founder, f.
 fn first_letter(branches: [Str], answers: Str = "") -> Text {

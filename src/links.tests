@@ -1,4 +1,4 @@
-import ./families { answered, refusal }
+import ./families { answered, near_misses, refusal }
 import ./register_xml
 
 const uncles = "a 종수 birth-parent=f; b 종태 birth-parent=f"
@@ -97,18 +97,18 @@ test "a linked entry is kept apart and asked about on the usual terms" {
 
   edition = answered(["a 종수; {listed}", linked], "link B/x kind=birth parent=A/a")
   expect edition.register.groups.merges.all(merge => merge.evidence == :founder)
-  expect Set.of(edition.doubts.map(doubt => "{doubt.reason}")).keys() == [reason]
+  expect Set.of(near_misses(edition).map(doubt => "{doubt.reason}")).keys() == [reason]
 }
 
 test "a link doesn't join one branch's entries" {
   edition = answered(["a 종수; x 영호 birth-parent=a; y 영호"], "link A/y kind=birth parent=A/a")
-  expect edition.doubts.map(doubt => doubt.reason) == [:listed_twice]
+  expect near_misses(edition).map(doubt => doubt.reason) == [:listed_twice]
 }
 
 test "a link stands, and a match gives way, if the two would make a loop" {
   top = "a 종수 born=1820-01-02"
   edition = answered([top, "{top}; b 영호 birth-parent=a"], "link A/a kind=birth parent=B/b")
-  expect edition.doubts.map(doubt => doubt.reason) == [:own_ancestor]
+  expect near_misses(edition).map(doubt => doubt.reason) == [:own_ancestor]
 }
 
 test "a linked entry that its branch numbers 1 waits for the rivals under its parent" {

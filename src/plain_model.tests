@@ -5,11 +5,12 @@ import ./answers { Answer, Answers, Topic }
 import ./association { Association }
 import ./conflicts { Conflict }
 import ./dates { Date }
+import ./doubts { Doubt }
 import ./edition { Edition }
 import ./entries { Entry, Kind, Pair, Submission }
 import ./evidence { Match }
 import ./names { Name, Spelling }
-import ./queries { Query }
+import ./questions { Query }
 import ./set_aside
 
 // --- Names ---
@@ -358,11 +359,17 @@ fn may_be_respelled(edition: Edition, branch: Str, first: Size, second: Size) ->
 }
 
 // The branches that should be asked whether two people are one, if they aren't born alike.
-pub fn branches_to_ask(edition: Edition, asked: [Query], first: Size, second: Size) -> List<Text> {
+pub fn branches_to_ask(
+  edition: Edition,
+  near_misses: [Doubt],
+  asked: [Query],
+  first: Size,
+  second: Size,
+) -> List<Text> {
   all = edition.register.entries()
   person_of = edition.register.person_of
   everyone = Set.of(branches_listing(all, person_of, first, second)).keys()
-  doubt = edition.doubts.first_where(
+  doubt = near_misses.first_where(
     each => are_same_two(person_of, (each.first, each.second), (first, second))
   )
   if doubt is some(found) {

@@ -1,34 +1,14 @@
-// Decides what to ask the editors. letters.stet has the wording.
+// Decides what to ask the editors. pair_queries.stet has the queries on whether two people are one.
 import graph
 import ./answers { Topic }
-import ./doubts { Doubt, Reason }
 import ./edition { Edition }
-import ./entries { Entry, Kind, Link, Pair, founder_entry }
-import ./groups { Groups }
+import ./entries { Entry, Kind, Link, founder_entry }
+import ./questions { Query, Question }
 import ./register { Person, Register }
-
-// Every Size here is an entry.
-pub type Question =
-  | same_person(other: Size, Reason)
-  | other_script(siblings: List<Size>)
-  | several_parents(Kind, parents: List<Size>)
-  | birth_and_adoption(parent: Size)
-  | line_undeclared
-  | line_disputed(other: Size)
-  | parent_missing(Kind)
-  | died_before_birth
-  | born_before_parent(parent: Size)
-  | unconnected(namesakes: List<Size>)
-  | above_founder
-  | generation_differs(counted: Int, descendants: List<Size>)
-  | departs_from_table(generation: Int)
-
-// A query goes to the branch that submitted the entry.
-pub data Query { entry: Size, question: Question }
 
 // Returns the queries in the order of their entries.
 pub fn find(edition: Edition) -> List<Query> {
-  all = about_pairs(edition)
+  all = edition.pair_queries
     + about_links(edition.register)
     + about_dates(edition.register)
     + about_unconnected(edition)
@@ -55,112 +35,6 @@ table topic_of(question: Question) -> Topic? {
   :generation_differs(_, _)                    => :generation
   :above_founder                               => :ancestor
   else                                         => none
-}
-
-// The queries about whether two people are one.
-fn about_pairs(edition: Edition) -> List<Query> {
-  register = edition.register
-  groups = register.groups
-  var queries =
-    about_doubts(groups, edition.doubts + doubts.find_born_alike(groups)) + about_scripts(register)
-
-  // Adoptions come first, since their query says more, and goes to more branches.
-  for found in [doubts.find_adoptions(register), doubts.find_respelled(register)] {
-    queries += about_doubts(groups, not_yet_asked(groups, found, queries))
-  }
-
-  queries
-}
-
-// No branch is asked twice about the same two people, even if it lists both, or one of them twice.
-fn about_doubts(groups: Groups, found: [Doubt]) -> List<Query> {
-  var queries = List<Query>(), asked = Set<(Str, Pair)>()
-  for doubt in found {
-    for (ours, theirs) in [(doubt.first, doubt.second), (doubt.second, doubt.first)] {
-      for entry in entries_to_ask(groups, ours, doubt.reason) {
-        if asked.put((groups.entries[entry].branch, people_of(groups, ours, theirs))) {
-          queries.push(Query { entry, question: :same_person(theirs, doubt.reason) })
-        }
-      }
-    }
-  }
-
-  queries
-}
-
-// Most doubts are about two entries, but any branch that lists a person may know their name, or
-// know of an adoption.
-fn entries_to_ask(groups: Groups, entry: Size, reason: Reason) -> List<Size> {
-  if reason is :unnamed | :born_alike | :adoption(_, _) {
-    copy groups.with_entry(entry)
-  } else {
-    [entry]
-  }
-}
-
-// The doubts about two people whom none of these queries, to any branch, asks about together.
-fn not_yet_asked(groups: Groups, found: [Doubt], queries: [Query]) -> List<Doubt> {
-  var open = Set.of(found.map(doubt => people_of(groups, doubt.first, doubt.second)))
-  for query in queries {
-    others: List<Size> = match query.question {
-      :same_person(other, _) => [other]
-      :other_script(siblings) => siblings
-      else => []
-    }
-
-    for other in others { _ = open.swap_remove(people_of(groups, query.entry, other)) }
-  }
-
-  found.filter(doubt => open.has(people_of(groups, doubt.first, doubt.second)))
-}
-
-// The leaders of two entries' people, whichever way round the entries are given.
-fn people_of(groups: Groups, first: Size, second: Size) -> Pair {
-  ours = groups.leaders[first]
-  theirs = groups.leaders[second]
-  (min(ours, theirs), max(ours, theirs))
-}
-
-// Two children of one parent may be one person without sharing a name, if one branch gives only
-// hangul and another only hanja, or one writes 렬 and another 열. Those who do share one are
-// doubts.
-fn about_scripts(register: Register) -> List<Query> {
-  all = register.entries()
-  var queries = List<Query>()
-  for _, child_entries in children_by_parent(register) {
-    children = child_entries.group_by(entry => register.person_of[entry]).values()
-    for ours in children {
-      entry = ours.first_where(at => all[at].name.hangul is none or all[at].name.hanja is none)
-        else continue
-      siblings = children
-        .filter(
-          theirs => register.groups.could_merge(entry, theirs[0])
-            and not share_a_name(all, ours, theirs)
-        )
-        .map(theirs => theirs[0])
-      if not siblings.is_empty() {
-        queries.push(Query { entry, question: :other_script(siblings) })
-      }
-    }
-  }
-
-  queries
-}
-
-// For each person, the entries that give them as a parent of either kind.
-fn children_by_parent(register: Register) -> Map<Size, List<Size>> {
-  var children = Map<Size, List<Size>>()
-  for at, entry in register.entries() {
-    for link in entry.parents {
-      children.get_or_insert(register.person_of[link.parent], []).push(at)
-    }
-  }
-
-  children
-}
-
-fn share_a_name(all: [Entry], ours: [Size], theirs: [Size]) -> Bool {
-  ours.any(first => theirs.any(second => all[first].name.is_shared_with(all[second].name)))
 }
 
 fn about_links(register: Register) -> List<Query> {
