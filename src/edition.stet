@@ -17,7 +17,7 @@ pub data Edition {
   association: Association,
   answers: Answers,
   register: Register,  // Its entries have the answers' links, and nothing that's set aside.
-  originals: Map<Size, Entry>,  // those entries that an answer changed, as they were submitted
+  originals: Map<Size, Entry>,  // those entries that an answer amends, as they were submitted
   generations: List<Int?>,  // for each person
   pair_queries: List<Query>,  // every query about whether two people are one
 }
@@ -146,8 +146,9 @@ pub fn Edition.of(
   var all = entries.pool(branches)
   answers = Answers.of(all, given)
   spec pooled = all
-  var originals = set_aside.withdraw(edit all, answers.set_aside)
-  links.add(edit all, edit originals, answers.links)
+  originals = copy_originals(all, answers)
+  set_aside.withdraw(edit all, answers.set_aside)
+  links.add(edit all, answers.links)
 
   leads = Leads.new(all)
   var register = Register.of(matching.group(all, leads, answers))
@@ -163,6 +164,18 @@ pub fn Edition.of(
 
   prove edition.all_submitted() == pooled
   edition
+}
+
+// The entries that have a fact set aside or a link given, by their positions.
+fn copy_originals(all: [Entry], answers: Answers) -> Map<Size, Entry> {
+  claim every at, original in result { all.get(at) == original }
+  claim every answer in answers.set_aside { result.has(answer.entry) }
+  claim every (entry, _) in answers.links { result.has(entry) }
+
+  var originals = Map<Size, Entry>()
+  for answer in answers.set_aside { originals[answer.entry] = all[answer.entry] }
+  for (entry, _) in answers.links { originals[entry] = all[entry] }
+  originals
 }
 
 // The entry as its branch wrote it, with any facts that were set aside, and only its own links.

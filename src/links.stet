@@ -18,9 +18,8 @@ pub spec fn are_completed(
     and (parents == submitted or any (entry, _) in answers { entry == at })
 }
 
-// `originals` gains the entries that are changed, as they were before, unless it has them already.
 // Fails if an entry would have two parents of one kind, or someone would be their own ancestor.
-pub fn add(edit all: List<Entry>, edit originals: Map<Size, Entry>, answers: [(Size, Link)]) {
+pub fn add(edit all: List<Entry>, answers: [(Size, Link)]) {
   claim succeeds or not answers.is_empty()
   claim all.size == (old all).size
   claim if succeeds and loops.is_loop_free(old all) { loops.is_loop_free(all) }
@@ -28,7 +27,6 @@ pub fn add(edit all: List<Entry>, edit originals: Map<Size, Entry>, answers: [(S
     every at, before in old all {
       all[at] == Entry { ..before, parents: all[at].parents }
         and are_completed(all[at].parents, before.parents, at, answers)
-        and (originals.get(at) else all[at]) == ((old originals).get(at) else before)
     }
   }
 
@@ -41,7 +39,6 @@ pub fn add(edit all: List<Entry>, edit originals: Map<Size, Entry>, answers: [(S
   for (entry, link) in answers {
     check_vacant(all, entry, link)
     if all[entry].parents.has(link) { continue }
-    if not originals.has(entry) { originals[entry] = all[entry] }
 
     // The birth parent comes first, as in a submission.
     edit parents = all[entry].parents

@@ -403,7 +403,7 @@ pub fn is_confirmed(edition: Edition, entry: Size, topic: Topic) -> Bool {
 pub fn faults(lineage: Association, branches: [Submission], given: [Answer]) -> Set<Text> {
   var all = copy Edition.of(lineage, branches).register.entries()
   asked = Answers.of(all, given)
-  _ = set_aside.withdraw(edit all, asked.set_aside)
+  set_aside.withdraw(edit all, asked.set_aside)
   for (entry, link) in asked.links { all[entry].parents.push_unique(link) }
 
   var found = Set<Text>()

@@ -3,7 +3,6 @@
 import ./dates { Date }
 import ./elements { Invalid }
 import ./entries { Entry, Sex }
-import ./loops
 import ./names { Name }
 
 // The values that an answer quotes.
@@ -30,26 +29,16 @@ pub spec fn is_remainder(remaining: Entry, submitted: Entry, at: Int, answers: [
   }
 }
 
-// Returns the entries that were changed, as they were before. Fails if an answer quotes a value
-// that its entry doesn't give.
-pub fn withdraw(edit all: List<Entry>, answers: [SetAside]) -> Map<Size, Entry> {
+// Fails if an answer quotes a value that its entry doesn't give.
+pub fn withdraw(edit all: List<Entry>, answers: [SetAside]) {
   claim succeeds or not answers.is_empty()
   claim all.size == (old all).size
   claim if succeeds {
-    every at, submitted in old all {
-      is_remainder(all[at], submitted, at, answers) and (result.get(at) else all[at]) == submitted
-    }
+    every at, submitted in old all { is_remainder(all[at], submitted, at, answers) }
   }
 
   for answer in answers { check_quotes(all[answer.entry], answer.facts) }
-
-  var originals = Map<Size, Entry>()
-  for answer in answers {
-    if not originals.has(answer.entry) { originals[answer.entry] = all[answer.entry] }
-    remove(edit all[answer.entry], answer.facts)
-  }
-
-  originals
+  for answer in answers { remove(edit all[answer.entry], answer.facts) }
 }
 
 fn remove(edit entry: Entry, facts: Facts) {
