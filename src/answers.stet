@@ -1,10 +1,9 @@
 // Reads the editors' answers, and finds the entries that they name. README.md describes the format.
 import ./element_tree { Element }
-import ./elements { Invalid, attribute, converted, invalid, required }
+import ./elements { Invalid, attribute, converted, date_in, invalid, required, sex_in }
 import ./entries { Entry, Kind, Link, Pair }
 import ./names { Name, Spelling }
 import ./set_aside { Facts, SetAside }
-import ./submissions { date_in, sex_in }
 
 // The kinds of query that can be answered with "that's as we intended".
 pub type Topic = name | dates | generation | ancestor

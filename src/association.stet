@@ -1,8 +1,7 @@
 // Reads the association's own file, which names the founder and has the table of syllables.
 import ./element_tree { Element }
-import ./elements { Invalid, invalid }
+import ./elements { Invalid, date_in, generation_in, invalid }
 import ./entries { Entry }
-import ./submissions { date_in, generation_in }
 import ./syllables { Position, Syllable }
 
 // The founder's entry is matched like any other, as if it came from a branch of this name.

@@ -1,6 +1,8 @@
 // Strict reading of XML elements. Anything unknown is refused, since a misspelled attribute would
 // otherwise drop a link without a word.
+import ./dates { Date }
 import ./element_tree { Element, ElementTree }
+import ./entries { Generation, Sex }
 import ./names { Name }
 
 pub data Invalid { reason: Text }
@@ -39,6 +41,23 @@ pub fn converted<T: Owned>(
 pub fn name_in(element: Element) -> Name {
   Name.of(attribute(element, "hangul") else "", attribute(element, "hanja") else "")
     else fail invalid(element, "hangul or hanja is needed")
+}
+
+pub fn sex_in(element: Element) -> Sex? {
+  converted(element, "sex", "male or female", text => Sex.from_name(text))
+}
+
+pub fn date_in(element: Element, name: Str) -> Date? {
+  converted(
+    element,
+    name,
+    "a date such as 1850, 1850-03-02 or lunar 1850-03-02",
+    text => Date.parse(text),
+  )
+}
+
+pub fn generation_in(element: Element, name: Str) -> Generation? {
+  converted(element, name, "a number from 1 up", text => Generation.of(try text.to_int()))
 }
 
 // Refuses any other attribute, and any text.

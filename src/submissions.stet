@@ -1,8 +1,7 @@
 // Reads a branch's submission. README.md describes the format.
-import ./dates { Date }
 import ./element_tree { Element }
-import ./elements { Invalid, attribute, converted, invalid }
-import ./entries { Entry, Generation, Kind, Link, Sex, Submission }
+import ./elements { Invalid, attribute, converted, date_in, generation_in, invalid, sex_in }
+import ./entries { Entry, Kind, Link, Submission }
 
 const person_attributes: List<Str> = [
   "id", "hangul", "hanja", "sex", "born", "died", "generation", "line", "birth-parent",
@@ -83,21 +82,4 @@ fn read_person(element: Element, branch: Str, positions: Map<Text, Size>) -> Ent
     declared_line: converted(element, "line", "birth or adoptive", text => Kind.from_name(text)),
     parents,
   }
-}
-
-pub fn sex_in(element: Element) -> Sex? {
-  converted(element, "sex", "male or female", text => Sex.from_name(text))
-}
-
-pub fn date_in(element: Element, name: Str) -> Date? {
-  converted(
-    element,
-    name,
-    "a date such as 1850, 1850-03-02 or lunar 1850-03-02",
-    text => Date.parse(text),
-  )
-}
-
-pub fn generation_in(element: Element, name: Str) -> Generation? {
-  converted(element, name, "a number from 1 up", text => Generation.of(try text.to_int()))
 }

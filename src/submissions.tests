@@ -1,3 +1,4 @@
+import ./dates { Date }
 import ./names { Name }
 
 // Why a submission with these contents is refused.
