@@ -19,6 +19,7 @@ test refusal {
   `<confirm entry="A/a" about="name" by="A" on="1"/>` => `<confirm entry="A/a">: on isn't a known attribute`
   `<confirm entry="A/a" about="name" by="A">예</confirm>` => `<confirm entry="A/a">: the text "예" isn't expected here`
   `<line entry="A/a" along="birth" by="A"/>` => "accepted"
+  `<line entry="A/a" parent="A/b/1" by="A"/>` => `<line entry="A/a">: parent isn't a known attribute`
   `<line entry="A/a" by="A"/>`               => `<line entry="A/a">: along is missing`
   `<line entry="A/a" along="both" by="A"/>`  => `<line entry="A/a">: along="both" should be birth or adoptive`
   `<different entry="A/a" with="A/b/1" by="A"/>` => "accepted"

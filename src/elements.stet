@@ -1,7 +1,7 @@
 // Strict reading of XML elements. Anything unknown is refused, since a misspelled attribute would
 // otherwise drop a link without a word.
 import ./dates { Date }
-import ./element_tree { Element, ElementTree }
+import ./element_tree { Attribute, Element, ElementTree }
 import ./entries { Generation, Sex }
 import ./names { Name }
 
@@ -73,18 +73,27 @@ pub fn allow_only(element: Element, names: [Str]) {
 
 pub fn unexpected(element: Element) -> Invalid { invalid(element, "it isn't expected here") }
 
+pub fn invalid(element: Element, problem: Str) -> Invalid {
+  shown = known_by(element).map(each => " {each.name}=\"{each.value}\"").join("")
+  Invalid { reason: "<{element.tag}{shown}>: {problem}" }
+}
+
 // ElementTree doesn't keep line numbers, so an element is shown by its id, or the entries that it
 // names, or else its first attribute.
-pub fn invalid(element: Element, problem: Str) -> Invalid {
-  var known_by = element.attributes.filter(each => each.name == "id")
-  if known_by.is_empty() {
-    known_by = element.attributes.filter(
-      each => each.name is "entry" | "with" or (element.tag == "link" and each.name == "parent")
-    )
-  }
+fn known_by(element: Element) -> List<Attribute> {
+  ids = element.attributes.filter(each => role_of(element.tag, each.name) == :own_id)
+  if not ids.is_empty() { return ids }
 
-  if known_by.is_empty() { known_by = copy element.attributes.first_items(1) }
+  named = element.attributes.filter(each => role_of(element.tag, each.name) == :names_an_entry)
+  if named.is_empty() { copy element.attributes.first_items(1) } else { named }
+}
 
-  detail = known_by.map(shown => " {shown.name}=\"{shown.value}\"").join("")
-  Invalid { reason: "<{element.tag}{detail}>: {problem}" }
+type Role = own_id | names_an_entry | other
+
+// This is the same for every kind of file, so that an element is easy to find in the wrong one too.
+table role_of(tag: Str, name: Str) -> Role {
+  _      | "id"              => :own_id
+  _      | "entry" or "with" => :names_an_entry
+  "link" | "parent"          => :names_an_entry
+  _      | _                 => :other
 }

@@ -49,6 +49,7 @@ test refusal {
   `<person id="a" hangul="가">배</person>` => `<person id="a">: the text "배" isn't expected here`
   `<person id="a" hangul="가"><person id="b"/></person>` => `<person id="b">: it isn't expected here`
   `<person id="a" hangul="가"><note by="b"/></person>` => `<note by="b">: it isn't expected here`
+  `<link entry="A/a" kind="birth" parent="B/b"/>` => `<link entry="A/a" parent="B/b">: it isn't expected here`
   `<note/>`                                => `<note>: it isn't expected here`
 }
 
