@@ -1,7 +1,7 @@
 // Makes the merges that the editors' answers ask for, or says why one can't be made.
 import ./conflicts { Conflict }
 import ./elements { Invalid }
-import ./entries { Entry, Kind, Link }
+import ./entries { Entry, Kind, Link, Pair }
 import ./evidence { Match }
 import ./groups { Groups }
 import ./set_aside { SetAside }
@@ -19,9 +19,8 @@ pub fn merge_same(edit groups: Groups, links: [(Size, Link)]) {
 
     if not groups.merge(Match { first, second, evidence: :answer }) {
       joined = listed(groups, groups.with_entry(first) + groups.with_entry(second))
-      fail Invalid {
-        reason: "the answers would make one person of {joined}, but {obstacle(groups, links, first, second)}",
-      }
+      why_not = describe_obstacle(groups, links, first, second)
+      fail Invalid { reason: "the answers would make one person of {joined}, but {why_not}" }
     }
   }
 }
@@ -38,34 +37,54 @@ pub fn check_named(groups: Groups, answers: [SetAside]) {
   }
 }
 
-fn obstacle(groups: Groups, links: [(Size, Link)], first: Size, second: Size) -> Text {
-  all = groups.entries
+fn describe_obstacle(groups: Groups, links: [(Size, Link)], first: Size, second: Size) -> Text {
+  // Another answer is named even if the entries contradict each other too.
   if groups.answered_different(first, second) is some((ours, theirs)) {
     return "another says that {listed(groups, [ours, theirs])} are different"
   }
 
-  found = groups.obstacle(first, second, :same_answer)
-  if found is some(:contradiction((ours, theirs), conflict)) {
-    return "{listed(groups, [ours, theirs])} {disagreement(groups, all[ours], all[theirs], conflict)}"
+  match groups.obstacle(first, second, :same_answer) {
+    some(:contradiction((ours, theirs), conflict)) => {
+      how = disagreement(groups, groups.entries[ours], groups.entries[theirs], conflict)
+      "{listed(groups, [ours, theirs])} {how}"
+    }
+    some(:own_ancestor) => describe_loop(groups, answers_on_loop(groups, links, first, second))
+    else => panic("nothing else stops an answer's merge")
+  }
+}
+
+// What the other answers add to a loop. Any of them may be the one at fault.
+data AnswersOnLoop {
+  joined: List<List<Size>>,  // the entries of each person whom `same` answers made
+  linked: List<Pair>,        // the child and the parent of each `link` answer
+}
+
+// Traces the loop that merging these two entries would close.
+fn answers_on_loop(
+  groups: Groups,
+  links: [(Size, Link)],
+  first: Size,
+  second: Size,
+) -> AnswersOnLoop {
+  between = groups.people_between(first, second)
+  on_loop = Set.of(between + [groups.leaders[first], groups.leaders[second]])
+  AnswersOnLoop {
+    joined: between.map(leader => copy groups.members[leader]).filter(members => members.size > 1),
+    linked: Set.of(links.map(((child, link)) => (child, link.parent)))
+      .keys()
+      .filter(((child, parent)) => [child, parent].all(at => on_loop.has(groups.leaders[at]))),
+  }
+}
+
+fn describe_loop(groups: Groups, answers: AnswersOnLoop) -> Text {
+  all = groups.entries
+  var text = "that person would be their own ancestor"
+  for members in answers.joined { text += ", with {listed(groups, members)} as one person" }
+  for (child, parent) in answers.linked {
+    text += ", with {all[child].full_id()} as a child of {all[parent].full_id()}"
   }
 
-  if found != :own_ancestor { panic("nothing else stops an answer's merge") }
-
-  // The answer that's at fault may be any on the loop.
-  between = groups.people_between(first, second)
-  others = between
-    .map(leader => copy groups.members[leader])
-    .filter(members => members.size > 1)
-    .map(members => ", with {listed(groups, members)} as one person")
-  on_loop = Set.of(between + [groups.leaders[first], groups.leaders[second]])
-  linked = Set.of(links.map(((child, link)) => (child, link.parent)))
-    .keys()
-    .filter(
-      ((child, parent)) => on_loop.has(groups.leaders[child])
-        and on_loop.has(groups.leaders[parent])
-    )
-    .map(((child, parent)) => ", with {all[child].full_id()} as a child of {all[parent].full_id()}")
-  "that person would be their own ancestor{(others + linked).join("")}"
+  text
 }
 
 fn disagreement(groups: Groups, ours: Entry, theirs: Entry, conflict: Conflict) -> Text {

@@ -26,6 +26,11 @@ test "a chain of answers can't join entries that are different" {
     == "the answers would make one person of A/a, B/a and C/a, but another says that A/a and C/a are different"
 }
 
+test "an answer that two entries are different is named before their contradiction" {
+  expect refusal(["a 종수", "a 종태"], "same A/a with=B/a; different A/a with=B/a")
+    .ends_with("but another says that A/a and B/a are different")
+}
+
 test "an answer can't make someone their own ancestor" {
   kind = each("birth", "adoptive")
   expect refusal(["a 종수; b 종수 {kind}-parent=a"], "same A/a with=A/b")
