@@ -21,69 +21,84 @@ pub fn group(take all: List<Entry>, leads: Leads, answers: Answers = Answers {})
       and result.has_merged_same()
   }
 
-  everyone = List.filled_by(all.size, at => Size(at))
-
-  // A branch may number its own first ancestor 1. If he's linked to another branch, the search gets
-  // to him through his parent, whose merges may bring a rival to light.
-  founders = everyone.filter(
-    at => all[at].stated_generation == 1
-      and all[at].parents.all(link => all[link.parent].branch == all[at].branch)
-  )
-  above_links = above_links_between_branches(all, answers.links)
   var groups = Groups.new(all, answers.same, answers.different)
   joins.merge_same(edit groups, answers.links)
   joins.check_named(groups, answers.set_aside)
 
-  // Working down from the founder is quickest, since two lines then meet at the parent. The search
-  // goes on through each person whom the answers merged, as if it had just merged them itself,
-  // and through those above a link, whom only one branch may list.
-  var unvisited = leaders_of(groups, groups.merges.map(merge => merge.first) + above_links)
-  _ = spread(edit groups, leads, edit unvisited, founders)
-
-  // A merge can rule out someone's rival elsewhere, so stop only after a quiet look at everyone.
-  while spread(edit groups, leads, edit unvisited, everyone) {}
-
+  var search = Search { leads, to_pass_through: people_to_pass_through(groups, answers.links) }
+  search.run(edit groups, possible_founders(groups.entries))
   groups
 }
 
-// The entries that answers give as the parent of another branch's entry, and their ancestors.
-fn above_links_between_branches(all: [Entry], links: [(Size, Link)]) -> List<Size> {
-  parents = links
-    .filter(((entry, link)) => all[entry].branch != all[link.parent].branch)
+// A branch may number its own first ancestor 1. If he's linked to another branch, he's left out
+// here. The search gets to him through his parent, whose merges may bring a rival to light.
+fn possible_founders(all: [Entry]) -> List<Size> {
+  List
+    .filled_by(all.size, at => Size(at))
+    .filter(
+      at => all[at].stated_generation == 1
+        and not all[at].parents.any(link => is_between_branches(all, at, link))
+    )
+}
+
+// On its way down from the founder, the search would stop at anyone who has no match left to make.
+// That may be so of those whom answers have merged, and of those above a link between branches,
+// whom only one branch may list.
+fn people_to_pass_through(groups: Groups, links: [(Size, Link)]) -> Set<Size> {
+  all = groups.entries
+  linked_parents = links
+    .filter(((child, link)) => is_between_branches(all, child, link))
     .map(((_, link)) => link.parent)
-  graph.reachable(parents, at => all[at].parents.map(link => link.parent)).keys()
+  above_links = graph.reachable(linked_parents, at => all[at].parents.map(link => link.parent))
+  leaders_of(groups, groups.merges.map(merge => merge.first) + above_links.keys())
+}
+
+fn is_between_branches(all: [Entry], child: Size, link: Link) -> Bool {
+  all[child].branch != all[link.parent].branch
+}
+
+type Search {
+  leads: read Leads,
+
+  // The first time that the search reaches one of these leaders, it goes on to their relatives,
+  // whether or not it merges them.
+  to_pass_through: Set<Size>,
+}
+
+fn Search.run(edit self, edit groups: Groups, founders: [Size]) {
+  // Working down from the founder is quickest, since two lines then meet at the parent.
+  _ = @spread(edit groups, founders)
+
+  // A merge can rule out someone's rival elsewhere, so stop only after a quiet look at everyone.
+  everyone = List.filled_by(groups.entries.size, at => Size(at))
+  while @spread(edit groups, everyone) {}
 }
 
 // Returns whether anyone was merged.
-fn spread(edit groups: Groups, leads: Leads, edit unvisited: Set<Size>, start: [Size]) -> Bool {
+fn Search.spread(edit self, edit groups: Groups, start: [Size]) -> Bool {
   before = groups.merges.size
   var waiting = copy start
-  while not waiting.is_empty() {
-    waiting = merge_round(edit groups, leads, edit unvisited, waiting)
-  }
+  while not waiting.is_empty() { waiting = @merge_round(edit groups, waiting) }
 
   groups.merges.size > before
 }
 
 // Merges these entries' clear matches, and returns the entries that may have new ones as a result.
-fn merge_round(
-  edit groups: Groups,
-  leads: Leads,
-  edit unvisited: Set<Size>,
-  waiting: [Size],
-) -> List<Size> {
-  var merged = List<Size>()
+fn Search.merge_round(edit self, edit groups: Groups, waiting: [Size]) -> List<Size> {
+  var spread_from = List<Size>()
   for leader in leaders_of(groups, waiting) {
     // Someone who has been merged in this round was looked at as part of their new group.
     if groups.leaders[leader] != leader { continue }
 
-    was_answered = unvisited.swap_remove(leader)
-    if merge_clear_matches(edit groups, leads, leader) or was_answered { merged.push(leader) }
+    passes_through = @to_pass_through.swap_remove(leader)
+    if merge_clear_matches(edit groups, @leads, leader) or passes_through {
+      spread_from.push(leader)
+    }
   }
 
-  var affected = copy merged
-  for leader in leaders_of(groups, merged) {
-    for member in groups.members[leader] { affected.extend(leads.relatives(groups, member)) }
+  var affected = copy spread_from
+  for leader in leaders_of(groups, spread_from) {
+    for member in groups.members[leader] { affected.extend(@leads.relatives(groups, member)) }
   }
 
   affected
