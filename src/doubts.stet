@@ -115,7 +115,7 @@ fn people_by_birth(groups: Groups) -> Map<(Size, Day), List<Size>> {
   for leader, members in groups.members {
     days = Set.of(members.filter_map(at => groups.entries[at].born?.exact_day()))
     parents =
-      Set.of(members.filter_map(at => groups.leaders[try groups.entries[at].birth_parent()]))
+      Set.of(members.filter_map(at => groups.leaders[try groups.entries[at].parent(:birth)]))
     for parent in parents {
       for day in days { people.get_or_insert((parent, day), []).push(leader) }
     }

@@ -36,8 +36,9 @@ pub fn Entry.full_id(self) -> Text { "{@branch}/{@id}" }
 // The years of birth and death, if both are known.
 pub fn Entry.years(self) -> (i32, i32)? { ((try @born).year, (try @died).year) }
 
-pub fn Entry.birth_parent(self) -> Size? {
-  @parents.first_where(link => link.kind == :birth)?.parent
+// An entry gives at most one parent of each kind.
+pub fn Entry.parent(self, kind: Kind) -> Size? {
+  @parents.first_where(link => link.kind == kind)?.parent
 }
 
 pub type Submission {

@@ -1,7 +1,7 @@
 // Makes the merges that the editors' answers ask for, or says why one can't be made.
 import ./conflicts { Conflict }
 import ./elements { Invalid }
-import ./entries { Entry, Kind, Link, Pair }
+import ./entries { Entry, Link, Pair }
 import ./evidence { Match }
 import ./groups { Groups }
 import ./set_aside { SetAside }
@@ -94,12 +94,11 @@ fn disagreement(groups: Groups, ours: Entry, theirs: Entry, conflict: Conflict) 
     :birth_dates => "disagree on the date of birth"
     :death_dates => "disagree on the date of death"
     :death_before_birth => "give a death before the birth"
-    :parents(kind) => "have {kind.name} parents whose names disagree, {listed(groups, parents(ours, kind) + parents(theirs, kind))}"
+    :parents(kind) => {
+      parents = [ours.parent(kind), theirs.parent(kind)].filter_map(parent => parent)
+      "have {kind.name} parents whose names disagree, {listed(groups, parents)}"
+    }
   }
-}
-
-fn parents(entry: Entry, kind: Kind) -> List<Size> {
-  entry.parents.filter(link => link.kind == kind).map(link => link.parent)
 }
 
 // Names two or more entries.

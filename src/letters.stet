@@ -88,7 +88,7 @@ fn Writer.difference(self, ours: Entry, theirs: Entry, conflict: Conflict) -> Te
     :birth_dates => ("date of birth", given(ours.born?.written), given(theirs.born?.written))
     :death_dates => ("date of death", given(ours.died?.written), given(theirs.died?.written))
     :death_before_birth => return "one would have died before the other was born ({life_of(ours)} in your records, and {life_of(theirs)} in theirs)"
-    :parents(kind) => ("{kind.name} parent", @parent_of(ours, kind), @parent_of(theirs, kind))
+    :parents(kind) => ("{kind.name} parent", @parent_name(ours, kind), @parent_name(theirs, kind))
   }
 
   "the {subject} is {first} in your records and {second} in theirs"
@@ -204,10 +204,8 @@ fn Writer.list(self, people: [Size]) -> Text {
   if shown.is_empty() { last } else { "{shown.join(", ")} and {last}" }
 }
 
-fn Writer.parent_of(self, entry: Entry, kind: Kind) -> Text {
-  link =
-    entry.parents.first_where(each => each.kind == kind) else panic("only given parents conflict")
-  @entry(link.parent).name.label()
+fn Writer.parent_name(self, entry: Entry, kind: Kind) -> Text {
+  @entry(entry.parent(kind) else panic("only given parents conflict")).name.label()
 }
 
 fn life_of(entry: Entry) -> Text {

@@ -109,9 +109,9 @@ fn about_dates(register: Register) -> List<Query> {
 // The birth parent that an entry gives, or else those that the person's other entries give.
 fn birth_parents(register: Register, entry: Size) -> List<Size> {
   all = register.entries()
-  if all[entry].birth_parent() is some(parent) { return [parent] }
+  if all[entry].parent(:birth) is some(parent) { return [parent] }
 
-  register.groups.with_entry(entry).filter_map(other => all[other].birth_parent())
+  register.groups.with_entry(entry).filter_map(other => all[other].parent(:birth))
 }
 
 // Asks only about the top of a line that doesn't reach the founder, since one answer places
