@@ -245,13 +245,20 @@ fn doubt_about_adoption(register: Register, born: Person, adopted: Person) -> Do
   if register.groups.obstacle(first, second, :double_entry) is not none { return none }
 
   // Either may have several parents, if the branches dispute them.
-  parents = pairs(born.parents.map(link => link.parent), adopted.parents.map(link => link.parent))
-  (by_birth, by_adoption) = parents.first_where(
-    ((ours, theirs)) => parents_of(register, ours).any(at => parents_of(register, theirs).has(at))
-  ) else parents[0]
-  reason =
-    Reason.adoption(register.people[by_birth].entries[0], register.people[by_adoption].entries[0])
-  Doubt { first, second, reason }
+  parents = pairs(parent_entries(register, born), parent_entries(register, adopted))
+  (by_birth, by_adoption) =
+    parents.first_where(pair => are_siblings(register, pair)) else parents[0]
+  Doubt { first, second, reason: :adoption(by_birth, by_adoption) }
+}
+
+// The first entry of each of the person's parents.
+fn parent_entries(register: Register, person: Person) -> List<Size> {
+  person.parents.map(link => register.people[link.parent].entries[0])
+}
+
+fn are_siblings(register: Register, pair: Pair) -> Bool {
+  theirs = parents_of(register, register.person_of[pair.1])
+  parents_of(register, register.person_of[pair.0]).any(parent => theirs.has(parent))
 }
 
 // What two siblings who share no spelling need in common to be asked about.
@@ -319,6 +326,6 @@ fn may_be_respelled(first: Entry, second: Entry) -> Bool {
       and our_birth.is_same_day(their_birth))
 }
 
-fn pairs(ours: [Size], theirs: [Size]) -> List<(Size, Size)> {
+fn pairs(ours: [Size], theirs: [Size]) -> List<Pair> {
   ours.flat_map(first => theirs.map(second => (first, second)))
 }

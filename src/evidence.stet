@@ -10,7 +10,7 @@ pub type Evidence =
   | death_date
   | years
   | parent
-  | child(Size, Size)  // the two entries for that child
+  | child(Pair)  // the two entries for that child
 
 pub data Match { first: Size, second: Size, evidence: Evidence }
 
@@ -107,7 +107,7 @@ spec fn is_true_of(all: [Entry], same: Set<Pair>, earlier: [Match], proposal: Ma
             or (ours.parent == theirs.parent and first.branch != second.branch))
       }
     }
-    :child(our_child, their_child) => our_child < all.size
+    :child((our_child, their_child)) => our_child < all.size
       and their_child < all.size
       and are_merged(earlier, our_child, their_child)
       and any ours in all[our_child].parents {

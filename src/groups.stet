@@ -230,7 +230,7 @@ pub fn Groups.is_supported(self, proposal: Match) -> Bool {
       :years => first.years() is some(years) and second.years() == years
       :parent => @have_same_parent(proposal.first, proposal.second)
         and first.name.shares_real_name_with(second.name)
-      :child(our_child, their_child) => @were_merged(our_child, their_child)
+      :child((our_child, their_child)) => @were_merged(our_child, their_child)
         and @entries[our_child].parents.any(
           ours => @entries[their_child].parents.any(
             theirs => ours.kind == theirs.kind
@@ -351,7 +351,7 @@ pub fn Groups.answered_different(self, first: Size, second: Size) -> Pair? {
 // ancestors who stand in the same place but have wholly different names. In a large lineage,
 // cousins can share a name, a birthday and a father's name. A lesser difference doesn't count here,
 // or one slip in an ancestor's record would keep all of their descendants apart.
-pub fn Groups.diverging_ancestors(self, first: Size, second: Size) -> (Size, Size)? {
+pub fn Groups.diverging_ancestors(self, first: Size, second: Size) -> Pair? {
   parents = @unmerged_parents(first, second)
   if parents.is_empty() { return none }
 
@@ -385,8 +385,8 @@ fn Groups.one_entry_per_name(self, leader: Size) -> List<Size> {
 }
 
 // The pairs of leaders that would have to be one person too, if these two people were one.
-fn Groups.unmerged_parents(self, first: Size, second: Size) -> List<(Size, Size)> {
-  var pairs = List<(Size, Size)>()
+fn Groups.unmerged_parents(self, first: Size, second: Size) -> List<Pair> {
+  var pairs = List<Pair>()
   their_parents = @parents_of(second)
   for ours in @parents_of(first) {
     for theirs in their_parents {

@@ -21,14 +21,14 @@ test merges {
 
 test "a shared name isn't enough, whatever evidence is claimed" {
   evidence =
-    each(Evidence.answer, :founder, :birth_date, :death_date, :years, :parent, :child(0, 1))
+    each(Evidence.answer, :founder, :birth_date, :death_date, :years, :parent, :child((0, 1)))
   expect not merges("a 영호/永浩", "b 영호/永浩", evidence)
 }
 
 test "a relative is evidence only after being merged" {
   family = "a 종수; b 영호 born=1850-03-02 birth-parent=a; c 상민 birth-parent=b"
   all = families.pooled([family, family])
-  fathers = Match { first: 0, second: 3, evidence: :child(1, 4) }
+  fathers = Match { first: 0, second: 3, evidence: :child((1, 4)) }
   sons = Match { first: 2, second: 5, evidence: :parent }
   var groups = Groups.new(all)
   expect not groups.merge(fathers) and not groups.merge(sons)

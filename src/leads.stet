@@ -76,7 +76,7 @@ fn Leads.each_lead(self, groups: Groups, at: Size, visit: fn(Size, Evidence)) {
       if same_child == child { continue }
 
       for link in groups.entries[same_child].parents {
-        visit(link.parent, :child(child, same_child))
+        visit(link.parent, :child((child, same_child)))
       }
     }
   }

@@ -106,7 +106,7 @@ fn match_element(all: [Entry], merge: Match) -> Text {
     :death_date => "death date"
     :years => "years of birth and death"
     :parent => "parent"
-    :child(_, _) => "child"
+    :child(_) => "child"
   }
 
   first = all[min(merge.first, merge.second)].full_id()
