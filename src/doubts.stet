@@ -320,7 +320,7 @@ fn may_be_respelled(first: Entry, second: Entry) -> Bool {
   (first.name.hangul is some(ours)
       and second.name.hangul is some(theirs)
       and ours.key != theirs.key
-      and ours.sound() == theirs.sound())
+      and ours.sounds_like(theirs))
     or (first.born is some(our_birth)
       and second.born is some(their_birth)
       and our_birth.is_same_day(their_birth))

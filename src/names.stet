@@ -113,13 +113,13 @@ pub fn Name.differs_from(self, other: Name) -> Bool {
 
   if @hanja is some(ours) and other.hanja is some(theirs) and ours.key != theirs.key { return true }
 
-  @hangul is some(ours) and other.hangul is some(theirs) and not sound_alike(ours.key, theirs.key)
+  @hangul is some(ours) and other.hangul is some(theirs) and not ours.sounds_like(theirs)
 }
 
 // Some characters are written in hangul in two ways, such as 烈 as 렬 or 열, and 龍 as 룡 or 용,
 // and branches choose differently. Such spellings don't contradict each other.
-fn sound_alike(first: Str, second: Str) -> Bool {
-  claim result == are_variants(first.chars.remaining(), second.chars.remaining())
+pub fn Spelling.sounds_like(self, other: Spelling) -> Bool {
+  claim result == are_variants(@key.chars.remaining(), other.key.chars.remaining())
 
   prove every ours: Char {
     every theirs: Char {
@@ -129,7 +129,7 @@ fn sound_alike(first: Str, second: Str) -> Bool {
     variants_share_a_form(ours, theirs)
   }
 
-  first == second or first.char_list().map(initial_form) == second.char_list().map(initial_form)
+  @key == other.key or @sound() == other.sound()
 }
 
 proof fn variants_share_a_form(first: Char, second: Char) {
