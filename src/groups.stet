@@ -81,7 +81,9 @@ pub type Groups {
     }
   }
 
-  // No merge makes someone die before they were born.
+  // No merge makes someone die before they were born. That follows from the claim on
+  // contradictions only while conflicts.stet counts it as one. This doesn't use that list, so it
+  // would fail if the case were dropped from both the list and its code.
   claim every first, ours in @entries {
     every second, theirs in @entries {
       if first != second
