@@ -43,23 +43,18 @@ fn entries_to_ask(groups: Groups, entry: Size, reason: Reason) -> List<Size> {
 // Which earlier query about the same two people makes a new one a repeat.
 type Repeat = this_branch_was_asked | any_branch_was_asked
 
-// The queries so far, and whom they're about. Each pair comes from `people_of`.
 type Asker {
   groups: read Groups,
   queries: List<Query> = [],
-  asked_of_any: Set<Pair> = Set(),
-  asked_of_branch: Set<(Str, Pair)> = Set(),
+  asked_of_branch: Set<(Str, Pair)> = Set(),  // by `ask_if_one`, with pairs from `people_of`
 }
 
 // No branch is asked this twice about two people, even if it lists both, or one of them twice.
 fn Asker.ask_if_one(edit self, take found: List<Doubt>, unless: Repeat) {
-  if unless == :any_branch_was_asked {
-    found.retain(doubt => not @asked_of_any.has(people_of(@groups, doubt.first, doubt.second)))
-  }
+  if unless == :any_branch_was_asked { @drop_asked_pairs(edit found) }
 
   for doubt in found {
     people = people_of(@groups, doubt.first, doubt.second)
-    @asked_of_any.add(people)
     for (ours, theirs) in [(doubt.first, doubt.second), (doubt.second, doubt.first)] {
       for entry in entries_to_ask(@groups, ours, doubt.reason) {
         if @asked_of_branch.put((@groups.entries[entry].branch, people)) {
@@ -70,10 +65,27 @@ fn Asker.ask_if_one(edit self, take found: List<Doubt>, unless: Repeat) {
   }
 }
 
+// Queries about scripts can name millions of pairs, so only those in doubt are put in a set.
+fn Asker.drop_asked_pairs(self, edit found: List<Doubt>) {
+  var unasked = Set.of(found.map(doubt => people_of(@groups, doubt.first, doubt.second)))
+  for query in @queries {
+    others: List<Size> = match query.question {
+      :same_person(other, _) => [other]
+      :other_script(siblings) => siblings
+      else => []
+    }
+
+    for other in others {
+      _ = unasked.swap_remove(people_of(@groups, query.entry, other))
+    }
+  }
+
+  found.retain(doubt => unasked.has(people_of(@groups, doubt.first, doubt.second)))
+}
+
 // This asks for a spelling, so it's never a repeat. It goes only to the entry that lacks one.
 fn Asker.ask_for_both_scripts(edit self, take found: List<ScriptDoubt>) {
   for doubt in take found {
-    for sibling in doubt.siblings { @asked_of_any.add(people_of(@groups, doubt.entry, sibling)) }
     @queries.push(Query { entry: doubt.entry, question: :other_script(doubt.siblings) })
   }
 }
