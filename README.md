@@ -89,7 +89,7 @@ Five kinds of pair are asked about, unless an answer says that they're `differen
    - One has an adoptive parent and no birth parent, and the other a birth parent and no adoptive parent.
    - They share a name that isn't a stand-in word, nothing contradicts, and neither is the other's ancestor.
    - They have the same year of birth, in either calendar, or their two parents have a parent in common, by either kind of link.
-5. **One branch lists both under one parent, in different spellings,** and nothing tells them apart. It's asked if their hangul differs only by the initial sound rule, as with 종렬 and 종열. It's also asked if they have no script in common, as with 종렬 and 鍾烈, but only if they have the same day of birth.
+5. **One branch lists both under one parent, with no spelling in common,** and nothing tells them apart. It's asked if their hangul differs only by the initial sound rule, as with 종렬 and 종열. It's also asked if they have no script in common, as with 종렬 and 鍾烈, but only if they have the same day of birth.
 
 ### Other queries
 A branch is also asked when:

@@ -78,7 +78,7 @@ fn are_one_real_name(first: Spelling?, second: Spelling?) -> Bool {
     and not ours.is_stand_in()
 }
 
-// NOTES.md's rule for names that contradict each other.
+// README.md's rule for names that contradict each other.
 pub spec fn differ(first: Name, second: Name) -> Bool {
   (first.hanja is some(ours) and second.hanja is some(theirs) and ours.key != theirs.key)
     or (first.hangul is some(ours)
