@@ -2,7 +2,7 @@
 import graph
 import ./answers { Topic }
 import ./edition { Edition }
-import ./entries { Entry, Kind, Link, founder_entry }
+import ./entries { Kind, Link, founder_entry }
 import ./questions { Query, Question }
 import ./register { Person, Register }
 
